@@ -1,0 +1,124 @@
+// What the supervisor has decided: which rows are one person, and at which of them they count.
+import json { Json }
+import ./partition { Partition }
+
+pub data Pair { a: Size, b: Size } where a < b
+pub Pair is Json
+
+pub table Side | letter: Str {
+  a            | "A"
+  b            | "B"
+}
+
+pub type Verdict = undecided | counts_at(Side) | two_people
+
+pub fn Pair.between(one: Size, other: Size) -> Pair {
+  require one != other
+
+  Pair { a: min(one, other), b: max(one, other) }
+}
+
+pub fn Pair.row(self, side: Side) -> Size {
+  if side == :a { @a } else { @b }
+}
+
+pub fn Pair.has(self, row: Size) -> Bool { @a == row or @b == row }
+
+// Each set of `persons` is one person, who counts at the row that leads it. `strangers` are the
+// pairs that were ruled to be two people.
+pub type People { pub readonly persons: Partition, pub readonly strangers: List<Pair> }
+  claim every pair in @strangers {
+    pair.b < @persons.size() and @persons.leaders[pair.a] != @persons.leaders[pair.b]
+  }
+
+pub People is Json
+
+pub fn People.new(size: Size) -> People {
+  claim result.size() == size
+  claim every row in 0..size { result.counts(row) }
+
+  People { persons: Partition(size), strangers: [] }
+}
+
+pub fn People.size(self) -> Size { @persons.size() }
+
+// The row at which this row's person counts.
+pub fn People.home(self, row: Size) -> Size {
+  require row < @size()
+
+  @persons.leaders[row]
+}
+
+// A row that doesn't count is a visitor.
+pub fn People.counts(self, row: Size) -> Bool { @persons.leaders.get(row) == row }
+
+pub fn People.are_one(self, one: Size, other: Size) -> Bool {
+  one < @size() and other < @size() and @home(one) == @home(other)
+}
+
+// Rows that are confirmed as one person count exactly once between them.
+pub proof fn each_person_counts_once(people: People, row: Size) {
+  require row < people.size()
+  claim people.are_one(row, people.home(row)) and people.counts(people.home(row))
+  claim every other in 0..people.size() {
+    if people.are_one(row, other) and people.counts(other) { other == people.home(row) }
+  }
+}
+
+fn People.are_same_two(self, one: Pair, other: Pair) -> Bool {
+  (@are_one(one.a, other.a) and @are_one(one.b, other.b))
+    or (@are_one(one.a, other.b) and @are_one(one.b, other.a))
+}
+
+// Restates a pair in terms of the rows that count. Someone may be on three forms, and once two of
+// those are settled, the third has to be weighed against the one that won.
+pub fn People.restate(self, pair: Pair) -> Pair {
+  require pair.b < @size()
+  claim @are_same_two(pair, result)
+  claim @counts(result.a) or @counts(result.b)
+  claim @are_one(pair.a, pair.b) or (@counts(result.a) and @counts(result.b))
+
+  if not @are_one(pair.a, pair.b) { return Pair.between(@home(pair.a), @home(pair.b)) }
+  if @counts(pair.a) { pair } else { Pair.between(pair.a, @home(pair.a)) }
+}
+
+// What has been decided about a pair, which should have been restated.
+pub fn People.verdict(self, pair: Pair) -> Verdict {
+  if @are_one(pair.a, pair.b) {
+    return :counts_at(if @counts(pair.a) { :a } else { :b })
+  }
+
+  if @strangers.any(other => @are_same_two(pair, other)) { :two_people } else { :undecided }
+}
+
+// Replaces whatever was decided about a pair.
+pub fn People.decide(edit self, pair: Pair, verdict: Verdict) {
+  require pair.b < @size()
+  claim @size() == old @size()
+  claim @verdict(pair) == verdict
+  claim if verdict is :counts_at(side) { @counts(pair.row(side)) }
+
+  // Nobody else is moved, dropped or counted again.
+  claim every row in 0..@size() {
+    old @are_one(row, pair.a) or old @are_one(row, pair.b) or @home(row) == old @home(row)
+  }
+
+  @reopen(pair)
+  match verdict {
+    :undecided => {}
+    :counts_at(:a) => @persons.join(pair.a, pair.b)
+    :counts_at(:b) => @persons.join(pair.b, pair.a)
+    :two_people => @strangers.push(pair)
+  }
+}
+
+fn People.reopen(edit self, pair: Pair) {
+  require pair.b < @size()
+  claim @verdict(pair) == :undecided
+
+  if @are_one(pair.a, pair.b) {
+    @persons.release(if @counts(pair.a) { pair.b } else { pair.a })
+  } else {
+    @strangers = @strangers.filter(other => not @are_same_two(pair, other))
+  }
+}

@@ -1,0 +1,39 @@
+fn counted(people: People) -> List<Size> {
+  List.filled_by(people.size(), row => Size(row)).filter(row => people.counts(row))
+}
+
+test "a person counts at the row that was picked, and a verdict can be changed" {
+  var people = People(3)
+  pair = Pair { a: 0, b: 2 }
+  people.decide(pair, :counts_at(:b))
+  expect counted(people) == [1, 2]
+  people.decide(pair, :counts_at(:a))
+  expect counted(people) == [0, 1]
+  people.decide(pair, :two_people)
+  expect counted(people) == [0, 1, 2] and people.verdict(pair) == :two_people
+  people.decide(pair, :undecided)
+  expect people == People(3)
+}
+
+test "someone on three forms counts once" {
+  var people = People(3)
+  people.decide(Pair { a: 0, b: 1 }, :counts_at(:a))
+  third = people.restate(Pair { a: 1, b: 2 })
+  expect third == Pair { a: 0, b: 2 }
+  people.decide(third, :counts_at(:b))
+  expect counted(people) == [2]
+  expect people.home(1) == 2
+}
+
+test "a stranger to one of a person's rows is a stranger to them all" {
+  var people = People(3)
+  people.decide(Pair { a: 1, b: 2 }, :two_people)
+  people.decide(Pair { a: 0, b: 1 }, :counts_at(:a))
+  expect people.verdict(Pair { a: 0, b: 2 }) == :two_people
+}
+
+test "saved decisions that would count someone nowhere are refused" {
+  saved = `{"persons":{"leaders":LEADERS},"strangers":[]}`
+  expect json.try_decode<People>(saved.replace("LEADERS", "[1,1]")) is not none
+  expect json.try_decode<People>(saved.replace("LEADERS", "[1,0]")) is none
+}
