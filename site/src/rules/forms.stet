@@ -1,0 +1,64 @@
+// What a census form says about one person. Each is a row of the table.
+import fields { Fields }
+import json { Json }
+import time { Date }
+
+pub const census_night = Date { year: 2026, month: 10, day: 18 }
+
+pub table District | label: Str {
+  fellside         | "Fellside"
+  kirkton          | "Kirkton"
+  lanthorn         | "Lanthorn"
+  norwick          | "Norwick"
+  quayside         | "Quayside"
+  sandgarth        | "Sandgarth"
+  westing          | "Westing"
+}
+
+pub table Sex | label: Str {
+  female      | "F"
+  male        | "M"
+}
+
+// How the household listed the person. A student's parents list them as a child, so `student` is
+// only for the address that they have in term.
+pub table Role | label: Str {
+  head         | "Head"
+  partner      | "Partner"
+  child        | "Child"
+  relative     | "Relative"
+  lodger       | "Lodger"
+  student      | "Student"
+  crew         | "Crew"
+  patient      | "Patient"
+}
+
+pub table Visit | label: Str {
+  once          | "Once"
+  sent_back     | "Sent back"
+}
+
+pub type Name = Text where not it.is_blank(), "can't be blank"
+
+pub type Birthday = Date
+  where 1900 <= it.year and it <= census_night, "must be between 1900 and census night"
+
+pub type Nights = Int where 0 <= it <= 7, "must be from 0 to 7"
+
+// `nights` is how many a week they sleep here, and `was_here` is about census night.
+pub data Form {
+  name: Name,
+  born: Birthday?,
+  sex: Sex,
+  household: Name,
+  district: District,
+  enumerator: Name,
+  role: Role,
+  nights: Nights? = 7,
+  was_here: Bool = true,
+  visit: Visit = :once,
+  note: Text = "",
+}
+
+pub Form is Json
+pub Form is Fields { writes_null = true }
