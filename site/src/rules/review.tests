@@ -1,0 +1,70 @@
+import ./people { Verdict }
+import ./tally { Tally }
+
+fn figures(people: People, suggested: [Pair], rows: [Size]) -> Tally {
+  tally.tally(people, Review(people, suggested).knots, rows)
+}
+
+test "a pair across two groups could lower either, but the whole by only one" {
+  pairs = [Pair { a: 0, b: 2 }]
+  expect figures(People(4), pairs, [0, 1]) == Tally { listed: 2, counted: 2, could_fall: 1 }
+  expect figures(People(4), pairs, [2, 3]) == Tally { listed: 2, counted: 2, could_fall: 1 }
+  expect figures(People(4), pairs, [0, 1, 2, 3]) == Tally { listed: 4, counted: 4, could_fall: 1 }
+  expect figures(People(4), pairs, []) == Tally { listed: 0, counted: 0, could_fall: 0 }
+}
+
+test "three forms make three pairs, but can lose only two people" {
+  pairs = [Pair { a: 0, b: 1 }, Pair { a: 0, b: 2 }, Pair { a: 1, b: 2 }]
+  var people = People(3)
+  expect figures(people, pairs, [0, 1, 2]).could_fall == 2
+  people.decide(pairs[0], :counts_at(:b))
+  expect Review(people, pairs).undecided == [Pair { a: 1, b: 2 }]
+  expect figures(people, pairs, [0, 1, 2]) == Tally { listed: 3, counted: 2, could_fall: 1 }
+}
+
+test "a verdict is still listed once its clues have been edited away" {
+  var people = People(4)
+  people.decide(Pair { a: 0, b: 1 }, :counts_at(:a))
+  people.decide(Pair { a: 2, b: 3 }, :two_people)
+  expect Review(people, []).pairs == [Pair { a: 0, b: 1 }, Pair { a: 2, b: 3 }]
+}
+
+// Tries every order of settling the undecided pairs, and every choice of address.
+fn lowest_count(people: People, suggested: [Pair], rows: [Size]) -> Int {
+  var lowest = rows.count(row => people.home(row) == row)
+  for pair in Review(people, suggested).undecided {
+    for verdict in [Verdict.counts_at(:a), :counts_at(:b)] {
+      var later = copy people
+      later.decide(pair, verdict)
+      lowest = min(lowest, lowest_count(later, suggested, rows))
+    }
+  }
+
+  lowest
+}
+
+type Row = Int where 0 <= it < 5
+
+test "could fall agrees with trying every way to settle" (
+  links: List<(Row, Row, Verdict?)>,
+  group: Set<Row>,
+) {
+  var people = People(5), suggested = List<Pair>()
+  for (one, other, verdict) in links {
+    if one == other { continue }
+    pair = Pair.between(one, other)
+    suggested.push(pair)
+    people.decide(people.restate(pair), verdict else continue)
+  }
+
+  rows = group.keys().map(row => Size(row))
+  shown = figures(people, suggested, rows)
+  furthest = shown.counted - lowest_count(people, suggested, rows)
+  expect furthest <= shown.could_fall
+
+  // It can only overstate if two rows of one knot have been ruled to be different people.
+  knots = Review(people, suggested).knots.leaders
+  if people.strangers.all(pair => knots[people.home(pair.a)] != knots[people.home(pair.b)]) {
+    expect furthest == shown.could_fall
+  }
+}
