@@ -1,5 +1,6 @@
 // Forms for tests to start from.
 import time { Date }
+import ./census { Census, Truth }
 import ./forms { Form }
 
 pub fn form(name: Str, born: Str, household: Str) -> Form {
@@ -12,4 +13,9 @@ pub fn form(name: Str, born: Str, household: Str) -> Form {
     enumerator: "Ada Moar",
     role: :child,
   }
+}
+
+// A census in which every row is really a different person.
+pub fn census_of(forms: [Form]) -> Census {
+  Census(List.filled_by(forms.size, row => (forms[row], Truth { islander: row })))
 }

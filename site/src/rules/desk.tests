@@ -1,0 +1,43 @@
+import ./changes
+import ./samples { census_of, form }
+
+fn three_rows() -> Census {
+  census_of(["Ann", "Bea", "Cat"].map(name => form(name, "1990-01-02", "Home")))
+}
+
+fn notes(desk: Desk) -> List<Text> { desk.census.forms.map(each => each.note) }
+
+test "a bulk edit changes the given rows, and is one step to undo and redo" {
+  var desk = Desk(three_rows())
+  desk.edit_all([2, 0], :note("Check"))
+  expect notes(desk) == ["Check", "", "Check"]
+  desk.undo()
+  expect desk.census == three_rows() and not desk.history.can_undo()
+  desk.redo()
+  expect notes(desk) == ["Check", "", "Check"]
+}
+
+test "an edit that is made twice is undone at once" {
+  var desk = Desk(three_rows())
+  desk.edit_all([1], :note("Check"))
+  desk.edit_all([1], :note("Check"))
+  desk.undo()
+  expect desk.census == three_rows()
+}
+
+test "corrections and verdicts are undone in order" {
+  var desk = Desk(three_rows())
+  desk.correct([(1, form("Beatrice", "", "Away"))])
+  desk.decide([(Pair { a: 0, b: 1 }, :counts_at(:b))])
+  expect not desk.census.people.counts(0)
+  desk.undo()
+  expect desk.census.people.counts(0) and desk.census.forms[1].name == "Beatrice"
+  desk.undo()
+  expect desk.census == three_rows()
+}
+
+expect changes.read(:nights, " 7 ") == :nights(7)
+expect changes.read(:nights, "") == :nights(none)
+expect changes.read(:nights, "8") is none
+expect changes.read(:household, "  ") is none
+expect changes.read(:district, "westing") == :district(:westing)
