@@ -1,0 +1,65 @@
+// Makes up the island's returns. The same seed always gives the same ones.
+import random
+import ../rules/census { Census }
+import ../rules/forms { Role }
+import ./draft { Draft, Home }
+import ./gazetteer { Door }
+
+pub const first_seed = 2026
+
+pub fn returns(seed: Int) -> Census {
+  var draft = Draft { rng: random.new(seed) }
+  houses = house_doors()
+  for door in houses { add_family(edit draft, door) }
+  for door in gazetteer.halls { add_residents(edit draft, door, :student, 45, (18, 24)) }
+  for door in gazetteer.boats { add_residents(edit draft, door, :crew, 3, (20, 58)) }
+  for door in gazetteer.care_homes { add_residents(edit draft, door, :patient, 24, (78, 98)) }
+  for door in gazetteer.bunkhouses { add_residents(edit draft, door, :lodger, 9, (22, 55)) }
+
+  // The forms are handed in a household at a time.
+  var order = Map<Text, Int>()
+  for at, row in draft.rows { _ = order.get_or_insert(row.0.household, at) }
+  Census(draft.rows.sorted_by(row => (Int(row.0.district), order[row.0.household])))
+}
+
+fn house_doors() -> List<Door> {
+  var doors = List<Door>()
+  for round in gazetteer.rounds {
+    for street in round.streets {
+      for number in 1..=round.houses {
+        household = "{number} {street}"
+        doors.push(Door { household, district: round.district, enumerator: round.enumerator })
+      }
+    }
+  }
+
+  doors
+}
+
+fn add_family(edit draft: Draft, door: Door) {
+  surname = draft.pick(gazetteer.surnames)
+  age = draft.rng.between(24, 80)
+  draft.homes.push(Home { door, surname, age })
+
+  head = draft.islander(surname, age, age)
+  draft.list(head, head.form(door, :head))
+  if draft.rng.chance(0.75) {
+    partner = draft.islander(surname, age - 4, age + 4)
+    draft.list(partner, partner.form(door, :partner))
+  }
+
+  if age > 58 { return }
+  for _ in 0..draft.rng.between(0, 4) {
+    child = draft.islander(surname, max(age - 42, 0), min(age - 22, 18))
+    draft.list(child, child.form(door, :child))
+  }
+}
+
+// These have no other bed on the island.
+fn add_residents(edit draft: Draft, door: Door, role: Role, count: Int, ages: (Int, Int)) {
+  for _ in 0..count {
+    surname = draft.pick(gazetteer.surnames)
+    resident = draft.islander(surname, ages.0, ages.1)
+    draft.list(resident, resident.form(door, role))
+  }
+}
