@@ -10,10 +10,20 @@ pub data Islander { id: Int, given: Text, surname: Text, sex: Sex, born: Date }
 // A private house. `age` is that of its head.
 pub data Home { door: Door, surname: Text, age: Int }
 
-pub data Draft { rng: Rng, rows: List<(Form, Truth)> = [], homes: List<Home> = [], born: Int = 0 }
+pub data Draft {
+  rng: Rng,
+  rows: List<(Form, Truth)> = [],
+  homes: List<Home> = [],
+  last_id: Int = 0,
+}
 
 pub fn Draft.pick<T: Copy>(edit self, choices: [T]) -> T {
   @rng.choice(choices) else panic("there's always something to pick")
+}
+
+pub fn Draft.next_id(edit self) -> Int {
+  @last_id += 1
+  @last_id
 }
 
 pub fn Draft.islander(edit self, surname: Str, youngest: Int, oldest: Int) -> Islander {
@@ -21,8 +31,7 @@ pub fn Draft.islander(edit self, surname: Str, youngest: Int, oldest: Int) -> Is
   given = if sex == :female { @pick(gazetteer.womens_names) } else { @pick(gazetteer.mens_names) }
   days_old = @rng.between(youngest * 366, oldest * 366 + 300)
   born = census_night.plus_days(-days_old) else panic("nobody is that old")
-  @born += 1
-  Islander { id: @born, given, surname, sex, born }
+  Islander { id: @next_id(), given, surname, sex, born }
 }
 
 pub fn Draft.home_with_head_aged(edit self, youngest: Int, oldest: Int) -> Home {

@@ -4,17 +4,27 @@ import ../rules/census { Census }
 import ../rules/forms { Role }
 import ./draft { Draft, Home }
 import ./gazetteer { Door }
+import ./slips
+import ./stories
 
 pub const first_seed = 2026
 
 pub fn returns(seed: Int) -> Census {
   var draft = Draft { rng: random.new(seed) }
-  houses = house_doors()
-  for door in houses { add_family(edit draft, door) }
+  for door in house_doors() { add_family(edit draft, door) }
   for door in gazetteer.halls { add_residents(edit draft, door, :student, 45, (18, 24)) }
   for door in gazetteer.boats { add_residents(edit draft, door, :crew, 3, (20, 58)) }
   for door in gazetteer.care_homes { add_residents(edit draft, door, :patient, 24, (78, 98)) }
   for door in gazetteer.bunkhouses { add_residents(edit draft, door, :lodger, 9, (22, 55)) }
+
+  // Not every date in a margin hides a double.
+  for _ in 0..3 {
+    at = draft.rng.below(draft.rows.size)
+    draft.rows[at].0 = slips.in_the_margin(draft.rows[at].0)
+  }
+
+  stories.add_all(edit draft)
+  for edit row in draft.rows { slips.misfile_kelp_green(edit row.0) }
 
   // The forms are handed in a household at a time.
   var order = Map<Text, Int>()
