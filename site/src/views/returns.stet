@@ -1,0 +1,93 @@
+// The table of returns, with its filters above and its totals below.
+import extra/data_table
+import extra/data_table/grid
+import ../rules/rows { Row }
+import ../rules/tally { Tally }
+import ../state/columns { Grouping }
+import ../state/sheet
+import ../state/work
+
+const filtered_fields = ["status", "form.district", "form.enumerator", "form.role", "form.visit"]
+
+pub view Returns() {
+  <section class="returns" aria-label="Returns">
+    <Filters/>
+    <div class="tools"><GroupBy/></div>
+    <grid.Grid
+      table={sheet.table}
+      cursor={sheet.cursor}
+      label="Census returns"
+      cell={Cell}
+      class="pin-first"
+    >
+      view subtotal(group, field) {
+        if field == "status" { <Figures figures={work.tally_of(group.positions)}/> }
+      }
+    </grid.Grid>
+    <Totals/>
+  </section>
+}
+
+view Filters() {
+  <div class="tools">
+    <data_table.Search table={sheet.table}/>
+    for field in filtered_fields { <data_table.Filter table={sheet.table} field={field}/> }
+    if sheet.is_filtered {
+      <button class="ghost" on.click={sheet.clear_filters()}>"Show all"</button>
+    }
+  </div>
+}
+
+view GroupBy() {
+  <span class="muted" id="group-by">"Group by"</span>
+  <div class="segmented" role="group" aria-labelledby="group-by">
+    for choice in Grouping.all {
+      <button
+        aria-pressed={sheet.grouping == choice}
+        aria-label="Group by {choice.label}"
+        on.click={sheet.group_by(choice)}
+      >
+        {choice.label}
+      </button>
+    }
+  </div>
+}
+
+view Cell(row: Row, field: Text) {
+  match field {
+    "status" => <span class="standing is-{row.status.name}">{row.status.label}</span>
+    else => "{sheet.table.cell_text(row, field)}"
+  }
+}
+
+// The bar has a notch for each person who may not belong, so that groups compare at a glance.
+view Figures(figures: Tally) {
+  <span class="figures">
+    <span><b>{figures.listed.with_commas()}</b>" listed "</span>
+    <span><b>{figures.counted.with_commas()}</b>" counted "</span>
+    if figures.could_fall == 0 {
+      <span class="firm">"can't move"</span>
+    } else {
+      <span class="doubt">"could fall by "<b>{figures.could_fall.with_commas()}</b></span>
+      <i class="notches" style.width="{figures.could_fall * 4}px"></i>
+    }
+  </span>
+}
+
+view Totals() {
+  live shown = work.tally_of(sheet.matching)
+  live population = work.whole_island.counted
+
+  <footer class="totals">
+    <strong>
+      if sheet.is_filtered { "Matching rows " } else { "Whole island " }
+    </strong>
+    <Figures figures={@shown}/>
+    if sheet.is_filtered {
+      elsewhere = @population - @shown.counted
+      <span class="end muted">
+        " {elsewhere.with_commas()} counted in other rows, making {@population.with_commas()}"
+      </span>
+    }
+  </footer>
+}
