@@ -71,3 +71,26 @@ test "a first visit shows the whole island" {
   // The stories make 109 rows look like doubles, and one more pair is alike by chance.
   expect masthead(open_tab("/")) == ["2,942", "0", "2,942", "110"]
 }
+
+test "likely doubles are pulled together, with their differences marked" {
+  tab = open_small_island()
+  tab.click("Group by Likely doubles")
+  expect headings(tab) == [
+    "1. Margaret Flett 2 listed 2 counted could fall by 1",
+    "2. Rory Tait 2 listed 2 counted could fall by 1",
+    "3. John Muir 2 listed 2 counted could fall by 1",
+    "Everyone else 3 listed 3 counted can't move",
+  ]
+  expect tab.texts(css(".data-grid mark"))
+    == ["Margaret", "Peggy", "Tait", "Tayt", "John", "1990", "Jock", "1991"]
+  expect tab.texts(css(".data-grid .differs"))[..5]
+    == ["1 Kirk Wynd", "Kirkton", "Child", "2", "Ada Moar"]
+}
+
+test "folding leaves just the headings" {
+  tab = open_small_island()
+  tab.click("Fold all")
+  expect names(tab) == [] and headings(tab).size == 3
+  tab.click("Unfold")
+  expect names(tab).size == 9
+}

@@ -10,7 +10,16 @@ pub table Status | label: Str {
   resident       | "Resident"
 }
 
-pub data Row { id: Size, status: Status, form: Form }
+// `case` is the heading that the row goes under when doubles are pulled together, and `double` is
+// the row that its differences are marked against.
+pub data Row {
+  id: Size,
+  status: Status,
+  form: Form,
+  case: Text = "Everyone else",
+  double: Size? = none,
+}
+
 pub Row is Fields
 
 pub fn all(census: Census, review: Review) -> List<Row> {
@@ -24,5 +33,21 @@ pub fn all(census: Census, review: Review) -> List<Row> {
     rows[pair.b].status = :undecided
   }
 
+  for pair in review.pairs + review.undecided {
+    rows[pair.a].double = pair.b
+    rows[pair.b].double = pair.a
+  }
+
+  name_cases(edit rows, review)
   rows
+}
+
+// A case is named after its first row, and has a number because two may share a name.
+fn name_cases(edit rows: List<Row>, review: Review) {
+  var titles = Map<Size, Text>()
+  for edit row in rows {
+    if row.double is none { continue }
+    title = "{titles.size + 1}. {row.form.name}"
+    row.case = titles.get_or_insert(review.cases.leaders[row.id], title)
+  }
 }

@@ -4,11 +4,12 @@ import ../island/gazetteer
 import ../rules/forms { District, Role, Sex, Visit }
 import ../rules/rows { Status }
 
-pub table Grouping | label: Str   | field: Str {
-  district         | "District"   | "form.district"
-  household        | "Household"  | "form.household"
-  enumerator       | "Enumerator" | "form.enumerator"
-  nothing          | "None"       | ""
+pub table Grouping | label: Str       | field: Str {
+  district         | "District"       | "form.district"
+  household        | "Household"      | "form.household"
+  enumerator       | "Enumerator"     | "form.enumerator"
+  doubles          | "Likely doubles" | "case"
+  nothing          | "None"           | ""
 }
 
 fn option(value: Str, label: Str) -> FilterOption { FilterOption { value, label } }
@@ -25,7 +26,7 @@ const sexes = Sex.all.map(each => option(each.name, each.label))
 const statuses = Status.all.map(each => option(each.name, each.label))
 
 pub const all: List<Column> = [
-  column("form.name", "Name", width: 176),
+  column("form.name", "Name", width: 196),
   // A heading's figures start under the first numeric column, so this one is called numeric.
   column("status", "Status", options: statuses, width: 92, numeric: true),
   column("form.born", "Born", width: 92),
@@ -38,4 +39,5 @@ pub const all: List<Column> = [
   column("form.enumerator", "Enumerator", options: enumerators, width: 120),
   column("form.visit", "Visit", options: visits, width: 84),
   column("form.note", "Note", width: 230),
+  column("case", "Case", hidden: true, searchable: false),
 ]

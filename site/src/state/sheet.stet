@@ -25,3 +25,12 @@ pub live is_filtered = @table.shown_query.is_filtered()
 pub fn clear_filters() { @table.show(@table.shown_query.unfiltered()) }
 
 pub fn group_by(chosen: Grouping) { @grouping = chosen }
+
+pub live is_all_folded =
+  not @cursor.groups.is_empty() and @cursor.groups.all(group => group.is_folded)
+
+// With every group folded, the headings read as a summary of the island.
+pub fn toggle_folds() {
+  should_fold = not @is_all_folded
+  for group in copy @cursor.groups { @cursor.set_folded(group, should_fold) }
+}

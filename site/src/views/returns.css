@@ -1,5 +1,5 @@
 .returns {
-  --name-width: 176px;
+  --name-width: 196px;
   position: relative;
   display: flex;
   flex-direction: column;
@@ -48,6 +48,7 @@
 
 .is-resident { color: var(--muted-foreground) }
 .is-undecided { color: var(--warning); font-weight: 600 }
+.differs { text-decoration: underline dotted var(--warning-mark); text-underline-offset: 3px }
 
 .figures {
   display: flex;

@@ -6,6 +6,7 @@ import ../rules/tally { Tally }
 import ../state/columns { Grouping }
 import ../state/sheet
 import ../state/work
+import ./marked { Marked }
 
 const filtered_fields = ["status", "form.district", "form.enumerator", "form.role", "form.visit"]
 
@@ -51,12 +52,31 @@ view GroupBy() {
       </button>
     }
   </div>
+  <button class="ghost" disabled={sheet.cursor.groups.is_empty()} on.click={sheet.toggle_folds()}>
+    if sheet.is_all_folded { "Unfold" } else { "Fold all" }
+  </button>
 }
 
 view Cell(row: Row, field: Text) {
   match field {
     "status" => <span class="standing is-{row.status.name}">{row.status.label}</span>
-    else => "{sheet.table.cell_text(row, field)}"
+    else => if sheet.grouping == :doubles and row.double is some(double) {
+      <ComparedCell row={row} double={double} field={field}/>
+    } else {
+      "{sheet.table.cell_text(row, field)}"
+    }
+  }
+}
+
+// Two addresses are bound to differ, so those cells are marked more quietly than who a person is.
+view ComparedCell(row: Row, double: Size, field: Text) {
+  text = sheet.table.cell_text(row, field)
+  other = sheet.table.cell_text(sheet.all_rows[double], field)
+
+  if field is "form.name" | "form.born" | "form.sex" {
+    <Marked text={text} against={other}/>
+  } else {
+    <span class.differs={text != other}>{text}</span>
   }
 }
 
