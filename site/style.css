@@ -9,15 +9,6 @@
   --font-heading: "Iowan Old Style", "Palatino Linotype", Georgia, "DejaVu Serif", serif;
   --deep-sea: #12343d;
   --amber: #f2b446;
-  --highlighter: light-dark(#ffdf8a, #6f5210);
-}
-
-mark {
-  padding: 0;
-  border-radius: 2px;
-  background: var(--highlighter);
-  box-shadow: 0 0 0 1px var(--highlighter);
-  color: var(--foreground);
 }
 
 .app {
@@ -25,4 +16,24 @@ mark {
   grid-template: auto minmax(0, 1fr) / minmax(0, 1fr);
   height: 100dvh;
   font-variant-numeric: tabular-nums;
+}
+
+.sidebar {
+  display: flex;
+  flex-direction: column;
+  height: 100%;
+  overflow-y: auto;
+  background: var(--sidebar);
+}
+
+/* The A or B that ties a form on the card to its row in the table. */
+.letter {
+  display: inline-block;
+  width: 16px;
+  border-radius: 50%;
+  background: var(--primary);
+  color: var(--primary-foreground);
+  font: 700 10px / 16px var(--font-sans);
+  text-align: center;
+  vertical-align: 1px;
 }

@@ -1,9 +1,26 @@
+import extra/panes { Pane, Panes }
 import ./views/masthead { Masthead }
+import ./views/pair_card { PairCard }
 import ./views/returns { Returns }
+
+const layout = [
+  Pane { label: "Table", least: 420 },
+  Pane { label: "Pair and map", size: 420, least: 340 },
+]
 
 view Page() {
   <div class="app">
     <Masthead/>
-    <main><Returns/></main>
+    <main>
+      <Panes panes={layout}>
+        view pane(index) {
+          if index == 0 { <Returns/> } else { <Sidebar/> }
+        }
+      </Panes>
+    </main>
   </div>
+}
+
+view Sidebar() {
+  <aside class="sidebar"><PairCard/></aside>
 }

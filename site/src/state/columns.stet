@@ -28,7 +28,7 @@ const statuses = Status.all.map(each => option(each.name, each.label))
 pub const all: List<Column> = [
   column("form.name", "Name", width: 196),
   // A heading's figures start under the first numeric column, so this one is called numeric.
-  column("status", "Status", options: statuses, width: 92, numeric: true),
+  column("status", "Status", options: statuses, width: 106, numeric: true),
   column("form.born", "Born", width: 92),
   column("form.sex", "Sex", options: sexes, width: 52),
   column("form.household", "Household", width: 136),

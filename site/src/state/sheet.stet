@@ -1,6 +1,7 @@
 // How the table is sorted, filtered and grouped, and where its cursor is. It's given every row in
 // order, so a row's position in the table's records is also its id.
 import extra/data_table
+import extra/data_table/cells { Cell }
 import extra/data_table/grid
 import ../rules/rows
 import ./columns { Grouping }
@@ -33,4 +34,37 @@ pub live is_all_folded =
 pub fn toggle_folds() {
   should_fold = not @is_all_folded
   for group in copy @cursor.groups { @cursor.set_folded(group, should_fold) }
+}
+
+pub fn cell_text(row: Size, field: Str) -> Text { @table.cell_text(@all_rows[row], field) }
+
+// The matching rows from top to bottom, as they'd be with every group unfolded.
+pub live row_order = if @grouping == :nothing {
+  @matching
+} else {
+  @cursor.groups.flat_map(group => group.positions)
+}
+
+pub live cursor_row = row_at_cursor()
+
+fn row_at_cursor() -> Size? {
+  cell = try @cursor.cell
+  match try @cursor.lines.get(cell.line) {
+    :row(row) => row
+    :heading(group) if @grouping == :doubles => @cursor.groups[group].positions.first()
+    :heading(_) => none
+  }
+}
+
+pub fn go_to_row(row: Size) {
+  if @cursor.groups.first_where(group => group.positions.has(row)) is some(group) {
+    @cursor.set_folded(group, false)
+  }
+
+  line = @cursor.lines.find(:row(row)) else return
+  column = @cursor.cell?.column else 0
+
+  // Going a little past the row first brings those below it into view, where its double may be.
+  @cursor.go_to(Cell { line: min(line + 4, @cursor.lines.size - 1), column })
+  @cursor.go_to(Cell { line, column })
 }

@@ -2,6 +2,8 @@
 import storage
 import ../island/island
 import ../rules/census { Census }
+import ../rules/changes { Change }
+import ../rules/people { Pair, Verdict }
 import ../rules/desk { Desk }
 import ../rules/forms { Form }
 import ../rules/matching
@@ -41,5 +43,15 @@ pub fn undo() {
 
 pub fn redo() {
   @desk.redo()
+  save()
+}
+
+pub fn decide(verdicts: [(Pair, Verdict)]) {
+  @desk.decide(verdicts)
+  save()
+}
+
+pub fn edit_all(rows: [Size], change: Change) {
+  @desk.edit_all(rows, change)
   save()
 }

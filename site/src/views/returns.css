@@ -48,7 +48,7 @@
 
 .is-resident { color: var(--muted-foreground) }
 .is-undecided { color: var(--warning); font-weight: 600 }
-.differs { text-decoration: underline dotted var(--warning-mark); text-underline-offset: 3px }
+.standing { margin-right: 5px }
 
 .figures {
   display: flex;

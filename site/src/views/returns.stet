@@ -1,6 +1,8 @@
 // The table of returns, with its filters above and its totals below.
 import extra/data_table
 import extra/data_table/grid
+import ../rules/people { Side }
+import ../state/bench
 import ../rules/rows { Row }
 import ../rules/tally { Tally }
 import ../state/columns { Grouping }
@@ -59,24 +61,19 @@ view GroupBy() {
 
 view Cell(row: Row, field: Text) {
   match field {
-    "status" => <span class="standing is-{row.status.name}">{row.status.label}</span>
+    "status" => <Standing row={row}/>
     else => if sheet.grouping == :doubles and row.double is some(double) {
-      <ComparedCell row={row} double={double} field={field}/>
+      <Marked field={field} row={row.id} against={double}/>
     } else {
       "{sheet.table.cell_text(row, field)}"
     }
   }
 }
 
-// Two addresses are bound to differ, so those cells are marked more quietly than who a person is.
-view ComparedCell(row: Row, double: Size, field: Text) {
-  text = sheet.table.cell_text(row, field)
-  other = sheet.table.cell_text(sheet.all_rows[double], field)
-
-  if field is "form.name" | "form.born" | "form.sex" {
-    <Marked text={text} against={other}/>
-  } else {
-    <span class.differs={text != other}>{text}</span>
+view Standing(row: Row) {
+  <span class="standing is-{row.status.name}">{row.status.label}</span>
+  for side in Side.all {
+    if bench.pair?.row(side) == row.id { <span class="letter">{side.letter}</span> }
   }
 }
 

@@ -1,0 +1,53 @@
+// The pair that's laid out beside the table, and what the supervisor does with it.
+import ../rules/people { Pair, Verdict }
+import ../rules/queue { Direction }
+import ./sheet
+import ./work
+
+var held: Pair? = none
+
+// The row that the cursor was on when the bench last took notice of it.
+var followed: Size? = none
+
+pub live pair: Pair? = match @held {
+  some(kept) if kept.b < work.forms.size => work.people.restate(kept)
+  else => work.review.undecided.first()
+}
+
+// The undecided pairs that have a row in the table, in the order that they come there.
+pub live waiting = queue.Queue(work.review.undecided, sheet.row_order)
+
+task follow_cursor {
+  restart on sheet.cursor_row
+
+  if sheet.cursor_row == @followed { return }
+  @followed = sheet.cursor_row
+  row = sheet.cursor_row else return
+  if @pair?.has(row) else false { return }
+  if work.review.pair_of(row) is some(found) { @held = found }
+}
+
+// A change can filter the pair's rows out, which puts the cursor on a third. The bench stays where
+// it is, so that a second click can't settle a pair that hasn't been looked at.
+fn stay_on(kept: Pair) {
+  @held = kept
+  @followed = sheet.cursor_row
+}
+
+pub fn decide(verdict: Verdict) {
+  shown = @pair else return
+  work.decide([(shown, verdict)])
+  stay_on(shown)
+}
+
+pub fn send_back() {
+  shown = @pair else return
+  work.edit_all([shown.a, shown.b], :visit(:sent_back))
+  stay_on(shown)
+}
+
+pub fn step(direction: Direction) {
+  stop = @waiting.step(direction, @pair, sheet.cursor_row) else return
+  sheet.go_to_row(stop.row)
+  stay_on(stop.pair)
+}

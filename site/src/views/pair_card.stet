@@ -1,0 +1,165 @@
+// Two forms side by side, with what the rules make of them and the buttons that settle them.
+import icons { Icon }
+import ../rules/matching
+import ../rules/people { Pair, Side, Verdict }
+import ../rules/residence
+import ../state/bench
+import ../state/sheet
+import ../state/work
+import ./marked { Marked }
+
+const compared_fields = [
+  "form.name", "form.born", "form.district", "form.role", "form.nights", "form.was_here",
+  "form.note",
+]
+
+pub view PairCard() {
+  live waiting = bench.waiting.stops.size
+
+  <section class="pair-card" aria-label="Pair">
+    <header>
+      <h2>
+        {@waiting.with_noun("undecided pair", "undecided pairs")}
+        if sheet.is_filtered { <small>" in this filter"</small> }
+      </h2>
+      <button
+        class="icon small"
+        aria-label="Previous pair"
+        disabled={@waiting == 0}
+        on.click={bench.step(:previous)}
+      >
+        <Icon name={icons.chevron_left}/>
+      </button>
+      <button
+        class="small"
+        aria-label="Next pair"
+        disabled={@waiting == 0}
+        on.click={bench.step(:next)}
+      >
+        "Next"
+      </button>
+    </header>
+    if bench.pair is some(pair) {
+      <Comparison pair={pair}/>
+      <Clues pair={pair}/>
+      <Ruling pair={pair}/>
+      <Choices pair={pair}/>
+      if residence.is_revisited(work.census, pair) {
+        <div class="doorsteps"><Doorsteps pair={pair}/></div>
+      }
+    }
+  </section>
+}
+
+view Comparison(pair: Pair) {
+  <div class="forms">
+    <FormCard side={:a} row={pair.a} other={pair.b}/>
+    <FormCard side={:b} row={pair.b} other={pair.a}/>
+  </div>
+}
+
+view FormCard(side: Side, row: Size, other: Size) {
+  <article class="form side-{side.name}" class.faded={not work.people.counts(row)}>
+    <h3><span class="letter">{side.letter}</span>" {work.forms[row].household}"</h3>
+    <dl>
+      for field in compared_fields {
+        text = sheet.cell_text(row, field)
+        <dt>{sheet.table.column_for(field)?.label else ""}</dt>
+        <dd>
+          if text.is_empty() {
+            <span class="muted">"—"</span>
+          } else {
+            <Marked field={field} row={row} against={other}/>
+          }
+        </dd>
+      }
+    </dl>
+  </article>
+}
+
+view Clues(pair: Pair) {
+  <ul class="clues" aria-label="Clues">
+    for clue in matching.clues(work.forms[pair.a], work.forms[pair.b]) {
+      <li class="badge" class.danger={clue.points <= 0}>{clue.text}</li>
+    }
+  </ul>
+}
+
+view Ruling(pair: Pair) {
+  live verdict = work.people.verdict(pair)
+
+  <div class="ruling" class.settled={@verdict != :undecided}>
+    <p role="status">
+      match @verdict {
+        :undecided => <Advice pair={pair}/>
+        :counts_at(side) => {
+          <strong>"Counted at {work.forms[pair.row(side)].household}. "</strong>
+          "The other row stays, as a visitor."
+        }
+        :two_people => {
+          <strong>"Settled as two people. "</strong>
+          "They both count."
+        }
+      }
+    </p>
+    if @verdict != :undecided {
+      <button class="link" on.click={bench.decide(:undecided)}>"Reopen"</button>
+    }
+  </div>
+}
+
+view Advice(pair: Pair) {
+  live advice = residence.advise(work.census, pair)
+
+  <strong>
+    match @advice.verdict {
+      :undecided => "Worth a second visit. "
+      :counts_at(side) => "This points to {side.letter}. "
+      :two_people => "This points to two people. "
+    }
+  </strong>
+  {@advice.reason.text}
+}
+
+view Choices(pair: Pair) {
+  <div class="choices">
+    <Choice pair={pair} verdict={:counts_at(:a)} label="Counts at A"/>
+    <Choice pair={pair} verdict={:counts_at(:b)} label="Counts at B"/>
+    <Choice pair={pair} verdict={:two_people} label="Two people"/>
+    <button
+      aria-label="Send back"
+      disabled={residence.is_revisited(work.census, pair)}
+      on.click={bench.send_back()}
+    >
+      "Send back"
+    </button>
+  </div>
+}
+
+view Choice(pair: Pair, verdict: Verdict, label: Str) {
+  live current = work.people.verdict(pair)
+  live is_advised =
+    @current == :undecided and residence.advise(work.census, pair).verdict == verdict
+
+  <button
+    class.primary={@is_advised}
+    aria-label={label}
+    aria-pressed={@current == verdict}
+    on.click={bench.decide(verdict)}
+  >
+    {label}
+  </button>
+}
+
+view Doorsteps(pair: Pair) {
+  for side in Side.all {
+    row = pair.row(side)
+    said = work.census.truths[row].doorstep
+    <blockquote>
+      <q>
+        if said.is_empty() { "They live here, and have no other bed." } else { {said} }
+      </q>
+      <cite>" Told to {work.forms[row].enumerator} at {side.letter}"</cite>
+    </blockquote>
+  }
+}

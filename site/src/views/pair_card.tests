@@ -1,0 +1,68 @@
+import test_tabs { BrowserTab, css }
+import ../small_island { cell, headings, masthead, names, open_small_island }
+
+with test_tabs
+
+fn doors(tab: BrowserTab) -> List<Text> { tab.texts(css(".pair-card h3")) }
+
+fn ruling(tab: BrowserTab) -> Text { tab.texts(css(".ruling p")).join("") }
+
+test "the student counts at the hall, and stays at home as a visitor" {
+  tab = open_small_island()
+  expect tab.texts(css(".side-b dd"))
+    == ["Peggy Flett", "2006-03-11", "Lanthorn", "Student", "5", "Yes", "—"]
+  expect tab.texts(css(".clues li")) == ["Pet name", "Same surname", "Same birthday"]
+  expect ruling(tab) == "This points to B. A student counts at their term-time address."
+
+  tab.click("Counts at B")
+  expect ruling(tab) == "Counted at Skua Hall. The other row stays, as a visitor."
+  expect names(tab, having: ".is-visitor") == ["Margaret Flett"]
+  expect masthead(tab) == ["9", "1", "8", "2"]
+  expect headings(tab) == [
+    "Kirkton 5 listed 4 counted could fall by 2",
+    "Lanthorn 2 listed 2 counted can't move",
+    "Quayside 2 listed 2 counted could fall by 1",
+  ]
+}
+
+test "a verdict can be changed, reopened and undone" {
+  tab = open_small_island()
+  tab.click("Counts at B")
+  tab.click("Counts at A")
+  expect names(tab, having: ".is-visitor") == ["Peggy Flett"]
+  tab.click("Two people")
+  expect masthead(tab) == ["9", "0", "9", "2"]
+  tab.click("Reopen")
+  expect masthead(tab) == ["9", "0", "9", "3"]
+  tab.click("Undo")
+  expect ruling(tab) == "Settled as two people. They both count."
+}
+
+test "the card follows the cursor, and a second visit tells the cousins apart" {
+  tab = open_small_island()
+  tab.click(cell("Jock Muir"))
+  expect doors(tab) == ["A 2 Market Street", "B 3 Pier Road"]
+  expect ruling(tab).starts_with("Worth a second visit.") and tab.count(css("blockquote")) == 0
+  tab.click("Send back")
+  expect ruling(tab).starts_with("This points to two people.") and tab.count(css("blockquote")) == 2
+  expect tab.count(cell("Sent back")) == 2
+}
+
+test "Next unfolds a group to reach its pair" {
+  tab = open_small_island()
+  tab.click("Fold all")
+  tab.click("Next pair")
+  expect doors(tab) == ["A 1 Kirk Wynd", "B 2 Market Street"]
+  expect tab.texts(css("td.is-current")) == ["Rory Tait"]
+}
+
+test "a second click doesn't settle the next pair when the first is filtered away" {
+  tab = open_small_island()
+  tab.type("Search", "undecided")
+  tab.click(cell("Margaret Flett"))
+  tab.click("Counts at B")
+  tab.click("Counts at B")
+  expect masthead(tab) == ["9", "1", "8", "2"]
+  tab.click("Next pair")
+  expect doors(tab) == ["A 1 Kirk Wynd", "B 2 Market Street"]
+}
