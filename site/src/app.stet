@@ -1,4 +1,8 @@
 import extra/panes { Pane, Panes }
+import widgets/toasts
+import widgets/tooltips
+import ./state/dialogs
+import ./views/bulk_edit { BulkEdit }
 import ./views/masthead { Masthead }
 import ./views/pair_card { PairCard }
 import ./views/returns { Returns }
@@ -18,6 +22,9 @@ view Page() {
         }
       </Panes>
     </main>
+    if dialogs.current == :bulk_edit { <BulkEdit on.close={dialogs.close()}/> }
+    <toasts.ToastList/>
+    <tooltips.Tooltips/>
   </div>
 }
 

@@ -63,3 +63,9 @@ pub fn totals(tab: BrowserTab) -> Text { tab.texts(css(".totals")).join("") }
 pub fn names(tab: BrowserTab, having: Str = ".standing") -> List<Text> {
   tab.texts(css(".data-grid tr:has({having}) td:first-child"))
 }
+
+pub fn filter_by(tab: BrowserTab, column: Str, value: Str) {
+  tab.click("Filter by {column}")
+  tab.click(css("label", showing: value))
+  tab.press("escape")
+}

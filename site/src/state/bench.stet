@@ -1,4 +1,6 @@
 // The pair that's laid out beside the table, and what the supervisor does with it.
+import widgets/toasts
+import ../rules/residence
 import ../rules/people { Pair, Verdict }
 import ../rules/queue { Direction }
 import ./sheet
@@ -50,4 +52,17 @@ pub fn step(direction: Direction) {
   stop = @waiting.step(direction, @pair, sheet.cursor_row) else return
   sheet.go_to_row(stop.row)
   stay_on(stop.pair)
+}
+
+pub live clear_cases =
+  residence.clear_cases(work.forms, work.review.undecided, Set.of(sheet.matching))
+
+pub fn settle_clear_cases() {
+  count = @clear_cases.size
+  if count == 0 { return }
+  work.decide(@clear_cases)
+  @held = none
+  toasts.show(
+    "Settled {count.with_noun("pair", "pairs")} by the residence rules. One Undo takes it back."
+  )
 }

@@ -7,17 +7,6 @@
   padding-top: 10px;
 }
 
-.tools {
-  display: flex;
-  flex: none;
-  flex-wrap: wrap;
-  align-items: center;
-  gap: 6px;
-  padding: 0 12px 8px;
-  font-size: 13px;
-  white-space: nowrap;
-}
-
 /* These rules make the data table compact, and let it fill the height that's left. */
 .returns :global(.data-grid) { flex: 1; min-height: 0; border-top: 1px solid var(--border) }
 .returns :global(.data-grid :is(td, th)) { font-size: 13px; text-align: start; vertical-align: middle }

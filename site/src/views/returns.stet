@@ -1,21 +1,17 @@
 // The table of returns, with its filters above and its totals below.
-import extra/data_table
 import extra/data_table/grid
 import ../rules/people { Side }
 import ../state/bench
 import ../rules/rows { Row }
 import ../rules/tally { Tally }
-import ../state/columns { Grouping }
 import ../state/sheet
 import ../state/work
 import ./marked { Marked }
-
-const filtered_fields = ["status", "form.district", "form.enumerator", "form.role", "form.visit"]
+import ./toolbar { Toolbar }
 
 pub view Returns() {
   <section class="returns" aria-label="Returns">
-    <Filters/>
-    <div class="tools"><GroupBy/></div>
+    <Toolbar/>
     <grid.Grid
       table={sheet.table}
       cursor={sheet.cursor}
@@ -29,34 +25,6 @@ pub view Returns() {
     </grid.Grid>
     <Totals/>
   </section>
-}
-
-view Filters() {
-  <div class="tools">
-    <data_table.Search table={sheet.table}/>
-    for field in filtered_fields { <data_table.Filter table={sheet.table} field={field}/> }
-    if sheet.is_filtered {
-      <button class="ghost" on.click={sheet.clear_filters()}>"Show all"</button>
-    }
-  </div>
-}
-
-view GroupBy() {
-  <span class="muted" id="group-by">"Group by"</span>
-  <div class="segmented" role="group" aria-labelledby="group-by">
-    for choice in Grouping.all {
-      <button
-        aria-pressed={sheet.grouping == choice}
-        aria-label="Group by {choice.label}"
-        on.click={sheet.group_by(choice)}
-      >
-        {choice.label}
-      </button>
-    }
-  </div>
-  <button class="ghost" disabled={sheet.cursor.groups.is_empty()} on.click={sheet.toggle_folds()}>
-    if sheet.is_all_folded { "Unfold" } else { "Fold all" }
-  </button>
 }
 
 view Cell(row: Row, field: Text) {

@@ -1,0 +1,9 @@
+// Which dialog is open, if any.
+
+pub type Kind = | bulk_edit
+
+pub var current: Kind? = none
+
+pub fn open(kind: Kind) { @current = kind }
+
+pub fn close() { @current = none }

@@ -1,0 +1,70 @@
+import test_tabs { css }
+import ../small_island { cell, filter_by, headings, masthead, names, open_small_island }
+
+with test_tabs
+
+test "a bulk edit reaches just the matching rows, sorted or folded, and one undo restores them" {
+  tab = open_small_island()
+  before = tab.stored(:local, "census")
+  tab.click("Born")
+  filter_by(tab, "Enumerator", "Ben Learmonth")
+  tab.type("Search", "muir")
+  tab.click("Fold all")
+  tab.click("Edit 2 rows")
+  tab.type("Column", "District")
+  tab.type("New value", "Westing")
+  tab.click("Change 2 rows")
+  tab.click("Show all")
+  expect headings(tab) == [
+    "Kirkton 4 listed 4 counted could fall by 2",
+    "Lanthorn 2 listed 2 counted could fall by 1",
+    "Quayside 1 listed 1 counted can't move",
+    "Westing 2 listed 2 counted could fall by 1",
+  ]
+  tab.click("Undo")
+  expect tab.stored(:local, "census") == before and tab.is_disabled("Undo")
+}
+
+test "a bad value can't be applied, and a half-filled dialog changes nothing" {
+  tab = open_small_island()
+  tab.click("Edit 9 rows")
+  expect tab.is_visible("There's no filter, so this reaches every row on the island.")
+  tab.type("Column", "Nights")
+  tab.type("New value", "8")
+  tab.press("enter")
+  expect tab.is_disabled("Change 0 rows")
+  tab.type("New value", "7")
+  expect tab.is_enabled("Change 6 rows")
+  tab.press("escape")
+  expect tab.is_disabled("Undo") and tab.count(cell("7")) == 3
+}
+
+test "with no matching rows, there's nothing to edit" {
+  tab = open_small_island()
+  tab.type("Search", "nobody")
+  expect tab.is_disabled("Edit 0 rows") and tab.is_disabled("Next pair")
+}
+
+test "settling the clear pairs leaves the doubtful ones, and any with a hidden row" {
+  tab = open_small_island()
+  filter_by(tab, "District", "Lanthorn")
+  expect tab.is_disabled("Settle 0 clear pairs")
+  tab.click("Show all")
+  tab.click("Settle 1 clear pair")
+  expect names(tab, having: ".is-visitor") == ["Margaret Flett"]
+  tab.click("Undo")
+  expect masthead(tab) == ["9", "0", "9", "3"]
+}
+
+test "a paste over a block skips the rows that the filter hides" {
+  tab = open_small_island()
+  tab.type("Search", "flett")
+  tab.click(cell("7"))
+  tab.press("ctrl+shift+down")
+  tab.paste(css("[role=grid]"), "6")
+  tab.click("Show all")
+  expect tab.texts(css("tr:has(.standing) td:nth-child(8)"))
+    == ["6", "6", "4", "5", "7", "6", "5", "7", "2"]
+  tab.click("Undo")
+  expect tab.count(cell("6")) == 0
+}

@@ -1,0 +1,10 @@
+.tools {
+  display: flex;
+  flex: none;
+  flex-wrap: wrap;
+  align-items: center;
+  gap: 6px;
+  padding: 0 12px 8px;
+  font-size: 13px;
+  white-space: nowrap;
+}

@@ -1,0 +1,56 @@
+// What's above the table: its filters, its grouping, and the buttons that act on many rows.
+import icons { Icon }
+import extra/data_table
+import ../state/bench
+import ../state/columns { Grouping }
+import ../state/dialogs
+import ../state/sheet
+
+const filtered_fields = ["status", "form.district", "form.enumerator", "form.role", "form.visit"]
+
+pub view Toolbar() {
+  <Filters/>
+  <div class="tools"><GroupBy/><BulkButtons/></div>
+}
+
+view Filters() {
+  <div class="tools">
+    <data_table.Search table={sheet.table}/>
+    for field in filtered_fields { <data_table.Filter table={sheet.table} field={field}/> }
+    if sheet.is_filtered {
+      <button class="ghost" on.click={sheet.clear_filters()}>"Show all"</button>
+    }
+  </div>
+}
+
+view GroupBy() {
+  <span class="muted" id="group-by">"Group by"</span>
+  <div class="segmented" role="group" aria-labelledby="group-by">
+    for choice in Grouping.all {
+      <button
+        aria-pressed={sheet.grouping == choice}
+        aria-label="Group by {choice.label}"
+        on.click={sheet.group_by(choice)}
+      >
+        {choice.label}
+      </button>
+    }
+  </div>
+  <button class="ghost" disabled={sheet.cursor.groups.is_empty()} on.click={sheet.toggle_folds()}>
+    if sheet.is_all_folded { "Unfold" } else { "Fold all" }
+  </button>
+}
+
+view BulkButtons() {
+  <button class="end" disabled={sheet.matching.is_empty()} on.click={dialogs.open(:bulk_edit)}>
+    <Icon name={icons.pencil}/>"Edit {sheet.matching.size.with_noun("row", "rows")}"
+  </button>
+  <button
+    disabled={bench.clear_cases.is_empty()}
+    data-tip="Strong matches that the residence rules decide, with both rows in the filter"
+    on.click={bench.settle_clear_cases()}
+  >
+    <Icon name={icons.check_check}/>
+    "Settle {bench.clear_cases.size.with_noun("clear pair", "clear pairs")}"
+  </button>
+}
