@@ -1,6 +1,11 @@
 import extra/panes { Pane, Panes }
+import widgets/shortcuts
 import widgets/toasts
 import widgets/tooltips
+import ./state/commands
+import ./state/keyboard
+import ./state/sheet
+import ./views/help { Help }
 import ./state/dialogs
 import ./views/bulk_edit { BulkEdit }
 import ./views/masthead { Masthead }
@@ -13,6 +18,11 @@ const layout = [
 ]
 
 view Page() {
+  task hear_the_keys {
+    keyboard.listen()
+    sheet.focus()
+  }
+
   <div class="app">
     <Masthead/>
     <main>
@@ -22,7 +32,7 @@ view Page() {
         }
       </Panes>
     </main>
-    if dialogs.current == :bulk_edit { <BulkEdit on.close={dialogs.close()}/> }
+    <OpenDialog/>
     <toasts.ToastList/>
     <tooltips.Tooltips/>
   </div>
@@ -30,4 +40,18 @@ view Page() {
 
 view Sidebar() {
   <aside class="sidebar"><PairCard/></aside>
+}
+
+view OpenDialog() {
+  kind = dialogs.current else return
+
+  match kind {
+    :bulk_edit => <BulkEdit on.close={dialogs.close()}/>
+    :help => <Help on.close={dialogs.close()}/>
+    :palette => <shortcuts.Palette
+      commands={commands.listed}
+      on.run={commands.run(value)}
+      on.close={dialogs.close()}
+    />
+  }
 }

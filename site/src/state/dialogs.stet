@@ -1,6 +1,6 @@
 // Which dialog is open, if any.
 
-pub type Kind = | bulk_edit
+pub type Kind = bulk_edit | palette | help
 
 pub var current: Kind? = none
 

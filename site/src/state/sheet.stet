@@ -27,6 +27,12 @@ pub fn clear_filters() { @table.show(@table.shown_query.unfiltered()) }
 
 pub fn group_by(chosen: Grouping) { @grouping = chosen }
 
+pub fn next_grouping() {
+  @grouping = Grouping.all[(Int(@grouping) + 1) % Grouping.all.size]
+}
+
+pub fn focus() { Window.focus(@cursor.id) }
+
 pub live is_all_folded =
   not @cursor.groups.is_empty() and @cursor.groups.all(group => group.is_folded)
 

@@ -1,5 +1,6 @@
 // The bar along the top, which has the island's population.
 import icons { Icon }
+import ../state/dialogs
 import ../state/work
 
 pub view Masthead() {
@@ -20,6 +21,9 @@ pub view Masthead() {
       </button>
       <button class="ghost" disabled={not work.can_redo} on.click={work.redo()}>
         <Icon name={icons.redo_2}/>"Redo"
+      </button>
+      <button class="ghost" on.click={dialogs.open(:help)}>
+        <Icon name={icons.keyboard}/>"Help"
       </button>
     </div>
   </header>

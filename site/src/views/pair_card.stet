@@ -6,6 +6,8 @@ import ../rules/residence
 import ../state/bench
 import ../state/sheet
 import ../state/work
+import ../state/commands { Command }
+import ./command_button { CommandButton }
 import ./marked { Marked }
 
 const compared_fields = [
@@ -15,6 +17,7 @@ const compared_fields = [
 
 pub view PairCard() {
   live waiting = bench.waiting.stops.size
+  live is_settled = bench.pair is some(pair) and work.people.verdict(pair) != :undecided
 
   <section class="pair-card" aria-label="Pair">
     <header>
@@ -30,14 +33,12 @@ pub view PairCard() {
       >
         <Icon name={icons.chevron_left}/>
       </button>
-      <button
+      <CommandButton
+        does={:next_pair}
         class="small"
-        aria-label="Next pair"
+        class.primary={@is_settled}
         disabled={@waiting == 0}
-        on.click={bench.step(:next)}
-      >
-        "Next"
-      </button>
+      />
     </header>
     if bench.pair is some(pair) {
       <Comparison pair={pair}/>
@@ -123,32 +124,19 @@ view Advice(pair: Pair) {
 
 view Choices(pair: Pair) {
   <div class="choices">
-    <Choice pair={pair} verdict={:counts_at(:a)} label="Counts at A"/>
-    <Choice pair={pair} verdict={:counts_at(:b)} label="Counts at B"/>
-    <Choice pair={pair} verdict={:two_people} label="Two people"/>
-    <button
-      aria-label="Send back"
-      disabled={residence.is_revisited(work.census, pair)}
-      on.click={bench.send_back()}
-    >
-      "Send back"
-    </button>
+    <Choice pair={pair} verdict={:counts_at(:a)} does={:counts_at_a}/>
+    <Choice pair={pair} verdict={:counts_at(:b)} does={:counts_at_b}/>
+    <Choice pair={pair} verdict={:two_people} does={:two_people}/>
+    <CommandButton does={:send_back} disabled={residence.is_revisited(work.census, pair)}/>
   </div>
 }
 
-view Choice(pair: Pair, verdict: Verdict, label: Str) {
+view Choice(pair: Pair, verdict: Verdict, does: Command) {
   live current = work.people.verdict(pair)
   live is_advised =
     @current == :undecided and residence.advise(work.census, pair).verdict == verdict
 
-  <button
-    class.primary={@is_advised}
-    aria-label={label}
-    aria-pressed={@current == verdict}
-    on.click={bench.decide(verdict)}
-  >
-    {label}
-  </button>
+  <CommandButton does={does} class.primary={@is_advised} aria-pressed={@current == verdict}/>
 }
 
 view Doorsteps(pair: Pair) {

@@ -1,0 +1,36 @@
+// What the job is, the island's rules, and the keys.
+import widgets/dialog { Dialog }
+import widgets/shortcuts
+import ../state/commands
+
+pub view Help(on.close) {
+  <Dialog class="help" aria-label="Help" on.close={on.close()}>
+    <header class="row">
+      <h2>"Count everyone once"</h2>
+      <button class="end" on.click={on.close()}>"Close"</button>
+    </header>
+    <div class="columns">
+      <div>
+        <p>
+          "Some islanders have two beds, and are on two forms. Both rows count until you pick one, "
+          "so each heading says how far its figure could still fall."
+        </p>
+        <h3>"Where a person counts"</h3>
+        <ol>
+          <li>"Crew count ashore, and not on their boat."</li>
+          <li>"Students count at their term-time address."</li>
+          <li>"Anyone else counts where they sleep most nights of the week."</li>
+          <li>"If that's even, they count where they were on census night."</li>
+        </ol>
+        <p>"When the forms can't settle it, send the enumerator back to ask."</p>
+        <h3>"In the table"</h3>
+        <p>
+          "The arrows move, and Shift selects a block. Type or press Enter to correct a cell, and "
+          "Escape to leave it. Enter on a heading folds it. Click a column's name to sort by it."
+        </p>
+        <p>"A row with no birthday can't be matched, so look in its note for one."</p>
+      </div>
+      <shortcuts.Sheet commands={commands.listed}/>
+    </div>
+  </Dialog>
+}
