@@ -5,6 +5,7 @@ import widgets/tooltips
 import ./state/commands
 import ./state/keyboard
 import ./state/sheet
+import ./views/chart { Chart }
 import ./views/help { Help }
 import ./state/dialogs
 import ./views/bulk_edit { BulkEdit }
@@ -39,7 +40,7 @@ view Page() {
 }
 
 view Sidebar() {
-  <aside class="sidebar"><PairCard/></aside>
+  <aside class="sidebar"><PairCard/><Chart/></aside>
 }
 
 view OpenDialog() {

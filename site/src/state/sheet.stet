@@ -3,6 +3,7 @@
 import extra/data_table
 import extra/data_table/cells { Cell }
 import extra/data_table/grid
+import ../rules/forms { District }
 import ../rules/rows
 import ./columns { Grouping }
 import ./work
@@ -24,6 +25,15 @@ pub live matching = @table.positions
 pub live is_filtered = @table.shown_query.is_filtered()
 
 pub fn clear_filters() { @table.show(@table.shown_query.unfiltered()) }
+
+pub fn is_showing_only(district: District) -> Bool {
+  @table.shown_query.filter_values("form.district") == [district.name]
+}
+
+pub fn toggle_district(district: District) {
+  chosen = if is_showing_only(district) { "" } else { district.name }
+  @table.show(@table.shown_query.with_filter_value("form.district", chosen))
+}
 
 pub fn group_by(chosen: Grouping) { @grouping = chosen }
 

@@ -20,7 +20,8 @@ pub live forms = @census.forms
 pub live people = @census.people
 live suggested = matching.likely_pairs(@forms)
 pub live review = Review(@people, @suggested)
-pub live whole_island = tally_of(List.filled_by(@forms.size, row => row))
+pub live every_row: List<Size> = List.filled_by(@forms.size, row => row)
+pub live whole_island = tally_of(@every_row)
 
 pub live can_undo = @desk.history.can_undo()
 pub live can_redo = @desk.history.can_redo()

@@ -1,0 +1,64 @@
+// The shape of Orrasay, on a chart that's 420 wide and 260 high.
+import random
+import ../rules/forms { District }
+
+pub data Point { x: Int, y: Int }
+
+// Neighbouring districts have corners in common, and so get the same border.
+table corners(district: District) -> List<(Int, Int)> {
+  :fellside  => [(140, 110), (228, 96), (214, 160), (132, 160)]
+  :kirkton   => [(228, 96), (292, 120), (286, 214), (232, 206), (214, 160)]
+  :lanthorn  => [(236, 50), (272, 58), (318, 22), (390, 48), (346, 118), (292, 120), (228, 96)]
+  :norwick   => [(108, 78), (132, 32), (200, 14), (236, 50), (228, 96), (140, 110)]
+  :quayside  => [(346, 118), (396, 158), (362, 212), (322, 188), (286, 214), (292, 120)]
+  :sandgarth => [(232, 206), (196, 244), (124, 234), (104, 186), (132, 160), (214, 160)]
+  :westing   => [(22, 128), (56, 76), (108, 78), (140, 110), (132, 160), (104, 186), (44, 184)]
+}
+
+fn corner(district: District, at: Int) -> Point {
+  all = corners(district)
+  (x, y) = all[at % all.size]
+  Point { x, y }
+}
+
+pub fn middle(district: District) -> Point {
+  all = corners(district)
+  Point { x: all.sum(each => each.0) / all.size, y: all.sum(each => each.1) / all.size }
+}
+
+pub fn outline(district: District) -> List<Point> {
+  var points = List<Point>()
+  for at in 0..corners(district).size {
+    points += ragged(corner(district, at), corner(district, at + 1), 8)
+  }
+
+  points
+}
+
+// The points from `from` up to `to`. A bend depends only on where it is, so the line is the same
+// from either end.
+fn ragged(from: Point, to: Point, roughness: Int) -> List<Point> {
+  if roughness < 2 { return [from] }
+  (x, y) = ((from.x + to.x) / 2, (from.y + to.y) / 2)
+  var rng = random.new(x * 1000 + y)
+  bend = Point {
+    x: x + rng.between(-roughness, roughness),
+    y: y + rng.between(-roughness, roughness),
+  }
+
+  ragged(from, bend, roughness / 2) + ragged(bend, to, roughness / 2)
+}
+
+// Any address has a spot in its district, even one that the supervisor has just typed.
+pub fn spot(district: District, household: Str) -> Point {
+  var seed = 0
+  for byte in household.bytes { seed = (seed * 31 + byte) % 1_000_003 }
+  var rng = random.new(seed)
+  side = rng.below(corners(district).size)
+  edge = corner(district, side).toward(corner(district, side + 1), rng.below(100))
+  middle(district).toward(edge, rng.between(55, 80))
+}
+
+fn Point.toward(self, other: Point, percent: Int) -> Point {
+  Point { x: @x + (other.x - @x) * percent / 100, y: @y + (other.y - @y) * percent / 100 }
+}
