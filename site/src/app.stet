@@ -1,4 +1,5 @@
 import extra/panes { Pane, Panes }
+import widgets/dialog
 import widgets/shortcuts
 import widgets/toasts
 import widgets/tooltips
@@ -6,6 +7,7 @@ import ./state/commands
 import ./state/keyboard
 import ./state/sheet
 import ./views/chart { Chart }
+import ./views/final_check { FinalCheck }
 import ./views/help { Help }
 import ./state/dialogs
 import ./views/bulk_edit { BulkEdit }
@@ -34,6 +36,7 @@ view Page() {
       </Panes>
     </main>
     <OpenDialog/>
+    <dialog.ConfirmDialog/>
     <toasts.ToastList/>
     <tooltips.Tooltips/>
   </div>
@@ -48,6 +51,7 @@ view OpenDialog() {
 
   match kind {
     :bulk_edit => <BulkEdit on.close={dialogs.close()}/>
+    :final_check => <FinalCheck on.close={dialogs.close()}/>
     :help => <Help on.close={dialogs.close()}/>
     :palette => <shortcuts.Palette
       commands={commands.listed}

@@ -8,8 +8,10 @@ import ./work
 
 var held: Pair? = none
 
-// The row that the cursor was on when the bench last took notice of it.
-var followed: Size? = none
+// The pair under the cursor, which a correction can change as well as a move, and what that was
+// when the bench last took notice.
+live pointed_at = if sheet.cursor_row is some(row) { work.review.pair_of(row) } else { none }
+var followed: Pair? = none
 
 pub live pair: Pair? = match @held {
   some(kept) if kept.b < work.forms.size => work.people.restate(kept)
@@ -20,21 +22,20 @@ pub live pair: Pair? = match @held {
 pub live waiting = queue.Queue(work.review.undecided, sheet.row_order)
 
 task follow_cursor {
-  restart on sheet.cursor_row
+  restart on @pointed_at
 
-  if sheet.cursor_row == @followed { return }
-  @followed = sheet.cursor_row
-  row = sheet.cursor_row else return
-  if @pair?.has(row) else false { return }
-  if work.review.pair_of(row) is some(found) { @held = found }
+  if @pointed_at != @followed and @pointed_at is not none { @held = @pointed_at }
+  @followed = @pointed_at
 }
 
 // A change can filter the pair's rows out, which puts the cursor on a third. The bench stays where
 // it is, so that a second click can't settle a pair that hasn't been looked at.
 fn stay_on(kept: Pair) {
   @held = kept
-  @followed = sheet.cursor_row
+  @followed = @pointed_at
 }
+
+pub fn clear() { @held = none }
 
 pub fn decide(verdict: Verdict) {
   shown = @pair else return
@@ -61,7 +62,7 @@ pub fn settle_clear_cases() {
   count = @clear_cases.size
   if count == 0 { return }
   work.decide(@clear_cases)
-  @held = none
+  clear()
   toasts.show(
     "Settled {count.with_noun("pair", "pairs")} by the residence rules. One Undo takes it back."
   )

@@ -1,7 +1,9 @@
 // Everything that has a key. One table feeds the keys, the palette and the help sheet.
+import widgets/dialog
 import widgets/shortcuts
 import ./bench
 import ./dialogs
+import ./download
 import ./sheet
 import ./work
 
@@ -21,6 +23,9 @@ pub table Command | keys: Str     | label: Str {
   fold            | "alt+c"       | "Fold or unfold every group"
   bulk_edit       | "alt+m"       | "Edit the matching rows"
   settle_clear    | ""            | "Settle the clear pairs"
+  check           | ""            | "Check my count"
+  download        | ""            | "Download the matching rows"
+  new_returns     | ""            | "Start on new returns"
   undo            | "mod+z"       | "Undo"
   redo            | "mod+shift+z" | "Redo"
   palette         | "mod+k"       | "Find a command"
@@ -45,9 +50,27 @@ pub fn run(command: Command) {
     :fold => sheet.toggle_folds()
     :bulk_edit => if not sheet.matching.is_empty() { dialogs.open(:bulk_edit) }
     :settle_clear => bench.settle_clear_cases()
+    :check => dialogs.open(:final_check)
+    :download => download.matching_rows()
+    :new_returns => ask_to_start_afresh()
     :undo => work.undo()
     :redo => work.redo()
     :palette => dialogs.open(:palette)
     :help => dialogs.open(:help)
   }
+}
+
+action ask_to_start_afresh() {
+  skip if running
+
+  detail = "New islanders will replace these, along with your corrections and verdicts."
+  if await dialog.confirm("Start on new returns?", detail: detail, accept: "Replace") {
+    start_afresh()
+  }
+}
+
+pub fn start_afresh() {
+  work.replace_returns(Random.below(1_000_000))
+  sheet.clear_filters()
+  bench.clear()
 }

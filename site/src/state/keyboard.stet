@@ -2,7 +2,6 @@
 import browser
 import widgets/shortcuts
 import ./commands
-import ./dialogs
 import ./sheet
 
 var listener = shortcuts.Listener(alt_in_fields: true)
@@ -12,7 +11,9 @@ var listener = shortcuts.Listener(alt_in_fields: true)
 pub fn listen() { document.on_keydown(event => press(event), capture: true) }
 
 fn press(event: KeyboardEvent) {
-  if sheet.cursor.editing is not none or dialogs.current is not none { return }
+  if sheet.cursor.editing is not none or document.query_selector("dialog[open]") is not none {
+    return
+  }
 
   key = KeyEvent {
     key: event.key,

@@ -56,3 +56,8 @@ pub fn edit_all(rows: [Size], change: Change) {
   @desk.edit_all(rows, change)
   save()
 }
+
+pub fn replace_returns(seed: Int) {
+  @desk.move_to(island.returns(seed))
+  save()
+}

@@ -1,5 +1,7 @@
 // The bar along the top, which has the island's population.
 import icons { Icon }
+import widgets/menus
+import ../state/commands { Command }
 import ../state/dialogs
 import ../state/work
 
@@ -25,10 +27,20 @@ pub view Masthead() {
       <button class="ghost" on.click={dialogs.open(:help)}>
         <Icon name={icons.keyboard}/>"Help"
       </button>
+      <More/>
     </div>
   </header>
 }
 
 view Figure(label: Str, number: Int, ...div) {
   <div ...><dt>{label}</dt><dd>{number.with_commas()}</dd></div>
+}
+
+view More() {
+  <menus.Menu class="ghost icon" aria-label="More">
+    view label() { <Icon name={icons.ellipsis}/> }
+    for command in [Command.check, :download, :new_returns] {
+      <menus.MenuItem on.click={commands.run(command)}>{command.label}</menus.MenuItem>
+    }
+  </menus.Menu>
 }

@@ -36,10 +36,16 @@ pub view PairCard() {
       <CommandButton
         does={:next_pair}
         class="small"
-        class.primary={@is_settled}
+        class.primary={@is_settled and @waiting > 0}
         disabled={@waiting == 0}
       />
     </header>
+    if work.review.undecided.is_empty() {
+      <div class="finished">
+        <span>"Every likely pair is settled."</span>
+        <button class="primary" on.click={commands.run(:check)}>"Check my count"</button>
+      </div>
+    }
     if bench.pair is some(pair) {
       <Comparison pair={pair}/>
       <Clues pair={pair}/>
