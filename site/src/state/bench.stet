@@ -1,19 +1,25 @@
 // The pair that's laid out beside the table, and what the supervisor does with it.
 import widgets/toasts
-import ../rules/residence
 import ../rules/people { Pair, Verdict }
 import ../rules/queue { Direction }
+import ../rules/residence
 import ./sheet
 import ./work
 
 var held: Pair? = none
 
+// The row that's being paired by hand, with whichever other row the cursor is on. Undo can bring
+// back other returns, so this and `held` may name rows that have gone.
+var pin: Size? = none
+pub live pinned = if @pin is some(row) and row < work.forms.size { @pin } else { none }
+
 // The pair under the cursor, which a correction can change as well as a move, and what that was
 // when the bench last took notice.
-live pointed_at = if sheet.cursor_row is some(row) { work.review.pair_of(row) } else { none }
+live pointed_at = pair_at_cursor()
 var followed: Pair? = none
 
 pub live pair: Pair? = match @held {
+  _ if @pinned is not none => @pointed_at.map(each => work.people.restate(each))
   some(kept) if kept.b < work.forms.size => work.people.restate(kept)
   else => work.review.undecided.first()
 }
@@ -21,21 +27,40 @@ pub live pair: Pair? = match @held {
 // The undecided pairs that have a row in the table, in the order that they come there.
 pub live waiting = queue.Queue(work.review.undecided, sheet.row_order)
 
+fn pair_at_cursor() -> Pair? {
+  row = try sheet.cursor_row
+  other = @pinned else return work.review.pair_of(row)
+  if other == row { none } else { Pair.between(other, row) }
+}
+
 task follow_cursor {
   restart on @pointed_at
 
-  if @pointed_at != @followed and @pointed_at is not none { @held = @pointed_at }
+  if @pointed_at != @followed { take_from_cursor() }
+}
+
+pub fn take_from_cursor() {
+  if @pointed_at is not none and @pinned is none { @held = @pointed_at }
   @followed = @pointed_at
 }
 
 // A change can filter the pair's rows out, which puts the cursor on a third. The bench stays where
 // it is, so that a second click can't settle a pair that hasn't been looked at.
 fn stay_on(kept: Pair) {
+  @pin = none
   @held = kept
   @followed = @pointed_at
 }
 
-pub fn clear() { @held = none }
+pub fn clear() {
+  @pin = none
+  @held = none
+}
+
+pub fn toggle_pin() {
+  @pin = if @pinned is none { sheet.cursor_row } else { none }
+  sheet.focus()
+}
 
 pub fn decide(verdict: Verdict) {
   shown = @pair else return

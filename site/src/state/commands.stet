@@ -16,6 +16,7 @@ pub table Command | keys: Str     | label: Str {
   two_people      | "alt+x"       | "Two people"
   send_back       | "alt+r"       | "Send back"
   reopen          | "alt+o"       | "Reopen the pair"
+  pair_by_hand    | "alt+w"       | "Pair this row with another"
   search          | "alt+s"       | "Search"
   go_to_table     | "alt+t"       | "Go to the table"
   show_all        | "alt+l"       | "Clear the filters"
@@ -43,6 +44,7 @@ pub fn run(command: Command) {
     :two_people => bench.decide(:two_people)
     :send_back => bench.send_back()
     :reopen => bench.decide(:undecided)
+    :pair_by_hand => bench.toggle_pin()
     :search => Window.focus_match(".returns input[type=search]", 0)
     :go_to_table => sheet.focus()
     :show_all => sheet.clear_filters()

@@ -39,7 +39,7 @@ dd { margin: 0 }
 .clues { display: flex; flex-wrap: wrap; gap: 4px; margin: 0; padding: 0 }
 .clues li { margin: 0; font-size: 11px }
 
-.ruling, .finished {
+.ruling, .notice {
   display: flex;
   align-items: center;
   gap: 8px;
@@ -50,7 +50,7 @@ dd { margin: 0 }
 }
 
 .ruling.settled { background: var(--selected) }
-.finished { justify-content: space-between; background: var(--success-soft); font-weight: 600 }
+.notice { justify-content: space-between; background: var(--success-soft); font-weight: 600 }
 .ruling p { flex: 1; margin: 0 }
 
 blockquote { margin: 0; padding: 0 0 0 10px; border-left: 2px solid var(--primary-text) }

@@ -40,8 +40,13 @@ pub view PairCard() {
         disabled={@waiting == 0}
       />
     </header>
-    if work.review.undecided.is_empty() {
-      <div class="finished">
+    if bench.pinned is some(row) {
+      <div class="notice">
+        <span>"Move to the row that may also be {work.forms[row].name}."</span>
+        <button on.click={bench.toggle_pin()}>"Stop pairing"</button>
+      </div>
+    } else if work.review.undecided.is_empty() {
+      <div class="notice">
         <span>"Every likely pair is settled."</span>
         <button class="primary" on.click={commands.run(:check)}>"Check my count"</button>
       </div>

@@ -66,3 +66,26 @@ test "a second click doesn't settle the next pair when the first is filtered awa
   tab.click("Next pair")
   expect doors(tab) == ["A 1 Kirk Wynd", "B 2 Market Street"]
 }
+
+test "a double that the clues missed can be paired by hand, across a search" {
+  tab = open_small_island()
+  tab.click(cell("Olaf Leask"))
+  tab.click("Pair by hand")
+  expect doors(tab) == []
+  tab.press("alt+a")
+  tab.type("Search", "olav")
+  tab.click(cell("Olav Leask"))
+  expect doors(tab) == ["A Skua Hall", "B 3 Pier Road"] and tab.is_disabled("Undo")
+  tab.click("Counts at A")
+  expect names(tab, having: ".is-visitor") == ["Olav Leask"]
+  expect masthead(tab) == ["9", "1", "8", "3"] and not tab.is_visible("Stop pairing")
+}
+
+test "pairing that's given up leaves the card as it was" {
+  tab = open_small_island()
+  tab.click(cell("Olaf Leask"))
+  tab.press("alt+w")
+  tab.click(cell("Olav Leask"))
+  tab.click("Stop pairing")
+  expect doors(tab) == ["A 1 Kirk Wynd", "B Skua Hall"] and tab.is_disabled("Undo")
+}

@@ -18,6 +18,7 @@ pub view Returns() {
       label="Census returns"
       cell={Cell}
       class="pin-first"
+      on.click={bench.take_from_cursor()}
     >
       view subtotal(group, field) {
         if field == "status" { <Figures figures={work.tally_of(group.positions)}/> }

@@ -20,7 +20,21 @@ view Filters() {
     if sheet.is_filtered {
       <button class="ghost" on.click={sheet.clear_filters()}>"Show all"</button>
     }
+    <PairByHand/>
   </div>
+}
+
+view PairByHand() {
+  <button
+    class="end icon"
+    aria-label="Pair by hand"
+    data-tip="Pair the cursor's row with another, for a double that the clues missed"
+    aria-pressed={bench.pinned is not none}
+    disabled={bench.pinned is none and sheet.cursor_row is none}
+    on.click={bench.toggle_pin()}
+  >
+    <Icon name={icons.link}/>
+  </button>
 }
 
 view GroupBy() {
