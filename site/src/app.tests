@@ -94,3 +94,39 @@ test "folding leaves just the headings" {
   tab.click("Unfold")
   expect names(tab).size == 9
 }
+
+test "two tabs share their work, and a half-typed cell doesn't erase the other's change" {
+  tab = open_small_island()
+  other = open_tab("/")
+  tab.click("Counts at B")
+  tab.click(cell("Inga Flett"))
+  tab.press("I")
+
+  other.click(cell("1975-05-20"))
+  other.paste(css("[role=grid]"), "1976-05-20")
+  expect tab.is_disabled("Undo")
+  tab.press("enter")
+  expect names(other)[0] == "I" and other.is_visible(cell("1976-05-20"))
+  expect masthead(other) == ["9", "1", "8", "2"]
+}
+
+test "a damaged save gives way to the first island" {
+  tab = open_small_island()
+  tab.store(:local, "census", `{"forms":[]}`)
+  tab.reload()
+  expect masthead(tab)[0] == "2,942"
+}
+
+test "work goes on when it can't be saved" {
+  tab = open_small_island()
+  tab.set_storage_full(true)
+  tab.click("Two people")
+  tab.click("Next pair")
+  tab.click("Two people")
+  expect masthead(tab) == ["9", "0", "9", "1"] and tab.screen().contains("save")
+}
+
+test "the page survives random use" {
+  set_time_limit(120s)
+  open_small_island().run_random_steps(80)
+}

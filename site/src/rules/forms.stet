@@ -62,3 +62,25 @@ pub data Form {
 
 pub Form is Json
 pub Form is Fields { writes_null = true }
+
+// Takes just the cells that differ between `before` and `after`. Another tab may have changed the
+// rest of the form while one of them was being typed.
+pub fn Form.with_edit(self, before: Form, after: Form) -> Form {
+  Form {
+    name: newest(@name, before.name, after.name),
+    born: newest(@born, before.born, after.born),
+    sex: newest(@sex, before.sex, after.sex),
+    household: newest(@household, before.household, after.household),
+    district: newest(@district, before.district, after.district),
+    enumerator: newest(@enumerator, before.enumerator, after.enumerator),
+    role: newest(@role, before.role, after.role),
+    nights: newest(@nights, before.nights, after.nights),
+    was_here: newest(@was_here, before.was_here, after.was_here),
+    visit: newest(@visit, before.visit, after.visit),
+    note: newest(@note, before.note, after.note),
+  }
+}
+
+fn newest<T: Equal + Copy>(current: T, before: T, after: T) -> T {
+  if after == before { current } else { after }
+}

@@ -3,8 +3,8 @@
 import extra/data_table
 import extra/data_table/cells { Cell }
 import extra/data_table/grid
-import ../rules/forms { District }
-import ../rules/rows
+import ../rules/forms { District, Form }
+import ../rules/rows { Row }
 import ./columns { Grouping }
 import ./work
 
@@ -17,8 +17,12 @@ pub live cursor = grid.cursor(
   @table,
   can_edit: (_, field) => field.starts_with("form."),
   group_by: @grouping.field,
-  on.edit: work.correct(value.map(each => (each.after.id, each.after.form))),
+  on.edit: work.correct(value.map(each => correction(each.before, each.after))),
 )
+
+fn correction(before: Row, after: Row) -> (Size, Form) {
+  (after.id, work.forms[after.id].with_edit(before.form, after.form))
+}
 
 // The rows that match the search and the filters, in the table's order. Folding hides none.
 pub live matching = @table.positions
