@@ -14,6 +14,7 @@ pub table Reason  | text: Str {
   nights_disputed | "Between them, the forms claim more than seven nights a week."
   tied            | "The nights are even, and census night doesn't settle it."
   doorstep        | "That's what the enumerator was told at the door."
+  third_bed       | "It's one person, though they really live at a third address."
 }
 
 // The verdict is `undecided` if the forms can't settle it, and someone should be sent back.
@@ -46,7 +47,7 @@ pub fn from_forms(a: Form, b: Form) -> Advice {
 
 fn from_doorstep(a: Truth, b: Truth) -> Advice {
   if a.islander != b.islander { return Advice { verdict: :two_people, reason: :doorstep } }
-  a_if(not b.lives_here, :doorstep)
+  a_if(not b.lives_here, if a.lives_here or b.lives_here { :doorstep } else { :third_bed })
 }
 
 fn a_if(is_a: Bool, reason: Reason) -> Advice {

@@ -33,3 +33,7 @@ pub fn Review.pair_of(self, row: Size) -> Pair? {
   if @undecided.first_where(pair => pair.has(row)) is some(pair) { return pair }
   @pairs.first_where(pair => pair.has(row))
 }
+
+pub fn Review.has_more_forms(self, pair: Pair) -> Bool {
+  @pairs.any(other => other != pair and (other.has(pair.a) or other.has(pair.b)))
+}

@@ -21,7 +21,7 @@ var followed: Pair? = none
 pub live pair: Pair? = match @held {
   _ if @pinned is not none => @pointed_at.map(each => work.people.restate(each))
   some(kept) if kept.b < work.forms.size => work.people.restate(kept)
-  else => work.review.undecided.first()
+  else => @waiting.stops.first()?.pair
 }
 
 // The undecided pairs that have a row in the table, in the order that they come there.
@@ -37,6 +37,13 @@ task follow_cursor {
   restart on @pointed_at
 
   if @pointed_at != @followed { take_from_cursor() }
+}
+
+// A new filter puts away a pair that it hides.
+task follow_filter {
+  restart on sheet.table.shown_query
+
+  if @held is some(kept) and not sheet.matching.any(row => kept.has(row)) { @held = none }
 }
 
 pub fn take_from_cursor() {
@@ -88,7 +95,5 @@ pub fn settle_clear_cases() {
   if count == 0 { return }
   work.decide(@clear_cases)
   clear()
-  toasts.show(
-    "Settled {count.with_noun("pair", "pairs")} by the residence rules. One Undo takes it back."
-  )
+  toasts.show("Settled {count.with_noun("pair", "pairs")} by the residence rules.")
 }

@@ -22,7 +22,7 @@ pub view BulkEdit(on.close) {
     count = @differing
     if count == 0 { return }
     work.edit_all(sheet.matching, @change else return)
-    toasts.show("Changed {rows(count)}. One Undo takes it back.")
+    toasts.show("Changed {rows(count)}.")
     on.close()
   }
 
@@ -46,6 +46,7 @@ pub view BulkEdit(on.close) {
           }
         </p>
       }
+      <small class="muted">"One Undo restores them all."</small>
       <footer>
         <button type="button" on.click={on.close()}>"Cancel"</button>
         <button class="primary" disabled={@differing == 0}>"Change {rows(@differing)}"</button>

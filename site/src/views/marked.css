@@ -4,7 +4,7 @@ mark {
   border-radius: 2px;
   background: var(--highlighter);
   box-shadow: 0 0 0 1px var(--highlighter);
-  color: var(--foreground);
+  color: inherit;
 }
 
 .differs { text-decoration: underline dotted var(--warning-mark); text-underline-offset: 3px }

@@ -53,6 +53,11 @@ dd { margin: 0 }
 .notice { justify-content: space-between; background: var(--success-soft); font-weight: 600 }
 .ruling p { flex: 1; margin: 0 }
 
+.choices :global([aria-pressed="true"]) {
+  background: var(--selected);
+  box-shadow: inset 0 0 0 1.5px var(--primary-text);
+}
+
 blockquote { margin: 0; padding: 0 0 0 10px; border-left: 2px solid var(--primary-text) }
 q { display: block; font-size: 12px; color: var(--foreground); font-style: italic }
 cite { color: var(--muted-foreground); font-size: 11px; font-style: normal }

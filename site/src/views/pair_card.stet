@@ -59,6 +59,8 @@ pub view PairCard() {
       if residence.is_revisited(work.census, pair) {
         <div class="doorsteps"><Doorsteps pair={pair}/></div>
       }
+    } else if bench.pinned is none and not work.review.undecided.is_empty() {
+      <p class="muted">"None of these rows has a likely double that's still to be settled."</p>
     }
   </section>
 }
@@ -94,6 +96,7 @@ view Clues(pair: Pair) {
     for clue in matching.clues(work.forms[pair.a], work.forms[pair.b]) {
       <li class="badge" class.danger={clue.points <= 0}>{clue.text}</li>
     }
+    if work.review.has_more_forms(pair) { <li class="badge warning">"On another form too"</li> }
   </ul>
 }
 

@@ -89,3 +89,30 @@ test "pairing that's given up leaves the card as it was" {
   tab.click("Stop pairing")
   expect doors(tab) == ["A 1 Kirk Wynd", "B Skua Hall"] and tab.is_disabled("Undo")
 }
+
+test "a filter puts away a pair that it hides" {
+  tab = open_small_island()
+  tab.click(cell("Peggy Flett"))
+  tab.type("Search", "jock")
+  expect doors(tab) == ["A 2 Market Street", "B 3 Pier Road"]
+  expect tab.texts(css(".pair-card h2")) == ["1 undecided pair in this filter"]
+  tab.type("Search", "inga")
+  tab.press("alt+a")
+  expect doors(tab) == [] and tab.is_disabled("Undo")
+}
+
+test "someone on three forms counts once, and the card says that there's a third" {
+  tab = open_small_island()
+  tab.click(cell("Olav Leask"))
+  tab.paste(css("[role=grid]"), "Margaret Flett")
+  tab.click(cell("2005-12-25"))
+  tab.paste(css("[role=grid]"), "2006-03-11")
+  expect masthead(tab) == ["9", "0", "9", "4"] and tab.is_visible("On another form too")
+  tab.click("Counts at B")
+  tab.click(cell("Peggy Flett"))
+  expect doors(tab) == ["A Skua Hall", "B 3 Pier Road"]
+  tab.click("Counts at A")
+  tab.click("Group by Likely doubles")
+  expect headings(tab)[0] == "1. Margaret Flett 3 listed 1 counted can't move"
+  expect names(tab, having: ".is-visitor") == ["Margaret Flett", "Margaret Flett"]
+}
