@@ -26,6 +26,10 @@
   background: var(--sidebar);
 }
 
+.stacked { overflow-y: auto }
+.stacked .returns { border-top: 1px solid var(--border) }
+.stacked .chart { height: 300px }
+
 /* The A or B that ties a form on the card to its row in the table. */
 .letter {
   display: inline-block;

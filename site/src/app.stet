@@ -15,6 +15,8 @@ import ./views/masthead { Masthead }
 import ./views/pair_card { PairCard }
 import ./views/returns { Returns }
 
+const narrow_window = "(max-width: 900px)"
+
 const layout = [
   Pane { label: "Table", least: 420 },
   Pane { label: "Pair and map", size: 420, least: 340 },
@@ -28,18 +30,37 @@ view Page() {
 
   <div class="app">
     <Masthead/>
-    <main>
-      <Panes panes={layout}>
-        view pane(index) {
-          if index == 0 { <Returns/> } else { <Sidebar/> }
-        }
-      </Panes>
-    </main>
+    <Workspace/>
     <OpenDialog/>
     <dialog.ConfirmDialog/>
     <toasts.ToastList/>
     <tooltips.Tooltips/>
   </div>
+}
+
+view Workspace() {
+  var is_narrow = Window.matches_media(narrow_window)
+
+  task watch_the_window {
+    loop {
+      await Window.wait_for(["resize"])
+      @is_narrow = Window.matches_media(narrow_window)
+    }
+  }
+
+  <main class.stacked={@is_narrow}>
+    if @is_narrow {
+      <PairCard/>
+      <Returns/>
+      <Chart/>
+    } else {
+      <Panes panes={layout}>
+        view pane(index) {
+          if index == 0 { <Returns/> } else { <Sidebar/> }
+        }
+      </Panes>
+    }
+  </main>
 }
 
 view Sidebar() {

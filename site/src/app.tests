@@ -130,3 +130,11 @@ test "the page survives random use" {
   set_time_limit(120s)
   open_small_island().run_random_steps(80)
 }
+
+test "on a phone, the page fits and a heading's figures are in view" {
+  tab = open_small_island()
+  tab.resize(390, 800)
+  tab.click("Counts at A")
+  expect not tab.overflows_horizontally(css("html, main"))
+  expect tab.bounding_boxes(css(".figures")).all(box => box.x + box.width <= 390.0)
+}

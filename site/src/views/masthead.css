@@ -23,3 +23,12 @@ dd::before { position: absolute; left: -30px; color: #7fa5ad }
 .doubt dd { color: var(--amber) }
 
 .buttons { display: flex; gap: 2px }
+
+@media (max-width: 900px) {
+  .masthead { column-gap: 8px }
+  dl { order: 1; flex-basis: 100%; justify-content: center; gap: 30px }
+  dd { font-size: 18px }
+  dd::before { left: -22px }
+  p, .masthead > :global(svg), .buttons > button:not(.icon) > :global(svg) { display: none }
+  .buttons { margin-left: auto }
+}

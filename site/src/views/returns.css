@@ -8,7 +8,14 @@
 }
 
 /* These rules make the data table compact, and let it fill the height that's left. */
-.returns :global(.data-grid) { flex: 1; min-height: 0; border-top: 1px solid var(--border) }
+.returns :global(.data-grid) {
+  flex: 1;
+  min-height: 0;
+  margin: 0;
+  padding: 0;
+  border-top: 1px solid var(--border);
+}
+
 .returns :global(.data-grid :is(td, th)) { font-size: 13px; text-align: start; vertical-align: middle }
 .returns :global(.data-grid tr[aria-rowindex] > :is(td, th)) { height: 27px; padding: 0 4px 0 8px }
 .returns :global(.data-grid tr[aria-rowindex] > :first-child) { padding-left: 12px }
@@ -71,3 +78,11 @@
 
 .totals > strong { width: calc(var(--name-width) - 4px) }
 .totals .notches { display: none }
+
+/* A phone has no room for a heading's three figures on one line. */
+@media (max-width: 600px) {
+  .figures { flex-wrap: wrap; width: 178px; padding: 3px 0; font-size: 12px }
+  .figures > span, .figures > span + span { min-width: 0; padding-right: 8px }
+  .notches { display: none }
+  .totals > strong { flex: 1; width: auto }
+}

@@ -18,6 +18,7 @@ pub view Returns() {
       label="Census returns"
       cell={Cell}
       class="pin-first"
+      role="presentation"
       on.click={bench.take_from_cursor()}
     >
       view subtotal(group, field) {

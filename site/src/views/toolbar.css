@@ -8,3 +8,8 @@
   font-size: 13px;
   white-space: nowrap;
 }
+
+@media (max-width: 900px) {
+  .tools { flex-wrap: nowrap; overflow-x: auto }
+  .tools > :global(*) { flex: none }
+}
