@@ -40,17 +40,6 @@ pub view PairCard() {
         disabled={@waiting == 0}
       />
     </header>
-    if bench.pinned is some(row) {
-      <div class="notice">
-        <span>"Move to the row that may also be {work.forms[row].name}."</span>
-        <button on.click={bench.toggle_pin()}>"Stop pairing"</button>
-      </div>
-    } else if work.review.undecided.is_empty() {
-      <div class="notice">
-        <span>"Every likely pair is settled."</span>
-        <button class="primary" on.click={commands.run(:check)}>"Check my count"</button>
-      </div>
-    }
     if bench.pair is some(pair) {
       <Comparison pair={pair}/>
       <Clues pair={pair}/>
@@ -59,10 +48,26 @@ pub view PairCard() {
       if residence.is_revisited(work.census, pair) {
         <div class="doorsteps"><Doorsteps pair={pair}/></div>
       }
-    } else if bench.pinned is none and not work.review.undecided.is_empty() {
-      <p class="muted">"None of these rows has a likely double that's still to be settled."</p>
     }
+    <Notice/>
   </section>
+}
+
+// This comes last on the card, so that the buttons don't move from under a second click.
+view Notice() {
+  if bench.pinned is some(row) {
+    <div class="notice">
+      <span>"Move to the row that may also be {work.forms[row].name}."</span>
+      <button on.click={bench.toggle_pin()}>"Stop pairing"</button>
+    </div>
+  } else if work.review.undecided.is_empty() {
+    <div class="notice">
+      <span>"Every likely pair is settled."</span>
+      <button class="primary" on.click={commands.run(:check)}>"Check my count"</button>
+    </div>
+  } else if bench.pair is none {
+    <p class="muted">"None of these rows has a likely double that's still to be settled."</p>
+  }
 }
 
 view Comparison(pair: Pair) {

@@ -31,7 +31,22 @@
   overflow: visible;
 }
 
-.returns :global(.grid-news) { margin: 0; padding: 0 12px; min-height: 0; font-size: 13px }
+.returns :global(.data-grid td :is(input, select)) {
+  height: 25px;
+  min-height: 0;
+  padding: 0;
+  color: var(--foreground);
+  font-style: normal;
+}
+
+.returns :global(.grid-news) {
+  min-height: 0;
+  margin: 0;
+  padding: 0 12px;
+  background: var(--selected);
+  font-size: 13px;
+  line-height: 28px;
+}
 
 .returns :global(tr:has(.is-undecided)) {
   --row-background: color-mix(in oklab, var(--warning-soft) 55%, var(--background));

@@ -1,0 +1,1 @@
+.stats { display: grid; grid-template-columns: repeat(3, 1fr); gap: 1rem }
