@@ -20,6 +20,7 @@ pub table Command | keys: Str     | label: Str {
   search          | "alt+s"       | "Search"
   go_to_table     | "alt+t"       | "Go to the table"
   show_all        | "alt+l"       | "Clear the filters"
+  sort            | "alt+u"       | "Sort by this column"
   next_grouping   | "alt+g"       | "Change the grouping"
   fold            | "alt+c"       | "Fold or unfold every group"
   bulk_edit       | "alt+m"       | "Edit the matching rows"
@@ -48,6 +49,7 @@ pub fn run(command: Command) {
     :search => Window.focus_match(".returns input[type=search]", 0)
     :go_to_table => sheet.focus()
     :show_all => sheet.clear_filters()
+    :sort => sheet.sort_by_cursor_column()
     :next_grouping => sheet.next_grouping()
     :fold => sheet.toggle_folds()
     :bulk_edit => if not sheet.matching.is_empty() { dialogs.open(:bulk_edit) }

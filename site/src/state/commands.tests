@@ -42,3 +42,10 @@ test "a shortcut does nothing while a cell is half typed" {
   tab.press("escape")
   expect names(tab)[0] == "Inga Flett" and tab.is_disabled("Undo")
 }
+
+test "a key sorts each group by the cursor's column" {
+  tab = open_small_island()
+  tab.click(cell("1975-05-20"))
+  tab.press("alt+u")
+  expect names(tab)[..3] == ["Inga Flett", "John Muir", "Margaret Flett"]
+}

@@ -45,6 +45,11 @@ pub fn next_grouping() {
   @grouping = Grouping.all[(Int(@grouping) + 1) % Grouping.all.size]
 }
 
+pub fn sort_by_cursor_column() {
+  cell = @cursor.cell else return
+  @table.click_header(@table.visible_columns[cell.column].field)
+}
+
 pub fn focus() { Window.focus(@cursor.id) }
 
 pub live is_all_folded =
