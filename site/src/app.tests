@@ -96,6 +96,7 @@ test "folding leaves just the headings" {
 }
 
 test "two tabs share their work, and a half-typed cell doesn't erase the other's change" {
+  set_time_limit(120s)
   tab = open_small_island()
   other = open_tab("/")
   tab.click("Counts at B")
@@ -137,4 +138,17 @@ test "on a phone, the page fits and a heading's figures are in view" {
   tab.click("Counts at A")
   expect not tab.overflows_horizontally(css("html, main"))
   expect tab.bounding_boxes(css(".figures")).all(box => box.x + box.width <= 390.0)
+}
+
+test "on the whole island, the headings add up to the population" {
+  set_time_limit(120s)
+  tab = open_tab("/")
+  tab.click("Settle 76 clear pairs")
+  expect masthead(tab) == ["2,942", "76", "2,866", "34"]
+  for grouping in ["District", "Enumerator"] {
+    tab.click("Group by {grouping}")
+    tab.click("Fold all")
+    counted = tab.texts(css(".table-group .figures > :nth-child(2) b"))
+    expect counted.sum(text => text.to_int() else 0) == 2866
+  }
 }

@@ -1,3 +1,4 @@
+import json
 import time { Date }
 import ../rules/audit { Audit }
 import ../rules/forms { District, Form }
@@ -40,4 +41,9 @@ test "a supervisor who follows the advice and reads the margins gets the count r
 
   settle_everything(edit census)
   expect Audit(census).is_perfect()
+}
+
+test "other seeds give forms that can be saved and read back" {
+  census = returns(each(0..12))
+  expect json.try_decode<Census>(json.encode(census)) == census
 }

@@ -16,6 +16,13 @@ pub fn Desk.new(take census: Census) -> Desk {
 
 // Gives some rows the forms that were typed or pasted into their cells.
 pub fn Desk.correct(edit self, corrections: [(Size, Form)]) {
+  claim @census.forms.size == old @census.forms.size
+  claim every row, before in old @census.forms {
+    corrections.any(each => each.0 == row) or @census.forms[row] == before
+  }
+
+  claim @census == old @census or after_undo(self) == old @census
+
   var next = @census
   for (row, form) in corrections { next.set_form(row, form) }
   @move_to(next)
@@ -39,6 +46,7 @@ pub fn Desk.edit_all(edit self, rows: [Size], change: Change) {
 pub fn Desk.decide(edit self, verdicts: [(Pair, Verdict)]) {
   // A visitor's row stays in the table, just as it was written.
   claim @census.forms == old @census.forms
+  claim @census == old @census or after_undo(self) == old @census
 
   var next = @census
   for (pair, verdict) in verdicts { next.decide(pair, verdict) }

@@ -7,18 +7,24 @@ import ./tally
 // case stays together once it's settled.
 pub data Review { pairs: List<Pair>, undecided: List<Pair>, knots: Partition, cases: Partition }
 
-// A verdict outlives the clues that led to it, so its pair is listed even if it's not `suggested`.
 pub fn Review.new(people: People, suggested: [Pair]) -> Review {
   require suggested.all(pair => pair.b < people.size())
 
-  var found = Set<Pair>()
-  for pair in suggested { found.add(people.restate(pair)) }
-  for pair in people.strangers { found.add(people.restate(pair)) }
-  for row, home in people.persons.leaders {
-    if home != row { found.add(Pair.between(row, home)) }
+  // No undecided pair is lost, and each is in a knot, which is what a heading's range rests on.
+  claim every pair in suggested {
+    if people.verdict(people.restate(pair)) == :undecided {
+      result.undecided.has(people.restate(pair))
+    }
   }
 
-  pairs = found.keys().sorted_by(pair => (pair.a, pair.b))
+  claim result.knots.size() == people.size()
+  claim every pair in result.undecided {
+    people.counts(pair.a)
+      and people.counts(pair.b)
+      and result.knots.leaders[pair.a] == result.knots.leaders[pair.b]
+  }
+
+  pairs = all_pairs(people, suggested).keys().sorted_by(pair => (pair.a, pair.b))
   undecided = pairs.filter(pair => people.verdict(pair) == :undecided)
   Review {
     knots: tally.knots_of(people.size(), undecided),
@@ -26,6 +32,24 @@ pub fn Review.new(people: People, suggested: [Pair]) -> Review {
     pairs,
     undecided,
   }
+}
+
+// A verdict outlives the clues that led to it, so its pair is listed even if it's not `suggested`.
+fn all_pairs(people: People, suggested: [Pair]) -> Set<Pair> {
+  require suggested.all(pair => pair.b < people.size())
+  claim every pair in suggested { result.has(people.restate(pair)) }
+  claim every pair in result {
+    people.are_one(pair.a, pair.b) or (people.counts(pair.a) and people.counts(pair.b))
+  }
+
+  var pairs = suggested + people.strangers
+  for row, home in people.persons.leaders {
+    invariant every pair in suggested { pairs.has(pair) }
+
+    if home != row { pairs.push(Pair.between(row, home)) }
+  }
+
+  Set.of(pairs.map(pair => people.restate(pair)))
 }
 
 // The pair to show for a row, which is an undecided one if it has any.

@@ -68,3 +68,32 @@ test "a paste over a block skips the rows that the filter hides" {
   tab.click("Undo")
   expect tab.count(cell("6")) == 0
 }
+
+test "a paste can fill every column of a form" {
+  tab = open_small_island()
+  form: List<Text> = [
+    "1980-01-31", "M", "9 Dune End", "Sandgarth", "Lodger", "1", "No", "Isa Kelday", "Sent back",
+    "Moved",
+  ]
+  tab.click(cell("1975-05-20"))
+  tab.paste(css("[role=grid]"), form.join("\t"))
+  tab.type("Search", "inga")
+  expect tab.texts(css("tr:has(.standing) td"))[2..] == form
+}
+
+test "each column of the dialog changes that column" {
+  tab = open_small_island()
+  tab.type("Search", "inga")
+  for (column, value) in [
+    ("Household", "9 Dune End"), ("Listed as", "Crew"), ("Nights", "3"), ("Enumerator", "Hal Bews"),
+    ("Visit", "Sent back"), ("Note", "Moved"),
+  ] {
+    tab.click("Edit 1 row")
+    tab.type("Column", column)
+    tab.type("New value", value)
+    tab.click("Change 1 row")
+  }
+
+  expect tab.texts(css("tr:has(.standing)"))
+    == ["Inga Flett Resident 1975-05-20 F 9 Dune End Kirkton Crew 3 Yes Hal Bews Sent back Moved"]
+}
