@@ -4,13 +4,13 @@ import widgets/shortcuts
 import widgets/toasts
 import widgets/tooltips
 import ./state/commands
+import ./state/dialogs
 import ./state/keyboard
 import ./state/sheet
+import ./views/bulk_edit { BulkEdit }
 import ./views/chart { Chart }
 import ./views/final_check { FinalCheck }
 import ./views/help { Help }
-import ./state/dialogs
-import ./views/bulk_edit { BulkEdit }
 import ./views/masthead { Masthead }
 import ./views/pair_card { PairCard }
 import ./views/returns { Returns }

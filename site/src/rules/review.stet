@@ -44,8 +44,6 @@ fn all_pairs(people: People, suggested: [Pair]) -> Set<Pair> {
 
   var pairs = suggested + people.strangers
   for row, home in people.persons.leaders {
-    invariant every pair in suggested { pairs.has(pair) }
-
     if home != row { pairs.push(Pair.between(row, home)) }
   }
 

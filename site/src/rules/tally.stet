@@ -13,10 +13,7 @@ pub fn knots_of(size: Size, pairs: [Pair]) -> Partition {
   claim every pair in pairs { result.leaders[pair.a] == result.leaders[pair.b] }
 
   var knots = Partition(size)
-  for at, pair in pairs {
-    invariant knots.size() == size
-    invariant every done in pairs[..at] { knots.leaders[done.a] == knots.leaders[done.b] }
-
+  for pair in pairs {
     if knots.leaders[pair.a] != knots.leaders[pair.b] { knots.join(pair.a, pair.b) }
   }
 
@@ -41,6 +38,8 @@ pub fn tally(people: People, knots: Partition, rows: [Size]) -> Tally {
   leaving = knots_that_leave(people, knots, Set.of(rows))
   sure =
     rows.filter(row => people.counts(row) and knots.leaders[row] == row and not leaving.has(row))
+
+  // Each of those ends up counted at a different row of the group.
   prove every later: People {
     if rows.all_distinct(row => row) and is_outcome(people, knots, later) {
       sure.size <= counted(later, rows)

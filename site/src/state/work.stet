@@ -3,10 +3,10 @@ import storage
 import ../island/island
 import ../rules/census { Census }
 import ../rules/changes { Change }
-import ../rules/people { Pair, Verdict }
 import ../rules/desk { Desk }
 import ../rules/forms { Form }
 import ../rules/matching
+import ../rules/people { Pair, Verdict }
 import ../rules/review { Review }
 import ../rules/tally { Tally }
 

@@ -4,9 +4,9 @@ import ../rules/matching
 import ../rules/people { Pair, Side, Verdict }
 import ../rules/residence
 import ../state/bench
+import ../state/commands { Command }
 import ../state/sheet
 import ../state/work
-import ../state/commands { Command }
 import ./command_button { CommandButton }
 import ./marked { Marked }
 

@@ -1,9 +1,9 @@
 // The table of returns, with its filters above and its totals below.
 import extra/data_table/grid
 import ../rules/people { Side }
-import ../state/bench
 import ../rules/rows { Row }
 import ../rules/tally { Tally }
+import ../state/bench
 import ../state/sheet
 import ../state/work
 import ./marked { Marked }
