@@ -67,6 +67,16 @@ test "a cell refuses what it can't hold" {
   expect names(tab)[0] == "Inga Flett" and tab.is_disabled("Undo")
 }
 
+test "a household that's typed with a stray space joins the one of that name" {
+  tab = open_small_island()
+  tab.click(cell("Inga Flett"))
+  for key in ["right", "right", "right", "right", "enter"] { tab.press(key) }
+  tab.type(css(".data-grid input"), "Skua Hall ")
+  tab.press("enter")
+  tab.click("Group by Household")
+  expect headings(tab)[3..] == ["Skua Hall 3 listed 3 counted could fall by 1"]
+}
+
 test "a first visit shows the whole island" {
   // The stories make 109 rows look like doubles, and one more pair is alike by chance.
   expect masthead(open_tab("/")) == ["2,942", "0", "2,942", "110"]

@@ -67,10 +67,10 @@ pub Form is Fields { writes_null = true }
 // rest of the form while one of them was being typed.
 pub fn Form.with_edit(self, before: Form, after: Form) -> Form {
   Form {
-    name: newest(@name, before.name, after.name),
+    name: newest(@name, before.name, after.name).trim(),
     born: newest(@born, before.born, after.born),
     sex: newest(@sex, before.sex, after.sex),
-    household: newest(@household, before.household, after.household),
+    household: newest(@household, before.household, after.household).trim(),
     district: newest(@district, before.district, after.district),
     enumerator: newest(@enumerator, before.enumerator, after.enumerator),
     role: newest(@role, before.role, after.role),
