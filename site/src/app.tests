@@ -41,6 +41,14 @@ test "a search narrows the headings, and the totals account for the rest" {
   expect names(tab).size == 9
 }
 
+test "a visitor who matches the search is listed in its totals, but not counted" {
+  tab = open_small_island()
+  tab.click("Counts at B")
+  tab.type("Search", "margaret")
+  expect totals(tab)
+    == "Matching rows 1 listed 0 counted can't move 8 counted in other rows, making 8"
+}
+
 test "a birthday that's typed in uncovers a double, and can be undone" {
   tab = open_small_island()
   tab.click(cell("Olaf Leask"))
