@@ -1,5 +1,4 @@
 // How alike two people's names are.
-import spelling
 import unicode
 
 pub type Likeness = same | pet_name | spelling | initial | different
@@ -30,7 +29,22 @@ pub fn compare_given(one: Str, other: Str) -> Likeness {
 
 pub fn compare_spelling(one: Str, other: Str) -> Likeness {
   if one == other { return :same }
-  if spelling.distance(one, other, 1) == 1 { :spelling } else { :different }
+  if is_one_letter_out(letters(one), letters(other)) { :spelling } else { :different }
+}
+
+// Whether changing, adding or dropping a letter would make the two the same.
+fn is_one_letter_out(one: [Char], other: [Char]) -> Bool {
+  if one.size < other.size { return is_one_letter_out(other, one) }
+  var at = 0
+  while at < other.size and one[at] == other[at] { at += 1 }
+  if at == other.size { return one.size == at + 1 }
+  one[at + 1..] == other[at + 1..] or one[at + 1..] == other[at..]
+}
+
+fn letters(name: Str) -> List<Char> {
+  var found = List<Char>()
+  for letter in name.chars { found.push(letter) }
+  found
 }
 
 fn is_initial_of(initial: Str, name: Str) -> Bool {
