@@ -61,3 +61,5 @@ dd { margin: 0 }
 blockquote { margin: 0; padding: 0 0 0 10px; border-left: 2px solid var(--primary-text) }
 q { display: block; font-size: 12px; color: var(--foreground); font-style: italic }
 cite { color: var(--muted-foreground); font-size: 11px; font-style: normal }
+
+.cursor-note { margin: 0; padding-left: 10px; border-left: 2px solid var(--warning-mark) }

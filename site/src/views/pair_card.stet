@@ -50,10 +50,11 @@ pub view PairCard() {
       }
     }
     <Notice/>
+    <CursorNote/>
   </section>
 }
 
-// This comes last on the card, so that the buttons don't move from under a second click.
+// This comes below the buttons, so that they don't move from under a second click.
 view Notice() {
   if bench.pinned is some(row) {
     <div class="notice">
@@ -68,6 +69,16 @@ view Notice() {
   } else if bench.pair is none {
     <p class="muted">"None of these rows has a likely double that's still to be settled."</p>
   }
+}
+
+// The Note column is often scrolled out of sight while the cell that it's about is being corrected.
+view CursorNote() {
+  row = sheet.cursor_row else return
+  form = work.forms[row]
+
+  if form.note.is_empty() or (bench.pair?.has(row) else false) { return }
+
+  <p class="cursor-note"><strong>"Note on {form.name}. "</strong>{form.note}</p>
 }
 
 view Comparison(pair: Pair) {

@@ -116,3 +116,13 @@ test "someone on three forms counts once, and the card says that there's a third
   expect headings(tab)[0] == "1. Margaret Flett 3 listed 1 counted can't move"
   expect names(tab, having: ".is-visitor") == ["Margaret Flett", "Margaret Flett"]
 }
+
+test "the note on the cursor's row shows beside the table" {
+  tab = open_small_island()
+  tab.click(cell("Olaf Leask"))
+  expect tab.texts(css(".cursor-note")) == []
+  tab.press("end")
+  tab.paste(css("[role=grid]"), "Born at Christmas")
+  tab.press("home")
+  expect tab.texts(css(".cursor-note")) == ["Note on Olaf Leask. Born at Christmas"]
+}
