@@ -1,5 +1,5 @@
 import test_tabs { BrowserTab, css, open_tab }
-import ../small_island { cell, masthead, names }
+import ../small_island { cell, filter_by, masthead, names, open_small_island }
 
 with test_tabs
 
@@ -63,4 +63,125 @@ test "the Undo key leaves the census alone while a dialog is open" {
   tab.press("ctrl+z")
   tab.click("Cancel")
   expect masthead(tab)[2] == "2,941" and tab.stored(:local, "census") == before
+}
+
+// A verdict and then a bulk edit, under a search and a filter. Returns the census at each stage.
+fn make_two_changes(tab: BrowserTab) -> List<Text?> {
+  filter_by(tab, "District", "Kirkton")
+  search(tab, "flett")
+  first = tab.stored(:local, "census")
+  tab.press("alt+a")
+  second = tab.stored(:local, "census")
+  tab.press("alt+m")
+  tab.click("Change 2 rows")
+  third = tab.stored(:local, "census")
+  expect first != second and second != third
+  [first, second, third]
+}
+
+fn is_still_filtered(tab: BrowserTab) -> Bool {
+  tab.value("Search") == "flett" and names(tab) == ["Inga Flett", "Margaret Flett"]
+}
+
+// The cell stays open when the focus leaves it.
+fn type_what_a_cell_refuses(tab: BrowserTab) {
+  tab.click(cell("7"))
+  for key in ["8", "enter"] { tab.press(key) }
+}
+
+type Place = search | grid | button | filter | map | search_past_refusal | button_past_refusal
+
+test "outside a cell or a dialog, each key is one step, and the search and the filter stay" {
+  set_time_limit(180s)
+  place = each(Place.all)
+  tab = open_small_island()
+  stages = make_two_changes(tab)
+  if place is :search_past_refusal | :button_past_refusal { type_what_a_cell_refuses(tab) }
+  match place {
+    :search | :search_past_refusal => tab.click("Search")
+    :button | :button_past_refusal => tab.focus("Edit 2 rows")
+    :grid => tab.press("alt+t")
+    :filter => tab.click("Filter by Enumerator")
+    :map => tab.focus("Show Westing")
+  }
+
+  // The third press each way has nothing left to do.
+  for (key, stage) in [
+    ("ctrl+z", 1), ("meta+z", 0), ("ctrl+z", 0),
+    ("ctrl+shift+z", 1), ("meta+shift+z", 2), ("ctrl+shift+z", 2),
+  ] {
+    tab.press(key)
+    expect tab.stored(:local, "census") == stages[stage] and is_still_filtered(tab)
+  }
+}
+
+type Busy = new_cell | changed_cell | cell_menu | bulk_edit | palette | help
+
+test "in a cell or a dialog, the keys change neither the census, the search nor the filter" {
+  set_time_limit(180s)
+  busy = each(Busy.all)
+  tab = open_small_island()
+  stages = make_two_changes(tab)
+  (from, opening): (Text, List<Text>) = match busy {
+    :new_cell => (cell("Inga Flett"), ["I"])
+    :changed_cell => (cell("Inga Flett"), ["enter", "x"])
+    :cell_menu => (cell("Head"), ["enter"])
+    :bulk_edit => ("Search", ["alt+m"])
+    :palette => ("Search", ["ctrl+k", "x"])
+    :help => ("Search", ["f1"])
+  }
+
+  for key in ["ctrl+z", "ctrl+shift+z"] {
+    tab.click(from)
+    for step in opening { tab.press(step) }
+    for _ in 0..3 { tab.press(key) }
+    tab.press("escape")
+    expect tab.stored(:local, "census") == stages[2] and is_still_filtered(tab)
+  }
+}
+
+type Opener = key | button | palette
+
+test "one press of the Undo key takes back a bulk edit, however it was opened" {
+  set_time_limit(120s)
+  tab = open_small_island()
+  before = tab.stored(:local, "census")
+  for opener in Opener.all {
+    search(tab, "flett")
+    match opener {
+      :key => tab.press("alt+m")
+      :button => tab.click("Edit 3 rows")
+      :palette => {
+        tab.press("ctrl+k")
+        tab.type(css("dialog input"), "edit the matching")
+        tab.press("enter")
+      }
+    }
+
+    tab.click("Change 3 rows")
+    expect tab.count(cell("Sent back")) == 3
+    tab.press("ctrl+z")
+    expect tab.stored(:local, "census") == before and tab.value("Search") == "flett"
+  }
+}
+
+test "a cell and a dialog's field can still undo and redo their own typing" {
+  tab = open_small_island()
+  search(tab, "flett")
+  tab.click(cell("Inga Flett"))
+  for (key, field) in [("enter", css(".data-grid input")), ("ctrl+k", css("dialog input"))] {
+    tab.press(key)
+    before = tab.value(field)
+    for step in ["end", "x", "ctrl+z"] { tab.press(step) }
+    expect tab.value(field) == before
+    tab.press("ctrl+shift+z")
+    expect tab.value(field) == before + "x"
+    tab.press("escape")
+  }
+}
+
+test "the search box still types, selects, copies and pastes" {
+  tab = open_small_island()
+  for key in ["alt+s", "z", "Z", "ctrl+a", "ctrl+c", "end", "ctrl+v"] { tab.press(key) }
+  expect tab.value("Search") == "zZzZ"
 }
