@@ -18,6 +18,8 @@ It's a page with no server, written in Stet. Stet's pages are experimental, and 
 
 F1 has the residence rules and all the keys. Your work is saved in the browser. Undo goes back 100 steps, and is cleared by a reload or by a change in another tab.
 
+Ctrl+Z and Ctrl+Shift+Z do what the Undo and Redo buttons do, even in the search box, and never change the search or the filters. While you're typing in a cell, or a dialog is open, they reach only the text that you've typed there.
+
 Both rows of an undecided pair count, so settling it can only lower a figure. "Could fall by" doesn't add up across groups, because a pair that spans two could lower either of them, but not both. Under a filter, the headings cover the matching rows, and the bottom line says how many count elsewhere.
 
 ## The rules that it keeps

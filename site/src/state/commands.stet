@@ -36,6 +36,8 @@ pub table Command | keys: Str     | label: Str {
 
 pub const listed = Command.all.map(id => shortcuts.Command { id, label: id.label, keys: id.keys })
 
+pub const search_box = ".returns input[type=search]"
+
 pub fn run(command: Command) {
   match command {
     :next_pair => bench.step(:next)
@@ -46,7 +48,7 @@ pub fn run(command: Command) {
     :send_back => bench.send_back()
     :reopen => bench.decide(:undecided)
     :pair_by_hand => bench.toggle_pin()
-    :search => Window.focus_match(".returns input[type=search]", 0)
+    :search => Window.focus_match(search_box, 0)
     :go_to_table => sheet.focus()
     :show_all => sheet.clear_filters()
     :sort => sheet.sort_by_cursor_column()

@@ -1,7 +1,7 @@
 // Turns key presses into commands.
 import browser
 import widgets/shortcuts
-import ./commands
+import ./commands { Command }
 import ./sheet
 
 var listener = shortcuts.Listener(alt_in_fields: true)
@@ -11,11 +11,7 @@ var listener = shortcuts.Listener(alt_in_fields: true)
 pub fn listen() { document.on_keydown(event => press(event), capture: true) }
 
 fn press(event: KeyboardEvent) {
-  if sheet.cursor.editing is not none or document.query_selector("dialog[open]") is not none {
-    return
-  }
-
-  key = KeyEvent {
+  var key = KeyEvent {
     key: event.key,
     code: event.code,
     shift: event.shift_key,
@@ -26,8 +22,41 @@ fn press(event: KeyboardEvent) {
     in_text_field: event.in_text_field,
   }
 
+  if is_undo_or_redo(key) {
+    if is_typing_in_cell() or is_dialog_open() {
+      forget_typing_in_search()
+      return
+    }
+
+    // The listener would leave these keys to a text field, and here that's the search box.
+    key.in_text_field = false
+  } else if sheet.cursor.editing is not none or is_dialog_open() {
+    return
+  }
+
   command = @listener.press(key, commands.listed) else return
   event.prevent_default()
   event.stop_propagation()
   commands.run(command)
+}
+
+fn is_undo_or_redo(key: KeyEvent) -> Bool {
+  keys = shortcuts.keys_of(key) else return false
+  keys == Command.undo.keys or keys == Command.redo.keys
+}
+
+// A cell that refuses its text stays open after the focus has left it.
+fn is_typing_in_cell() -> Bool {
+  sheet.cursor.editing is not none
+    and document.query_selector(".data-grid:focus-within") is not none
+}
+
+fn is_dialog_open() -> Bool { document.query_selector("dialog[open]") is not none }
+
+// Chromium keeps one history of typing for the whole page, so an undo that finds nothing in its own
+// field goes on to the search box. Putting the box back in its place drops it from that history.
+fn forget_typing_in_search() {
+  box = document.query_selector(commands.search_box) else return
+  parent = box.parent_node else return
+  _ = parent.insert_before(box, box.next_sibling)
 }

@@ -185,3 +185,10 @@ test "the search box still types, selects, copies and pastes" {
   for key in ["alt+s", "z", "Z", "ctrl+a", "ctrl+c", "end", "ctrl+v"] { tab.press(key) }
   expect tab.value("Search") == "zZzZ"
 }
+
+test "after the Undo key in a dialog, she's back in the search box and can type on" {
+  tab = open_small_island()
+  search(tab, "ta")
+  for key in ["alt+m", "ctrl+z", "escape", "i"] { tab.press(key) }
+  expect tab.value("Search") == "tai" and names(tab) == ["Rory Tait"]
+}
