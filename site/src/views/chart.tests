@@ -1,4 +1,4 @@
-import test_tabs { css }
+import test_tabs { BrowserTab, css, open_tab }
 import ../small_island { names, open_small_island }
 
 with test_tabs
@@ -27,4 +27,22 @@ test "a click on a district filters the table, and another clears that" {
   expect names(tab) == ["Peggy Flett", "Olaf Leask"]
   tab.click("Show Lanthorn")
   expect names(tab).size == 9
+}
+
+fn expect_nothing_covered(tab: BrowserTab) {
+  pins = tab.bounding_boxes(css(".pin"))
+  expect pins.size == 2 and not pins[0].overlaps(pins[1])
+  for label in tab.bounding_boxes(css(".chart .label")) {
+    expect not pins.any(pin => pin.overlaps(label))
+  }
+}
+
+test "Nadia Groat's pins leave Fellside's name and figures readable" {
+  set_time_limit(120s)
+  tab = open_tab("/")
+  tab.resize(1440, 900)
+  for key in ["alt+a", "alt+n"] { tab.press(key) }
+  expect tab.has_text(css(".pair-card"), "Nadia Groat")
+  expect tab.texts(css(".chart .label text"))[..2] == ["Fellside", "234 to 253"]
+  expect_nothing_covered(tab)
 }
