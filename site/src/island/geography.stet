@@ -1,8 +1,13 @@
 // The shape of Orrasay, on a chart that's 420 wide and 260 high.
 import random
-import ../rules/forms { District }
+import ../rules/forms { District, Form }
 
 pub data Point { x: Int, y: Int }
+
+// How far a pin is drawn to each side of its point, and a label to each side of its district's
+// middle. That leaves room for the longest name, and for figures such as "2832 to 2942".
+pub const pin_reach = 8
+pub const label_reach = Point { x: 37, y: 15 }
 
 // Neighbouring districts have corners in common, and so get the same border.
 table corners(district: District) -> List<(Int, Int)> {
@@ -57,6 +62,27 @@ pub fn spot(district: District, household: Str) -> Point {
   side = rng.below(corners(district).size)
   edge = corner(district, side).toward(corner(district, side + 1), rng.below(100))
   middle(district).toward(edge, rng.between(55, 80))
+}
+
+// Where the A and the B of a pair are drawn.
+pub fn pins(a: Form, b: Form) -> (Point, Point) {
+  claim every district: District {
+    not covers_label(result.0, district) and not covers_label(result.1, district)
+  }
+
+  claim not covers_pin(result.0, result.1)
+
+  (spot(a.district, a.household), spot(b.district, b.household))
+}
+
+fn covers_label(pin: Point, district: District) -> Bool {
+  label = middle(district)
+  (pin.x - label.x).abs() < label_reach.x + pin_reach
+    and (pin.y - label.y).abs() < label_reach.y + pin_reach
+}
+
+fn covers_pin(pin: Point, other: Point) -> Bool {
+  (pin.x - other.x).abs() < 2 * pin_reach and (pin.y - other.y).abs() < 2 * pin_reach
 }
 
 fn Point.toward(self, other: Point, percent: Int) -> Point {

@@ -73,8 +73,10 @@ view Thread(pair: Pair, ...g) {
 }
 
 view Pins(pair: Pair) {
+  (a, b) = geography.pins(work.forms[pair.a], work.forms[pair.b])
+
   for side in Side.all {
-    at = spot(pair.row(side))
+    at = if side == :a { a } else { b }
     <g class="pin">
       <circle cx={at.x} cy={at.y} r="7"/>
       <text x={at.x} y={at.y + 3}>{side.letter}</text>
