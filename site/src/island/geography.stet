@@ -72,7 +72,41 @@ pub fn pins(a: Form, b: Form) -> (Point, Point) {
 
   claim not covers_pin(result.0, result.1)
 
-  (spot(a.district, a.household), spot(b.district, b.household))
+  first = pin_for(a, none)
+  (first, pin_for(b, first))
+}
+
+// The household's own spot if that's clear, and otherwise the nearest clear one in its district.
+fn pin_for(form: Form, taken: Point?) -> Point {
+  home = spot(form.district, form.household)
+  choices = [home] + spare_spots(form.district)
+  choices.filter(at => is_clear(at, taken)).min_by(at => at.distance_squared(home))
+    else panic("every district has room for two pins")
+}
+
+// Rings of points between a district's label and its border, less those that fall in a bay.
+fn spare_spots(district: District) -> List<Point> {
+  border = outline(district)
+  border
+    .flat_map(edge => [55, 65, 75, 85].map(percent => middle(district).toward(edge, percent)))
+    .filter(at => winds_round(border, at))
+}
+
+fn winds_round(border: [Point], at: Point) -> Bool {
+  var turns = 0
+  for i, from in border {
+    to = border[(i + 1) % border.size]
+    side = (to.x - from.x) * (at.y - from.y) - (to.y - from.y) * (at.x - from.x)
+    if from.y <= at.y < to.y and side > 0 { turns += 1 }
+    if to.y <= at.y < from.y and side < 0 { turns -= 1 }
+  }
+
+  turns != 0
+}
+
+fn is_clear(pin: Point, taken: Point?) -> Bool {
+  if taken is some(other) and covers_pin(other, pin) { return false }
+  not District.all.any(district => covers_label(pin, district))
 }
 
 fn covers_label(pin: Point, district: District) -> Bool {
@@ -87,4 +121,8 @@ fn covers_pin(pin: Point, other: Point) -> Bool {
 
 fn Point.toward(self, other: Point, percent: Int) -> Point {
   Point { x: @x + (other.x - @x) * percent / 100, y: @y + (other.y - @y) * percent / 100 }
+}
+
+fn Point.distance_squared(self, other: Point) -> Int {
+  (@x - other.x).pow(2) + (@y - other.y).pow(2)
 }

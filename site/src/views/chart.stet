@@ -1,7 +1,7 @@
 // A chart of the island, with a thread between the two beds of each undecided pair.
 import ../island/geography { Point }
 import ../rules/forms { District }
-import ../rules/people { Pair, Side }
+import ../rules/people { Side }
 import ../rules/tally { Tally }
 import ../state/bench
 import ../state/sheet
@@ -13,6 +13,7 @@ const outlines = District.all.map(
 
 pub view Chart() {
   live figures = District.all.map(district => tally_in(district))
+  live pins = bench.pair.map(pair => geography.pins(work.forms[pair.a], work.forms[pair.b]))
 
   <figure class="chart">
     <svg viewBox="0 0 420 260" role="group" aria-label="Map of Orrasay">
@@ -23,13 +24,13 @@ pub view Chart() {
         <Land district={district} figures={@figures[Int(district)]}/>
       }
       for pair in work.review.undecided key (pair.a, pair.b) {
-        <Thread pair={pair} class="thread"/>
+        <Thread a={spot(pair.a)} b={spot(pair.b)} class="thread"/>
       }
-      if bench.pair is some(pair) { <Thread pair={pair} class="current"/> }
+      if @pins is some((a, b)) { <Thread a={a} b={b} class="current"/> }
       for district in District.all {
         <Label district={district} figures={@figures[Int(district)]}/>
       }
-      if bench.pair is some(pair) { <Pins pair={pair}/> }
+      if @pins is some((a, b)) { <Pin side={:a} at={a}/><Pin side={:b} at={b}/> }
     </svg>
     <figcaption>"Each thread is an undecided pair. Click a district to filter."</figcaption>
   </figure>
@@ -62,8 +63,7 @@ view Label(district: District, figures: Tally) {
   </g>
 }
 
-view Thread(pair: Pair, ...g) {
-  (a, b) = (spot(pair.a), spot(pair.b))
+view Thread(a: Point, b: Point, ...g) {
   bow = Point { x: (a.x + b.x) / 2, y: (a.y + b.y) / 2 - (a.x - b.x).abs() / 4 }
   <g ...>
     <path d="M{a.x} {a.y} Q{bow.x} {bow.y} {b.x} {b.y}"/>
@@ -72,16 +72,11 @@ view Thread(pair: Pair, ...g) {
   </g>
 }
 
-view Pins(pair: Pair) {
-  (a, b) = geography.pins(work.forms[pair.a], work.forms[pair.b])
-
-  for side in Side.all {
-    at = if side == :a { a } else { b }
-    <g class="pin">
-      <circle cx={at.x} cy={at.y} r="7"/>
-      <text x={at.x} y={at.y + 3}>{side.letter}</text>
-    </g>
-  }
+view Pin(side: Side, at: Point) {
+  <g class="pin">
+    <circle cx={at.x} cy={at.y} r={geography.pin_reach - 1}/>
+    <text x={at.x} y={at.y + 3}>{side.letter}</text>
+  </g>
 }
 
 fn spot(row: Size) -> Point {
