@@ -34,9 +34,19 @@ pub fn Partition.join(edit self, leader: Size, other: Size) {
     @leaders.map(led_by => if led_by == one or led_by == another { leader } else { led_by })
 }
 
-// Gives a row a set of its own, unless it leads the one that it's in.
-pub fn Partition.release(edit self, row: Size) {
-  require row < @size()
+// Moves `leader` and `others` to a set of their own. None of them may lead a set already.
+pub fn Partition.split_off(edit self, leader: Size, others: [Size]) {
+  require leader < @size() and @leaders[leader] != leader
+  require others.all(row => row < @size() and @leaders[row] != row)
+  spec before = old @leaders
+  claim @size() == before.size
+  claim every row in 0..@size() {
+    @leaders[row] == if row == leader or others.has(row) { leader } else { before[row] }
+  }
 
-  @leaders[row] = row
+  @leaders = List.filled_by(@size(), row => if row == leader or others.has(row) {
+    leader
+  } else {
+    @leaders[row]
+  })
 }

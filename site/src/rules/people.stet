@@ -24,12 +24,28 @@ pub fn Pair.row(self, side: Side) -> Size {
 
 pub fn Pair.has(self, row: Size) -> Bool { @a == row or @b == row }
 
+// `row` used to count at `visitor`, and went along when that row lost to a third. If the verdict is
+// taken back, the two leave together.
+data Follower { row: Size, visitor: Size }
+Follower is Json
+
+// Whether both rows are still visitors of one person.
+fn Follower.is_current(self, persons: Partition) -> Bool {
+  home = persons.leaders.get(@row) else return false
+  persons.leaders.get(@visitor) == home and home != @row and home != @visitor
+}
+
 // Each set of `persons` is one person, who counts at the row that leads it. `strangers` are the
 // pairs that were ruled to be two people.
-pub type People { pub readonly persons: Partition, pub readonly strangers: List<Pair> }
+pub type People {
+  pub readonly persons: Partition,
+  pub readonly strangers: List<Pair>,
+  followers: List<Follower> = [],
+}
   claim every pair in @strangers {
     pair.b < @persons.size() and @persons.leaders[pair.a] != @persons.leaders[pair.b]
   }
+  claim every follower in @followers { follower.is_current(@persons) }
 
 pub People is Json
 
@@ -103,11 +119,13 @@ pub fn People.decide(edit self, pair: Pair, verdict: Verdict) {
     old @are_one(row, pair.a) or old @are_one(row, pair.b) or @home(row) == old @home(row)
   }
 
+  if verdict is :counts_at(side) and @are_one(pair.a, pair.b) and @counts(pair.row(side)) { return }
+
   @reopen(pair)
   match verdict {
     :undecided => {}
-    :counts_at(:a) => @persons.join(pair.a, pair.b)
-    :counts_at(:b) => @persons.join(pair.b, pair.a)
+    :counts_at(:a) => @join(pair.a, pair.b)
+    :counts_at(:b) => @join(pair.b, pair.a)
     :two_people => @strangers.push(pair)
   }
 }
@@ -116,9 +134,29 @@ fn People.reopen(edit self, pair: Pair) {
   require pair.b < @size()
   claim @verdict(pair) == :undecided
 
-  if @are_one(pair.a, pair.b) {
-    @persons.release(if @counts(pair.a) { pair.b } else { pair.a })
-  } else {
+  if not @are_one(pair.a, pair.b) {
     @strangers = @strangers.filter(other => not @are_same_two(pair, other))
+  } else if @counts(pair.a) {
+    @part(pair.b, pair.a)
+  } else {
+    @part(pair.a, pair.b)
   }
+}
+
+// Makes one person of two, who counts at `winner`.
+fn People.join(edit self, winner: Size, loser: Size) {
+  visitor = @home(loser)
+  for row, home in @persons.leaders {
+    if home == visitor and row != visitor { @followers.push(Follower { row, visitor }) }
+  }
+
+  @persons.join(winner, loser)
+  @followers = @followers.filter(each => each.is_current(@persons))
+}
+
+// Makes `visitor` and its followers a different person from `staying`.
+fn People.part(edit self, visitor: Size, staying: Size) {
+  leaving = @followers.filter(each => each.visitor == visitor and each.row != staying)
+  @persons.split_off(visitor, leaving.map(each => each.row))
+  @followers = @followers.filter(each => each.is_current(@persons))
 }

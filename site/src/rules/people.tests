@@ -25,6 +25,34 @@ test "someone on three forms counts once" {
   expect people.home(1) == 2
 }
 
+test "a row that counts again takes back the visitors that it came with" {
+  var people = People(3)
+  people.decide(Pair { a: 0, b: 1 }, :counts_at(:a))
+  people.decide(Pair { a: 0, b: 2 }, :counts_at(:b))
+  people.decide(Pair { a: 0, b: 2 }, each(Verdict.undecided, :two_people))
+  expect people.persons.leaders == [0, 0, 2]
+}
+
+test "a visitor who has since been settled by themselves doesn't go back with the others" {
+  var people = People(3)
+  people.decide(Pair { a: 0, b: 1 }, :counts_at(:a))
+  people.decide(Pair { a: 0, b: 2 }, :counts_at(:b))
+  people.decide(Pair { a: 1, b: 2 }, :undecided)
+  expect people.persons.leaders == [2, 1, 2]
+  people.decide(Pair { a: 1, b: 2 }, :counts_at(:b))
+  people.decide(Pair { a: 0, b: 2 }, :undecided)
+  expect people.persons.leaders == [0, 2, 2]
+}
+
+test "a chain of verdicts can be taken back from its middle" {
+  var people = People(4)
+  for row in 0..3 { people.decide(Pair { a: row, b: row + 1 }, :counts_at(:b)) }
+  people.decide(Pair { a: 1, b: 3 }, :undecided)
+  expect people.persons.leaders == [1, 1, 3, 3]
+  people.decide(Pair { a: 2, b: 3 }, :undecided)
+  expect people.persons.leaders == [1, 1, 2, 3]
+}
+
 test "a stranger to one of a person's rows is a stranger to them all" {
   var people = People(3)
   people.decide(Pair { a: 1, b: 2 }, :two_people)
@@ -36,4 +64,10 @@ test "saved decisions that would count someone nowhere are refused" {
   saved = `{"persons":{"leaders":LEADERS},"strangers":[]}`
   expect json.try_decode<People>(saved.replace("LEADERS", "[1,1]")) is not none
   expect json.try_decode<People>(saved.replace("LEADERS", "[1,0]")) is none
+}
+
+test "saved decisions in which a row follows somebody else are refused" {
+  saved = `{"persons":{"leaders":LEADERS},"strangers":[],"followers":[{"row":1,"visitor":0}]}`
+  expect json.try_decode<People>(saved.replace("LEADERS", "[2,2,2]")) is not none
+  expect json.try_decode<People>(saved.replace("LEADERS", "[2,1,2]")) is none
 }

@@ -117,6 +117,22 @@ test "someone on three forms counts once, and the card says that there's a third
   expect names(tab, having: ".is-visitor") == ["Margaret Flett", "Margaret Flett"]
 }
 
+test "a third form that turns out to be someone else leaves the first two as one person" {
+  tab = open_small_island()
+  tab.click("Counts at B")
+  tab.click(cell("Peggy Flett"))
+  tab.click("Pair by hand")
+  tab.click(cell("Inga Flett"))
+  tab.click("Counts at A")
+  expect names(tab, having: ".is-visitor") == ["Margaret Flett", "Peggy Flett"]
+
+  tab.reload()
+  tab.click(cell("Peggy Flett"))
+  tab.click(each("Reopen", "Two people"))
+  tab.click(cell("Margaret Flett"))
+  expect ruling(tab) == "Counted at Skua Hall. The other row stays, as a visitor."
+}
+
 test "the note on the cursor's row shows beside the table" {
   tab = open_small_island()
   tab.click(cell("Olaf Leask"))
