@@ -37,7 +37,7 @@ pub fn Partition.join(edit self, leader: Size, other: Size) {
 // Moves `leader` and `others` to a set of their own. None of them may lead a set already.
 pub fn Partition.split_off(edit self, leader: Size, others: [Size]) {
   require leader < @size() and @leaders[leader] != leader
-  require others.all(row => row < @size() and @leaders[row] != row)
+  proved require every row in others { row < @size() and @leaders[row] != row }
   spec before = old @leaders
   claim @size() == before.size
   claim every row in 0..@size() {

@@ -72,6 +72,10 @@ pub fn People.are_one(self, one: Size, other: Size) -> Bool {
   one < @size() and other < @size() and @home(one) == @home(other)
 }
 
+fn People.follows(self, row: Size, visitor: Size) -> Bool {
+  @followers.has(Follower { row, visitor })
+}
+
 // Rows that are confirmed as one person count exactly once between them.
 pub proof fn each_person_counts_once(people: People, row: Size) {
   require row < people.size()
@@ -119,6 +123,33 @@ pub fn People.decide(edit self, pair: Pair, verdict: Verdict) {
     old @are_one(row, pair.a) or old @are_one(row, pair.b) or @home(row) == old @home(row)
   }
 
+  // All the rows of both people go to the one that's chosen.
+  claim every row in 0..@size() {
+    is_theirs = old @are_one(row, pair.a) or old @are_one(row, pair.b)
+    if is_theirs and verdict is :counts_at(side) { @home(row) == pair.row(side) }
+  }
+
+  // Any other verdict moves only the pair's visitor, if it has one, and the rows that came with it.
+  spec visitor = if old @counts(pair.a) { pair.b } else { pair.a }
+  claim every row in 0..@size() {
+    came_along = old @follows(row, visitor) and not pair.has(row)
+    leaves = old @are_one(pair.a, pair.b) and (row == visitor or came_along)
+    if verdict is not :counts_at(_) {
+      @home(row) == if leaves { visitor } else { old @home(row) }
+    }
+  }
+
+  // Other people's verdicts can still be taken back in the same way.
+  claim every row in 0..@size() {
+    is_theirs = old @are_one(row, pair.a) or old @are_one(row, pair.b)
+    is_theirs or every other in 0..@size() { @follows(row, other) == old @follows(row, other) }
+  }
+
+  // No other two are ruled to be different people, or stop being so.
+  claim every other: Pair {
+    old @are_same_two(pair, other) or @strangers.has(other) == old @strangers.has(other)
+  }
+
   if verdict is :counts_at(side) and @are_one(pair.a, pair.b) and @counts(pair.row(side)) { return }
 
   @reopen(pair)
@@ -128,6 +159,47 @@ pub fn People.decide(edit self, pair: Pair, verdict: Verdict) {
     :counts_at(:b) => @join(pair.b, pair.a)
     :two_people => @strangers.push(pair)
   }
+}
+
+pub fn People.after_verdict(take self, pair: Pair, verdict: Verdict) -> People {
+  require pair.b < @size()
+
+  @decide(pair, verdict)
+  self
+}
+
+// A mistake leaves no trace, however many forms the two people are on. Changing a verdict is the
+// same as giving the right one at first, and taking it back is the same as never giving it.
+pub proof fn a_verdict_can_be_put_right(
+  people: People,
+  pair: Pair,
+  mistake: Verdict,
+  right: Verdict,
+) {
+  require people.counts(pair.a) and people.counts(pair.b) and people.verdict(pair) == :undecided
+  claim people.after_verdict(pair, mistake).after_verdict(pair, :undecided) == people
+  claim people.after_verdict(pair, mistake).after_verdict(pair, right)
+    == people.after_verdict(pair, right)
+
+  wrong = people.after_verdict(pair, mistake)
+  reopened = wrong.after_verdict(pair, :undecided)
+  prove reopened.strangers == people.strangers
+  if mistake is :counts_at(side) {
+    visitor = if side == :a { pair.b } else { pair.a }
+    added = people.would_follow(visitor)
+    prove wrong.followers == people.followers + added
+    prove every row in 0..people.size() {
+      wrong.follows(row, visitor) == (row != visitor and people.home(row) == visitor)
+    }
+
+    prove every row in 0..people.size() { reopened.home(row) == people.home(row) }
+    prove reopened.persons == people.persons
+    filter_join(people.followers, added, each => each.is_current(people.persons))
+    filter_all(people.followers, each => each.is_current(people.persons))
+    filter_none(added, each => each.is_current(people.persons))
+  }
+
+  prove reopened.followers == people.followers
 }
 
 fn People.reopen(edit self, pair: Pair) {
@@ -145,17 +217,38 @@ fn People.reopen(edit self, pair: Pair) {
 
 // Makes one person of two, who counts at `winner`.
 fn People.join(edit self, winner: Size, loser: Size) {
-  visitor = @home(loser)
-  for row, home in @persons.leaders {
-    if home == visitor and row != visitor { @followers.push(Follower { row, visitor }) }
+  proved require winner != loser and max(winner, loser) < @size()
+  proved require @verdict(Pair.between(winner, loser)) == :undecided
+
+  claim if old @counts(winner) {
+    @followers == old @followers + old @would_follow(@home(loser))
   }
 
+  followers = @followers + @would_follow(@home(loser))
   @persons.join(winner, loser)
-  @followers = @followers.filter(each => each.is_current(@persons))
+  @followers = followers.filter(each => each.is_current(@persons))
+}
+
+fn People.would_follow(self, visitor: Size) -> List<Follower> {
+  claim every each: Follower {
+    result.has(each)
+      == (each.visitor == visitor
+        and each.row != visitor
+        and @persons.leaders.get(each.row) == visitor)
+  }
+
+  var followers = List<Follower>()
+  for row, home in @persons.leaders {
+    if home == visitor and row != visitor { followers.push(Follower { row, visitor }) }
+  }
+
+  followers
 }
 
 // Makes `visitor` and its followers a different person from `staying`.
 fn People.part(edit self, visitor: Size, staying: Size) {
+  require visitor < @size()
+
   leaving = @followers.filter(each => each.visitor == visitor and each.row != staying)
   @persons.split_off(visitor, leaving.map(each => each.row))
   @followers = @followers.filter(each => each.is_current(@persons))

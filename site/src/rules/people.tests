@@ -71,3 +71,28 @@ test "saved decisions in which a row follows somebody else are refused" {
   expect json.try_decode<People>(saved.replace("LEADERS", "[2,2,2]")) is not none
   expect json.try_decode<People>(saved.replace("LEADERS", "[2,1,2]")) is none
 }
+
+type Row = Int where 0 <= it < 5
+
+// In the model, a visitor names the row that it lost to, and counts wherever that one does.
+fn last_winner(lost_to: [Size?], row: Size) -> Size {
+  last_winner(lost_to, lost_to[row] else return row)
+}
+
+test "verdicts that are given, changed and taken back agree with a tree of who lost to whom" (
+  steps: List<(Row, Row, Verdict)>,
+) {
+  var people = People(5)
+  var lost_to: List<Size?> = [none, none, none, none, none]
+  for (one, other, verdict) in steps {
+    if one == other { continue }
+    pair = people.restate(Pair.between(one, other))
+    if people.verdict(pair) != verdict {
+      lost_to[pair.a] = if verdict == :counts_at(:b) { pair.b } else { none }
+      lost_to[pair.b] = if verdict == :counts_at(:a) { pair.a } else { none }
+    }
+
+    people.decide(pair, verdict)
+    expect people.persons.leaders == List.filled_by(5, row => last_winner(lost_to, row))
+  }
+}

@@ -98,14 +98,7 @@ pub proof fn settling_gives_an_outcome(
     and knots.leaders[pair.a] == knots.leaders[pair.b]
   require later.verdict(later.restate(pair)) == :undecided
   claim is_outcome(now, knots, now)
-  claim is_outcome(now, knots, after_verdict(later, later.restate(pair), verdict))
-}
-
-fn after_verdict(take people: People, pair: Pair, verdict: Verdict) -> People {
-  require pair.b < people.size()
-
-  people.decide(pair, verdict)
-  people
+  claim is_outcome(now, knots, later.after_verdict(later.restate(pair), verdict))
 }
 
 // However the table groups its rows, the subtotals add up to the same figure. `showing.groups` is
