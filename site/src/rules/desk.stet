@@ -3,7 +3,7 @@ import extra/undo { History }
 import ./census { Census }
 import ./changes { Change }
 import ./forms { Form }
-import ./people { Pair, Verdict }
+import ./people { Pair, People, Verdict, share_no_row }
 
 const undo_steps = 100
 
@@ -16,9 +16,16 @@ pub fn Desk.new(take census: Census) -> Desk {
 
 // Gives some rows the forms that were typed or pasted into their cells.
 pub fn Desk.correct(edit self, corrections: [(Size, Form)]) {
+  claim @census.people == old @census.people and @census.truths == old @census.truths
   claim @census.forms.size == old @census.forms.size
   claim every row, before in old @census.forms {
     corrections.any(each => each.0 == row) or @census.forms[row] == before
+  }
+
+  // Each correction is made, unless a later one is for the same row.
+  claim every at, correction in corrections {
+    is_last = every later in at + 1..corrections.size { corrections[later].0 != correction.0 }
+    if is_last { @census.forms.get(correction.0) == correction.1 }
   }
 
   claim @census == old @census or after_undo(self) == old @census
@@ -45,12 +52,46 @@ pub fn Desk.edit_all(edit self, rows: [Size], change: Change) {
 
 pub fn Desk.decide(edit self, verdicts: [(Pair, Verdict)]) {
   // A visitor's row stays in the table, just as it was written.
-  claim @census.forms == old @census.forms
+  claim @census.forms == old @census.forms and @census.truths == old @census.truths
+  claim @census.people == after_verdicts(old @census.people, verdicts)
+
+  // When several pairs of different people are settled at once, every verdict stands.
+  spec are_separate = share_no_row(verdicts)
+    and every each in verdicts { old @census.people.both_count(each.0) }
+  claim if are_separate {
+    every each in verdicts { @census.people.verdict(each.0) == each.1 }
+  }
+
   claim @census == old @census or after_undo(self) == old @census
 
   var next = @census
-  for (pair, verdict) in verdicts { next.decide(pair, verdict) }
+  for at, (pair, verdict) in verdicts {
+    invariant next.people == after_verdicts(@census.people, verdicts[..at])
+
+    invariant if are_separate {
+      every i in at..verdicts.size { next.people.both_count(verdicts[i].0) }
+    }
+
+    invariant if are_separate {
+      every i in 0..at {
+        (done, given) = verdicts[i]
+        done.b < next.people.size()
+          and next.people.verdict(done) == given
+          and done.has(next.people.home(done.a))
+          and done.has(next.people.home(done.b))
+      }
+    }
+
+    next.decide(pair, verdict)
+  }
+
   @move_to(next)
+}
+
+spec fn after_verdicts(people: People, verdicts: [(Pair, Verdict)]) -> People {
+  (pair, verdict) = verdicts.last() else return people
+  before = after_verdicts(people, verdicts[..verdicts.size - 1])
+  if pair.b < before.size() { before.after_verdict(pair, verdict) } else { before }
 }
 
 // A change that makes no difference isn't a step, so Undo always does something.

@@ -36,6 +36,17 @@ test "corrections and verdicts are undone in order" {
   expect desk.census == three_rows()
 }
 
+test "a correction keeps the verdicts, and the last one for a row wins" {
+  var desk = Desk(three_rows())
+  desk.decide([(Pair { a: 0, b: 1 }, :counts_at(:b)), (Pair { a: 1, b: 2 }, :two_people)])
+  desk.correct([
+    (0, form("Anna", "", "Away")), (2, form("Kit", "", "Home")), (0, form("Anne", "", "Away")),
+  ])
+  expect desk.census.forms.map(each => each.name) == ["Anne", "Bea", "Kit"]
+  expect desk.census.people.persons.leaders == [1, 1, 2]
+  expect desk.census.people.verdict(Pair { a: 1, b: 2 }) == :two_people
+}
+
 expect changes.read(:nights, " 7 ") == :nights(7)
 expect changes.read(:nights, "") == :nights(none)
 expect changes.read(:nights, "8") is none

@@ -24,6 +24,14 @@ pub fn Pair.row(self, side: Side) -> Size {
 
 pub fn Pair.has(self, row: Size) -> Bool { @a == row or @b == row }
 
+pub spec fn share_no_row(verdicts: [(Pair, Verdict)]) -> Bool {
+  every later, each in verdicts {
+    every earlier in 0..later {
+      not verdicts[earlier].0.has(each.0.a) and not verdicts[earlier].0.has(each.0.b)
+    }
+  }
+}
+
 // `row` used to count at `visitor`, and went along when that row lost to a third. If the verdict is
 // taken back, the two leave together.
 data Follower { row: Size, visitor: Size }
@@ -67,6 +75,8 @@ pub fn People.home(self, row: Size) -> Size {
 
 // A row that doesn't count is a visitor.
 pub fn People.counts(self, row: Size) -> Bool { @persons.leaders.get(row) == row }
+
+pub spec fn People.both_count(self, pair: Pair) -> Bool { @counts(pair.a) and @counts(pair.b) }
 
 pub fn People.are_one(self, one: Size, other: Size) -> Bool {
   one < @size() and other < @size() and @home(one) == @home(other)
@@ -148,6 +158,13 @@ pub fn People.decide(edit self, pair: Pair, verdict: Verdict) {
   // No other two are ruled to be different people, or stop being so.
   claim every other: Pair {
     old @are_same_two(pair, other) or @strangers.has(other) == old @strangers.has(other)
+  }
+
+  // So what was decided about any two other people stands.
+  claim every other: Pair {
+    is_theirs =
+      [other.a, other.b].any(row => old @are_one(row, pair.a) or old @are_one(row, pair.b))
+    is_theirs or @verdict(other) == old @verdict(other)
   }
 
   if verdict is :counts_at(side) and @are_one(pair.a, pair.b) and @counts(pair.row(side)) { return }

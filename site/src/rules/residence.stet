@@ -2,7 +2,7 @@
 import ./census { Census, Truth }
 import ./forms { Form }
 import ./matching
-import ./people { Pair, Verdict }
+import ./people { Pair, Verdict, share_no_row }
 
 pub table Reason  | text: Str {
   ashore          | "A berth isn't a home, so crew count ashore."
@@ -61,14 +61,30 @@ pub fn clear_cases(forms: [Form], undecided: [Pair], shown: Set<Size>) -> List<(
     undecided.has(each.0) and shown.has(each.0.a) and shown.has(each.0.b)
   }
 
+  // Each gets the verdict that its forms point to, and none can overrule another.
+  claim every each in result {
+    each.0.b < forms.size
+      and each.1 != :undecided
+      and each.1 == from_forms(forms[each.0.a], forms[each.0.b]).verdict
+  }
+
+  claim share_no_row(result)
+
   var pair_counts = List.filled(forms.size, 0)
-  for pair in undecided {
+  for at, pair in undecided {
+    invariant every row in 0..forms.size {
+      pair_counts[row] == undecided[..at].count(each => each.has(row))
+    }
+
     pair_counts[pair.a] += 1
     pair_counts[pair.b] += 1
   }
 
   var clear = List<(Pair, Verdict)>()
-  for pair in undecided {
+  for at, pair in undecided {
+    invariant every each in clear { undecided[..at].has(each.0) }
+    invariant share_no_row(clear)
+
     if not shown.has(pair.a) or not shown.has(pair.b) { continue }
     if pair_counts[pair.a] > 1 or pair_counts[pair.b] > 1 { continue }
     verdict = from_forms(forms[pair.a], forms[pair.b]).verdict
