@@ -23,6 +23,8 @@ pub type Change =
 
 // Returns none if the column can't hold what was typed.
 pub fn read(field: Field, typed: Str) -> Change? {
+  claim if result is some(change) { change.field() == field }
+
   text = typed.trim()
   match field {
     :visit => :visit(try Visit.from_name(text))
@@ -37,6 +39,8 @@ pub fn read(field: Field, typed: Str) -> Change? {
 }
 
 pub fn Change.applied_to(self, form: Form) -> Form {
+  claim @turns(form, result)
+
   match self {
     :visit(visit) => Form { ..form, visit }
     :district(district) => Form { ..form, district }
@@ -45,5 +49,33 @@ pub fn Change.applied_to(self, form: Form) -> Form {
     :role(role) => Form { ..form, role }
     :nights(nights) => Form { ..form, nights }
     :note(note) => Form { ..form, note }
+  }
+}
+
+// What a change should do, said a column at a time. It checks `applied_to`, so it mustn't call
+// that.
+pub spec fn Change.turns(self, before: Form, after: Form) -> Bool {
+  after.name == before.name
+    and after.born == before.born
+    and after.sex == before.sex
+    and after.was_here == before.was_here
+    and after.visit == (if self is :visit(new) { new } else { before.visit })
+    and after.district == (if self is :district(new) { new } else { before.district })
+    and after.enumerator == (if self is :enumerator(new) { new } else { before.enumerator })
+    and after.household == (if self is :household(new) { new } else { before.household })
+    and after.role == (if self is :role(new) { new } else { before.role })
+    and after.nights == (if self is :nights(new) { new } else { before.nights })
+    and after.note == (if self is :note(new) { new } else { before.note })
+}
+
+pub spec fn Change.field(self) -> Field {
+  match self {
+    :visit(_) => :visit
+    :district(_) => :district
+    :enumerator(_) => :enumerator
+    :household(_) => :household
+    :role(_) => :role
+    :nights(_) => :nights
+    :note(_) => :note
   }
 }

@@ -38,9 +38,14 @@ pub fn Desk.correct(edit self, corrections: [(Size, Form)]) {
 // A bulk edit. `rows` are those that match the filter.
 pub fn Desk.edit_all(edit self, rows: [Size], change: Change) {
   require rows.all(row => row < @census.forms.size)
-  claim @census.people == old @census.people and @census.forms.size == old @census.forms.size
+  claim @census.people == old @census.people and @census.truths == old @census.truths
+  claim @census.forms.size == old @census.forms.size
   claim every row, before in old @census.forms {
-    @census.forms[row] == if rows.has(row) { change.applied_to(before) } else { before }
+    if rows.has(row) {
+      change.turns(before, @census.forms[row])
+    } else {
+      @census.forms[row] == before
+    }
   }
 
   claim @census == old @census or after_undo(self) == old @census

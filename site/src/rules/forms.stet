@@ -66,6 +66,10 @@ pub Form is Fields { writes_null = true }
 // Takes just the cells that differ between `before` and `after`. Another tab may have changed the
 // rest of the form while one of them was being typed.
 pub fn Form.with_edit(self, before: Form, after: Form) -> Form {
+  // On its own, an edit gives the form as it was typed. A cell that wasn't typed in is kept.
+  claim if self == before { result.is_trimmed_copy_of(after) }
+  claim if after == before { result.is_trimmed_copy_of(self) }
+
   Form {
     name: newest(@name, before.name, after.name).trim(),
     born: newest(@born, before.born, after.born),
@@ -79,6 +83,12 @@ pub fn Form.with_edit(self, before: Form, after: Form) -> Form {
     visit: newest(@visit, before.visit, after.visit),
     note: newest(@note, before.note, after.note),
   }
+}
+
+pub spec fn Form.is_trimmed_copy_of(self, other: Form) -> Bool {
+  @name == other.name.trim()
+    and @household == other.household.trim()
+    and self == Form { ..other, name: @name, household: @household }
 }
 
 fn newest<T: Equal + Copy>(current: T, before: T, after: T) -> T {
