@@ -2,7 +2,7 @@
 import random
 import ../rules/forms { District, Form }
 
-pub data Point { x: Int, y: Int }
+pub data Point { x: Int, y: Int } where 0 <= x <= 420 and 0 <= y <= 260
 
 // How far a pin is drawn to each side of its point, and a label to each side of its district's
 // middle. That leaves room for the longest name, and for figures such as "2832 to 2942".
@@ -56,6 +56,8 @@ fn ragged(from: Point, to: Point, roughness: Int) -> List<Point> {
 
 // Any address has a spot in its district, even one that the supervisor has just typed.
 pub fn spot(district: District, household: Str) -> Point {
+  claim never panics
+
   var seed = 0
   for byte in household.bytes { seed = (seed * 31 + byte) % 1_000_003 }
   var rng = random.new(seed)
@@ -66,6 +68,7 @@ pub fn spot(district: District, household: Str) -> Point {
 
 // Where the A and the B of a pair are drawn.
 pub fn pins(a: Form, b: Form) -> (Point, Point) {
+  claim never panics
   claim every district: District {
     not covers_label(result.0, district) and not covers_label(result.1, district)
   }
@@ -78,10 +81,36 @@ pub fn pins(a: Form, b: Form) -> (Point, Point) {
 
 // The household's own spot if that's clear, and otherwise the nearest clear one in its district.
 fn pin_for(form: Form, taken: Point?) -> Point {
+  claim never panics
+  claim is_clear(result, taken)
+  spec household = spot(form.district, form.household)
+  claim if is_clear(household, taken) {
+    result == household
+  } else {
+    clear_spots[Int(form.district)].has(result)
+  }
+
+  proof has_room(form.district, taken)
   home = spot(form.district, form.household)
-  choices = [home] + spare_spots(form.district)
+  choices = [home] + clear_spots[Int(form.district)]
+  prove choices.has(home)
   choices.filter(at => is_clear(at, taken)).min_by(at => at.distance_squared(home))
     else panic("every district has room for two pins")
+}
+
+// Each district's spare spots that cover no label, from west to east. The build works them out, so
+// a proof knows what they are.
+const clear_spots = District.all.map(
+  district => spare_spots(district).filter(at => is_clear(at, none)).sorted_by(at => at.x)
+)
+
+// Wherever the first pin is, it can't cover the spots at both ends of a district.
+proof fn has_room(district: District, taken: Point?) {
+  claim any at in clear_spots[Int(district)] { is_clear(at, taken) }
+
+  spots = clear_spots[Int(district)]
+  prove spots.size > 0 by { cases district }
+  prove is_clear(spots[0], taken) or is_clear(spots[spots.size - 1], taken) by { cases district }
 }
 
 // Rings of points between a district's label and its border, less those that fall in a bay.
@@ -110,19 +139,35 @@ fn is_clear(pin: Point, taken: Point?) -> Bool {
 }
 
 fn covers_label(pin: Point, district: District) -> Bool {
+  claim result or misses(pin, middle(district), label_reach)
+
   label = middle(district)
   (pin.x - label.x).abs() < label_reach.x + pin_reach
     and (pin.y - label.y).abs() < label_reach.y + pin_reach
 }
 
 fn covers_pin(pin: Point, other: Point) -> Bool {
+  claim result or misses(pin, other, Point { x: pin_reach, y: pin_reach })
+
   (pin.x - other.x).abs() < 2 * pin_reach and (pin.y - other.y).abs() < 2 * pin_reach
 }
 
+// Whether a pin lies wholly to the left, to the right, above or below a box.
+spec fn misses(pin: Point, center: Point, reach: Point) -> Bool {
+  pin.x + pin_reach <= center.x - reach.x
+    or pin.x - pin_reach >= center.x + reach.x
+    or pin.y + pin_reach <= center.y - reach.y
+    or pin.y - pin_reach >= center.y + reach.y
+}
+
 fn Point.toward(self, other: Point, percent: Int) -> Point {
+  require 0 <= percent <= 100
+
   Point { x: @x + (other.x - @x) * percent / 100, y: @y + (other.y - @y) * percent / 100 }
 }
 
 fn Point.distance_squared(self, other: Point) -> Int {
+  claim if self == other { result == 0 } else { result > 0 }
+
   (@x - other.x).pow(2) + (@y - other.y).pow(2)
 }

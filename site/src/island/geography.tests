@@ -45,6 +45,11 @@ test "a pin is at its household if that's clear, and else inside its district" (
   }
 }
 
+test "every label is inside its district" {
+  district = each(District.all)
+  expect is_inside(middle(district), district)
+}
+
 test "a pin that moves off Quayside's label doesn't land in the sea" {
   expect is_inside(pins(form_at(:westing, 0), form_at(:quayside, 114)).1, :quayside)
 }

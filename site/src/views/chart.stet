@@ -64,9 +64,10 @@ view Label(district: District, figures: Tally) {
 }
 
 view Thread(a: Point, b: Point, ...g) {
-  bow = Point { x: (a.x + b.x) / 2, y: (a.y + b.y) / 2 - (a.x - b.x).abs() / 4 }
+  // This can be above the top of the chart, so it isn't a Point.
+  (bow_x, bow_y) = ((a.x + b.x) / 2, (a.y + b.y) / 2 - (a.x - b.x).abs() / 4)
   <g ...>
-    <path d="M{a.x} {a.y} Q{bow.x} {bow.y} {b.x} {b.y}"/>
+    <path d="M{a.x} {a.y} Q{bow_x} {bow_y} {b.x} {b.y}"/>
     <circle cx={a.x} cy={a.y} r="1.3"/>
     <circle cx={b.x} cy={b.y} r="1.3"/>
   </g>
