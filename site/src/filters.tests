@@ -85,18 +85,23 @@ fn open_with(census: Census) -> BrowserTab {
 
 fn set_filter(tab: BrowserTab, filter: Filter) {
   tab.press("alt+l")
-  for (column, value) in filter.ticked {
+  for column in Set.of(filter.ticked.map(each => each.0)) {
     tab.click("Filter by {column.label}")
-    tab.click(css("label", showing: value))
+    for (_, value) in filter.ticked.filter(each => each.0 == column) {
+      tab.click(css("label", showing: value))
+    }
+
     tab.press("escape")
   }
 
   if not filter.search.is_empty() { tab.type("Search", filter.search) }
 }
 
+fn saved_in(tab: BrowserTab) -> Census { json.decode<Census>(tab.stored(:local, "census") else "") }
+
 // A whole census is too long to read in a failure, so this names the rows that are wrong.
 fn expect_saved(tab: BrowserTab, expected: Census) {
-  saved = json.decode<Census>(tab.stored(:local, "census") else "")
+  saved = saved_in(tab)
   expect List
       .filled_by(saved.forms.size, row => row)
       .filter(row => saved.forms[row] != expected.forms[row])
@@ -111,9 +116,13 @@ fn expect_edit_reaches(tab: BrowserTab, census: Census, shown: [PlainRow]) {
   tab.type("Column", "Note")
   tab.type("New value", "?")
   tab.click("Change {rows}")
+  expect_one_step(tab, census, shown, form => Form { ..form, note: "?" })
+}
 
+// Just the rows that were `shown` have changed, and one Undo restores them all.
+fn expect_one_step(tab: BrowserTab, census: Census, shown: [PlainRow], change: fn(Form) -> Form) {
   var edited = copy census
-  for row in shown { edited.set_form(row.id, Form { ..row.form, note: "?" }) }
+  for row in shown { edited.set_form(row.id, change(row.form)) }
   expect_saved(tab, edited)
   tab.click("Undo")
   expect_saved(tab, census)
@@ -130,4 +139,106 @@ test "a bulk edit reaches just the matching rows, for each value of each filter"
     set_filter(tab, filter)
     expect_edit_reaches(tab, census, rows.filter(row => filter.keeps(row)))
   }
+}
+
+// A filter that keeps `row`, since most mixes would otherwise match nothing.
+fn filter_around(row: PlainRow, rows: [PlainRow], edit rng: Rng) -> Filter {
+  var ticked = Set<(Column, Text)>()
+  for column in rng.sample(Column.all, rng.between(0, 4)) {
+    for kept in rng.sample(rows, rng.between(0, 2)) + [row] {
+      ticked.add((column, kept.cell(column)))
+    }
+  }
+
+  words = "{row.form.name} {row.form.household} {row.form.enumerator} {row.status}"
+  searchable = words.words().list().filter(word => word.size >= 4)
+  search = rng.sample(searchable, rng.between(0, 2))
+    .map(word => word[rng.between(0, word.size - 4)..])
+    .join(" ")
+  Filter {
+    search: if rng.chance(0.5) { search.upper_ascii() } else { search },
+    ticked: ticked.keys(),
+  }
+}
+
+test "a bulk edit reaches just the matching rows, for any filters, search, order and folds" {
+  set_time_limit(10m)
+  census = half_settled()
+  (rows, tab) = (plain_rows(census), open_with(census))
+  var rng = random.new(each(0..12))
+  for status in ["Resident", "Visitor", "Undecided"] {
+    row = rng.choice(rows.filter(each => each.status == status)) else panic("no {status} row")
+    filter = filter_around(row, rows, edit rng)
+    set_filter(tab, filter)
+    for _ in 0..rng.below(5) { tab.press("alt+g") }
+    for header in rng.sample(["Name", "Born", "Born", "Household"], rng.below(3)) {
+      tab.click(header)
+    }
+
+    if rng.chance(0.5) { tab.press("alt+c") }
+    expect_edit_reaches(tab, census, rows.filter(each => filter.keeps(each)))
+  }
+}
+
+test "an edit of the filter's own column reaches every row that matched before it" {
+  set_time_limit(120s)
+  census = half_settled()
+  tab = open_with(census)
+  filter = Filter { ticked: [(:district, "Norwick"), (:role, "Child")] }
+  shown = plain_rows(census).filter(row => filter.keeps(row))
+  set_filter(tab, filter)
+  tab.press("alt+m")
+  tab.type("Column", "District")
+  tab.type("New value", "Westing")
+  tab.click("Change {shown.size} rows")
+  expect tab.is_disabled("Edit 0 rows")
+  expect_one_step(tab, census, shown, form => Form { ..form, district: :westing })
+}
+
+test "a paste down a whole column reaches just the matching rows, even those out of view" {
+  set_time_limit(120s)
+  census = half_settled()
+  tab = open_with(census)
+  filter = Filter { search: "road", ticked: [(:visit, "Sent back")] }
+  set_filter(tab, filter)
+  tab.click("Group by {each("Household", "None")}")
+  tab.click("Born")
+  for key in ["alt+t", "ctrl+end", "ctrl+shift+up"] { tab.press(key) }
+  tab.paste(css("[role=grid]"), "?")
+  shown = plain_rows(census).filter(row => filter.keeps(row))
+  expect shown.size > tab.count(css(".standing"))
+  expect_one_step(tab, census, shown, form => Form { ..form, note: "?" })
+}
+
+test "a row that another tab takes out of the filter is spared, though the dialog was open" {
+  set_time_limit(120s)
+  var census = half_settled()
+  tab = open_with(census)
+  filter = Filter { ticked: [(:district, "Fellside")] }
+  set_filter(tab, filter)
+  tab.press("alt+m")
+  tab.type("Column", "Note")
+  tab.type("New value", "?")
+
+  expect census.forms[0].district == :fellside
+  census.set_form(0, Form { ..census.forms[0], district: :westing })
+  tab.store(:local, "census", json.encode(census))
+  tab.press("enter")
+  shown = plain_rows(census).filter(row => filter.keeps(row))
+  expect_one_step(tab, census, shown, form => Form { ..form, note: "?" })
+}
+
+test "settling the clear pairs under a filter moves no hidden row, and nobody to one" {
+  set_time_limit(120s)
+  census = island.returns(island.first_seed)
+  tab = open_with(census)
+  filter = Filter { ticked: [(:district, "Kirkton"), (:district, "Lanthorn")] }
+  set_filter(tab, filter)
+  tab.click(css("button", showing: "clear pairs"))
+  (rows, people) = (plain_rows(census), saved_in(tab).people)
+  moved = rows.filter(row => people.home(row.id) != row.id)
+  expect not moved.is_empty()
+  expect moved.all(row => filter.keeps(row) and filter.keeps(rows[people.home(row.id)]))
+  tab.click("Undo")
+  expect_saved(tab, census)
 }
