@@ -1,5 +1,6 @@
-import test_tabs { css, open_tab }
+import test_tabs { BrowserTab, css, open_tab }
 import ./small_island { cell, headings, masthead, names, open_small_island, totals }
+import ./whole_island { half_settled, open_with }
 
 with test_tabs
 
@@ -169,4 +170,34 @@ test "on the whole island, the headings add up to the population" {
     counted = tab.texts(css(".table-group .figures > :nth-child(2) b"))
     expect counted.sum(text => text.to_int() else 0) == 2866
   }
+}
+
+// Only the headings in view are drawn, so this pages down through them all.
+fn every_heading(tab: BrowserTab) -> List<Text> {
+  for key in ["alt+c", "alt+t", "ctrl+end"] { tab.press(key) }
+  last = headings(tab).last() else return []
+  tab.press("ctrl+home")
+  var seen = Set.of(headings(tab))
+  while not seen.has(last) {
+    tab.press("pagedown")
+    for heading in headings(tab) { seen.add(heading) }
+  }
+
+  seen.keys()
+}
+
+// The number before `word`, in a heading such as "Kirkton 5 listed 4 counted".
+fn figure(heading: Str, word: Str) -> Int {
+  number = heading.cut_text(" {word}").0.cut_last(' ').1 else ""
+  number.replace(",", "").to_int() else panic("no figure in {heading}")
+}
+
+test "partway through the work, every grouping's headings add up, down to the last household" {
+  set_time_limit(180s)
+  tab = open_with(half_settled())
+  expect masthead(tab)[..3] == ["2,942", "46", "2,896"]
+  tab.click("Group by {each("District", "Household", "Enumerator", "Likely doubles")}")
+  all = every_heading(tab)
+  expect all.sum(heading => figure(heading, "listed")) == 2942
+  expect all.sum(heading => figure(heading, "counted")) == 2896
 }

@@ -2,12 +2,12 @@
 // forms by itself, and compares it with what the page saves.
 import json
 import random { Rng }
-import test_tabs { BrowserTab, css, open_blank_tab }
+import test_tabs { BrowserTab, css }
 import ./island/island
 import ./rules/census { Census }
 import ./rules/forms { Form }
 import ./rules/matching
-import ./rules/people { Verdict }
+import ./whole_island { half_settled, open_with }
 
 with test_tabs
 
@@ -20,21 +20,6 @@ table Column | label: Str {
 }
 
 data Filter { search: Text = "", ticked: List<(Column, Text)> = [] }
-
-// The first island, partway through the work, so that it has every status and both kinds of visit.
-fn half_settled() -> Census {
-  var census = island.returns(island.first_seed)
-  verdicts = [Verdict.counts_at(:a), :undecided, :counts_at(:b), :undecided, :two_people]
-  for at, pair in matching.likely_pairs(census.forms) {
-    census.decide(census.people.restate(pair), verdicts[at % verdicts.size])
-  }
-
-  for row in 0..census.forms.size by 3 {
-    census.set_form(row, Form { ..census.forms[row], visit: :sent_back })
-  }
-
-  census
-}
 
 data PlainRow { id: Size, status: Text, form: Form }
 
@@ -74,13 +59,6 @@ fn Filter.keeps(self, row: PlainRow) -> Bool {
   text = cells.join(" ").lower_ascii()
   @search.lower_ascii().words().list().all(word => text.contains(word))
     and @ticked.all(((column, _)) => @ticked.has((column, row.cell(column))))
-}
-
-fn open_with(census: Census) -> BrowserTab {
-  tab = open_blank_tab()
-  tab.store(:local, "census", json.encode(census))
-  tab.visit("/")
-  tab
 }
 
 fn set_filter(tab: BrowserTab, filter: Filter) {
