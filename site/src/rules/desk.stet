@@ -102,6 +102,7 @@ spec fn after_verdicts(people: People, verdicts: [(Pair, Verdict)]) -> People {
 // A change that makes no difference isn't a step, so Undo always does something.
 pub fn Desk.move_to(edit self, take next: Census) {
   claim @census == next
+  claim if next == old @census { identical(self, old self) }
   claim @census == old @census or after_undo(self) == old @census
 
   if next != @census { @history.record(replace(edit @census, next)) }
@@ -114,4 +115,15 @@ pub fn Desk.redo(edit self) { @history.redo(edit @census) }
 fn after_undo(take desk: Desk) -> Census {
   desk.undo()
   desk.census
+}
+
+fn after_undo_and_redo(take desk: Desk) -> Census {
+  desk.undo()
+  desk.redo()
+  desk.census
+}
+
+pub proof fn redo_restores_what_was_undone(desk: Desk) {
+  require desk.history.can_undo()
+  claim after_undo_and_redo(desk) == desk.census
 }

@@ -25,6 +25,21 @@ test "an edit that is made twice is undone at once" {
   expect desk.census == three_rows()
 }
 
+test "undo goes back a hundred steps, and redo comes forward through them all" {
+  var desk = Desk(three_rows())
+  for step in 0..=100 { desk.edit_all([0], :note("{step}")) }
+  for step in reverse 0..100 {
+    desk.undo()
+    expect notes(desk)[0] == "{step}"
+  }
+
+  expect not desk.history.can_undo()
+  for step in 1..=100 {
+    desk.redo()
+    expect notes(desk)[0] == "{step}"
+  }
+}
+
 test "corrections and verdicts are undone in order" {
   var desk = Desk(three_rows())
   desk.correct([(1, form("Beatrice", "", "Away"))])

@@ -23,6 +23,15 @@ pub data Row {
 pub Row is Fields
 
 pub fn all(census: Census, review: Review) -> List<Row> {
+  // The filter answers with positions in this list, and a bulk edit takes those as rows.
+  claim result.size == census.forms.size
+  claim every at, row in result { row.id == at and row.form == census.forms[at] }
+
+  // A row is marked as a visitor just when it isn't counted. `Review.new` proves the condition.
+  claim if (every pair in review.undecided { census.people.both_count(pair) }) {
+    every at, row in result { (row.status == :visitor) == not census.people.counts(at) }
+  }
+
   var rows = List<Row>()
   for id, form in census.forms {
     rows.push(Row { id, status: if census.people.counts(id) { :resident } else { :visitor }, form })
