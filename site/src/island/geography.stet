@@ -106,11 +106,9 @@ const clear_spots = District.all.map(
 
 // Wherever the first pin is, it can't cover the spots at both ends of a district.
 proof fn has_room(district: District, taken: Point?) {
-  claim any at in clear_spots[Int(district)] { is_clear(at, taken) }
-
-  spots = clear_spots[Int(district)]
-  prove spots.size > 0 by { cases district }
-  prove is_clear(spots[0], taken) or is_clear(spots[spots.size - 1], taken) by { cases district }
+  spec spots = clear_spots[Int(district)]
+  claim spots.size > 0 by { cases district }
+  claim is_clear(spots[0], taken) or is_clear(spots[spots.size - 1], taken) by { cases district }
 }
 
 // Rings of points between a district's label and its border, less those that fall in a bay.

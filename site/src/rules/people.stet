@@ -167,6 +167,7 @@ pub fn People.decide(edit self, pair: Pair, verdict: Verdict) {
     is_theirs or @verdict(other) == old @verdict(other)
   }
 
+  // Picking the same row again mustn't change who follows whom, or it would be a step to undo.
   if verdict is :counts_at(side) and @are_one(pair.a, pair.b) and @counts(pair.row(side)) { return }
 
   @reopen(pair)
@@ -193,7 +194,7 @@ pub proof fn a_verdict_can_be_put_right(
   mistake: Verdict,
   right: Verdict,
 ) {
-  require people.counts(pair.a) and people.counts(pair.b) and people.verdict(pair) == :undecided
+  require people.both_count(pair) and people.verdict(pair) == :undecided
   claim people.after_verdict(pair, mistake).after_verdict(pair, :undecided) == people
   claim people.after_verdict(pair, mistake).after_verdict(pair, right)
     == people.after_verdict(pair, right)
