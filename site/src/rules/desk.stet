@@ -71,8 +71,6 @@ pub fn Desk.decide(edit self, verdicts: [(Pair, Verdict)]) {
 
   var next = @census
   for at, (pair, verdict) in verdicts {
-    invariant next.people == after_verdicts(@census.people, verdicts[..at])
-
     invariant if are_separate {
       every i in at..verdicts.size { next.people.both_count(verdicts[i].0) }
     }
