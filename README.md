@@ -21,28 +21,39 @@ F1 has the residence rules and all the keys. Your work is saved in the browser. 
 
 Ctrl+Z and Ctrl+Shift+Z do what the Undo and Redo buttons do, even in the search box, and never change the search or the filters. While you're typing in a cell, or a dialog is open, they reach only the text that you've typed there.
 
+Someone on three or more forms is settled a pair at a time. A row that becomes a visitor takes its own visitors along, and gets them back if you reopen that pair or call it two people. A save from before that was recorded doesn't say who went along, so reopening one of its pairs frees only the row on the card.
+
+*Send back* and the verdicts act on the card's pair, even if the filter hides one of its rows.
+
 Both rows of an undecided pair count, so settling it can only lower a figure. "Could fall by" doesn't add up across groups, because a pair that spans two could lower either of them, but not both. Under a filter, the headings cover the matching rows, and the bottom line says how many count elsewhere.
 
 ## The rules that it keeps
 
 These are proved, in site/src/rules and site/src/island:
 
-| Rule | Where |
-|-|-|
-| Rows that are confirmed as one person count exactly once between them. A verdict makes the chosen row count, moves nobody else, and changes no form. | people.stet, desk.stet |
-| However rows are grouped, the groups' counts add up to the count of all those rows. | tally.stet |
-| However the undecided pairs are settled, a group's count doesn't rise, and falls by no more than its "could fall by". | tally.stet, review.stet |
-| A bulk edit or a paste changes only the rows that it's given, and if it changed anything, one undo restores the whole census. | desk.stet |
-| *Settle clear pairs* picks only undecided pairs with both rows among those that it's given, and is one undo too. | residence.stet, desk.stet |
-| Whichever pair is shown, the places chosen for its two markers are clear of each other, and of the room that's kept for every district's name and figures. Each place is checked as it's chosen. | geography.stet |
+| Rule | Where the proof stops | Where |
+|-|-|-|
+| Rows that are confirmed as one person count exactly once between them. | | people.stet |
+| Picking a row makes every row of both people count there. Reopening a pair, or calling it two people, moves only its visitor and the rows that came with that. Nobody else moves, and verdicts about other people stand. | Which rows came with a visitor is proved only as far as the next rule says. | people.stet |
+| If you settle an undecided pair, and then change the verdict or take it back, the first one leaves no trace, however many forms the two are on. | With other verdicts in between, it's compared with a plain model on five rows. | people.stet |
+| The desk gives each verdict that it's passed, in order, and changes no form. | | desk.stet |
+| A correction or a paste gives each of its rows the new form, and changes no other row and no verdict. That form is what was typed, with the name and household trimmed. | Merging it with another tab's change to the same form is tested. | desk.stet, forms.stet |
+| A bulk edit sets the chosen column in each row that it's given, and changes no other column, row or verdict. | Reading the value from what was typed is tested. | desk.stet, changes.stet |
+| If any of those changed something, one undo restores the whole census. Redo reverses an undo. | Going back further, to 100 steps, is tested. | desk.stet |
+| *Settle clear pairs* picks only undecided pairs with both rows among those that it's given. Each gets the verdict that the residence rules advise, and none overrules another. | That it picks any, and the residence rules themselves, are tested. | residence.stet, desk.stet |
+| However rows are grouped, the groups' counts add up to the count of all those rows. | | tally.stet |
+| However the undecided pairs are settled, a group's count doesn't rise, and falls by no more than its "could fall by". | It covers the pairs that were found. That the figure is no larger than it need be is tested. | tally.stet, review.stet |
+| The table is given every form, in order, and a row is a visitor just when it isn't counted. | | rows.stet, review.stet |
+| For any two forms, there's always a place on the map for both markers, clear of each other and of the room that's kept for every district's name and figures. A marker stays at its household if that's clear. | Tests check that a marker that moves stays in its district, that the widest labels fit their room, and that the drawn markers cover none. | geography.stet |
 
-These are only tested:
+The map's proof rules out a panic. The others are about calls that return: that a row's number is in the census is checked at run time, and so is a save as it's loaded.
 
-- That the page gives those functions the right rows, such as the ones that match the filter, and draws their answers. Page tests read the figures back for a nine-row island that was worked out by hand.
+No proof covers state/ or views/. These are only tested:
+
+- That the page gives a bulk edit just the rows that match the filter. On the whole island, filters.tests tries every value of every filter, and 36 mixes of filters, search words, order, grouping and folds. It compares all that's saved with a plain filter's answer, and again after one undo. It tries a paste and *Settle clear pairs* under one filter each. It doesn't search for numbers or dates.
+- That the page passes on the right pair and cells, and draws the answers. Page tests read the figures back for a nine-row island that was worked out by hand, and add up every heading of each grouping on the whole island.
 - That "could fall by" is no larger than it need be. It's compared with trying every way to settle small cases. It can overstate where three or more rows are linked, and two of them have been ruled to be different people.
-- That an edit sets the column that was chosen.
-- That every district has clear places for two markers, and that a marker that moves stays in its district. Page tests check that the widest labels fit their room, and that the drawn markers cover none.
-- Finding likely doubles, the residence rules, the marks on differences, the final check, redo, saving and the keys.
+- Finding likely doubles, the marks on differences, the final check, saving and the keys.
 
 The matcher compares each row with the next twelve that have a similar birthday, so it can miss a pair if you give many rows one date.
 
