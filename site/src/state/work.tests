@@ -1,5 +1,6 @@
-import test_tabs { BrowserTab }
-import ../small_island { names, open_small_island }
+import test_tabs { BrowserTab, css }
+import ../small_island { cell, names, open_small_island }
+import ./commands { Command }
 
 with test_tabs
 
@@ -17,4 +18,43 @@ test "a verdict in a tab that was asleep doesn't erase another tab's work" {
   tab.click("Counts at B")
   tab.reload()
   expect names(tab)[0] == "Ingrid Flett"
+}
+
+// There's something to undo, something to redo, and a cell under the cursor.
+fn open_partway() -> BrowserTab {
+  tab = open_small_island()
+  for key in ["alt+n", "alt+a", "alt+b", "ctrl+z"] { tab.press(key) }
+  tab
+}
+
+test "no command saves over work that its tab hasn't seen" {
+  set_time_limit(180s)
+  command = each(Command.all)
+  tab = open_partway()
+  tab.press("ctrl+k")
+  tab.type(css("dialog input"), command.label)
+  theirs = save_unheard(tab)
+  tab.press("enter")
+  if command == :bulk_edit { tab.click("Change 9 rows") }
+  if command == :new_returns { tab.click("Replace") }
+  expect tab.stored(:local, "census") == theirs
+  expect not tab.is_visible("Changed 9 rows.")
+  expect not tab.is_visible("Settled 1 pair by the residence rules.")
+}
+
+test "a tab that's behind catches up and says so, and the change can then be made" {
+  tab = open_partway()
+  theirs = save_unheard(tab)
+  tab.paste(css("[role=grid]"), "Ruairi Tait")
+  expect tab.stored(:local, "census") == theirs and tab.is_visible(cell("Ingrid Flett"))
+  expect tab.screen().contains("Another tab") and tab.is_disabled("Undo")
+
+  tab.paste(css("[role=grid]"), "Ruairi Tait")
+  tab.click("Settle 1 clear pair")
+  tab.press("alt+m")
+  tab.click("Change 9 rows")
+  expect tab.is_visible("Changed 9 rows.")
+  expect tab.is_visible("Settled 1 pair by the residence rules.")
+  tab.reload()
+  expect names(tab)[..3] == ["Ingrid Flett", "Margaret Flett", "Ruairi Tait"]
 }
