@@ -71,14 +71,12 @@ pub fn toggle_pin() {
 
 pub fn decide(verdict: Verdict) {
   shown = @pair else return
-  work.decide([(shown, verdict)])
-  stay_on(shown)
+  if work.decide([(shown, verdict)]) { stay_on(shown) }
 }
 
 pub fn send_back() {
   shown = @pair else return
-  work.edit_all([shown.a, shown.b], :visit(:sent_back))
-  stay_on(shown)
+  if work.edit_all([shown.a, shown.b], :visit(:sent_back)) { stay_on(shown) }
 }
 
 pub fn step(direction: Direction) {
@@ -92,8 +90,7 @@ pub live clear_cases =
 
 pub fn settle_clear_cases() {
   count = @clear_cases.size
-  if count == 0 { return }
-  work.decide(@clear_cases)
+  if count == 0 or not work.decide(@clear_cases) { return }
   clear()
   toasts.show("Settled {count.with_noun("pair", "pairs")} by the residence rules.")
 }

@@ -1,5 +1,6 @@
 // The census as it stands, and what follows from it. It's saved in the browser after each change.
 import storage
+import widgets/toasts
 import ../island/island
 import ../rules/census { Census }
 import ../rules/changes { Change }
@@ -10,10 +11,9 @@ import ../rules/people { Pair, Verdict }
 import ../rules/review { Review }
 import ../rules/tally { Tally }
 
-// Another tab's change clears the history, or Undo here would erase that tab's work.
-live saved = storage.slot("census", Census([]), on.outside_change: @desk = open_desk())
+live saved = storage.slot("census", Census([]), on.outside_change: catch_up())
 
-var desk: Desk = open_desk()
+var desk: Desk = Desk(@saved.found else island.returns(island.first_seed))
 
 pub live census = @desk.census
 pub live forms = @census.forms
@@ -26,38 +26,39 @@ pub live whole_island = tally_of(@every_row)
 pub live can_undo = @desk.history.can_undo()
 pub live can_redo = @desk.history.can_redo()
 
-fn open_desk() -> Desk { Desk(@saved.found else island.returns(island.first_seed)) }
+// Another tab's change clears the history, or Undo here would erase that tab's work.
+fn catch_up() { @desk = Desk(@saved.found else return) }
 
-fn save() { @saved.set(@desk.census) }
+// Makes a change and saves it. A tab that was frozen, or kept for the Back button, may have missed
+// another's work. Then it only catches up, and returns false.
+fn try_change(make_change: fn(edit Desk)) -> ignorable Bool {
+  known = copy @saved.found
+  @saved.read_again()
+  if @saved.found is not none and @saved.found != known {
+    toasts.show(
+      "Another tab has changed the census. Look again, and repeat that change.",
+      kind: :warning,
+    )
+    return false
+  }
+
+  make_change(edit @desk)
+  @saved.set(@desk.census)
+  true
+}
 
 pub fn tally_of(rows: [Size]) -> Tally { tally.tally(@people, @review.knots, rows) }
 
-pub fn correct(corrections: [(Size, Form)]) {
-  @desk.correct(corrections)
-  save()
+pub fn correct(corrections: [(Size, Form)]) { try_change(it => it.correct(corrections)) }
+
+pub fn undo() { try_change(it => it.undo()) }
+
+pub fn redo() { try_change(it => it.redo()) }
+
+pub fn decide(verdicts: [(Pair, Verdict)]) -> Bool { try_change(it => it.decide(verdicts)) }
+
+pub fn edit_all(rows: [Size], change: Change) -> Bool {
+  try_change(it => it.edit_all(rows, change))
 }
 
-pub fn undo() {
-  @desk.undo()
-  save()
-}
-
-pub fn redo() {
-  @desk.redo()
-  save()
-}
-
-pub fn decide(verdicts: [(Pair, Verdict)]) {
-  @desk.decide(verdicts)
-  save()
-}
-
-pub fn edit_all(rows: [Size], change: Change) {
-  @desk.edit_all(rows, change)
-  save()
-}
-
-pub fn replace_returns(seed: Int) {
-  @desk.move_to(island.returns(seed))
-  save()
-}
+pub fn replace_returns(seed: Int) { try_change(it => it.move_to(island.returns(seed))) }

@@ -58,3 +58,11 @@ test "a tab that's behind catches up and says so, and the change can then be mad
   tab.reload()
   expect names(tab)[..3] == ["Ingrid Flett", "Margaret Flett", "Ruairi Tait"]
 }
+
+test "work that's on the screen outlasts the loss of its save" {
+  tab = open_partway()
+  tab.store(:local, "census", none, is_heard: each(true, false))
+  tab.press("ctrl+shift+z")
+  tab.reload()
+  expect names(tab, having: ".is-visitor") == ["Rory Tait"]
+}

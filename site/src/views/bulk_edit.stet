@@ -21,7 +21,7 @@ pub view BulkEdit(on.close) {
   fn apply() {
     count = @differing
     if count == 0 { return }
-    work.edit_all(sheet.matching, @change else return)
+    if not work.edit_all(sheet.matching, @change else return) { return }
     toasts.show("Changed {rows(count)}.")
     on.close()
   }
