@@ -66,3 +66,13 @@ test "work that's on the screen outlasts the loss of its save" {
   tab.reload()
   expect names(tab, having: ".is-visitor") == ["Rory Tait"]
 }
+
+const warning = "The work that was saved here can't be read. Your next change will replace it."
+
+test "she's told when her saved work can't be read" {
+  set_time_limit(120s)
+  tab = open_partway()
+  tab.store(:local, "census", (tab.stored(:local, "census") else "").first_bytes(900))
+  tab.reload()
+  expect tab.is_visible(warning)
+}
