@@ -1,4 +1,4 @@
-import test_tabs { BrowserTab, css }
+import test_tabs { BrowserTab, css, wait }
 import ../small_island { cell, names, open_small_island }
 import ./commands { Command }
 
@@ -75,4 +75,25 @@ test "she's told when her saved work can't be read" {
   tab.store(:local, "census", (tab.stored(:local, "census") else "").first_bytes(900))
   tab.reload()
   expect tab.is_visible(warning)
+}
+
+test "there's a lasting warning just when there's a save, and it wasn't loaded" {
+  set_time_limit(180s)
+  tab = open_small_island()
+  sound = tab.stored(:local, "census") else panic("it opens with a save")
+  saves: List<Text?> = [
+    none,
+    sound,
+    "[]",
+    sound.replace(`"nights":7`, `"nights":8`),
+    sound.replace("kirkton", "mainland"),
+    sound.replace("[0,1,", "[1,0,"),
+  ]
+  save = each(saves)
+  tab.store(:local, "census", save, is_heard: false)
+  tab.reload()
+  wait(20s)
+  is_lost = save is not none and names(tab)[0] != "Inga Flett"
+  expect is_lost == (save is not none and save != sound)
+  expect tab.is_visible(warning) == is_lost
 }
