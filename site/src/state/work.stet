@@ -26,6 +26,16 @@ pub live whole_island = tally_of(@every_row)
 pub live can_undo = @desk.history.can_undo()
 pub live can_redo = @desk.history.can_redo()
 
+task warn_of_unreadable_save {
+  run while @saved.is_unreadable
+
+  toasts.show(
+    "The work that was saved here can't be read. Your next change will replace it.",
+    kind: :error,
+    duration: 0s,
+  )
+}
+
 // Another tab's change clears the history, or Undo here would erase that tab's work.
 fn catch_up() { @desk = Desk(@saved.found else return) }
 
