@@ -97,3 +97,14 @@ test "each column of the dialog changes that column" {
   expect tab.texts(css("tr:has(.standing)"))
     == ["Inga Flett Resident 1975-05-20 F 9 Dune End Kirkton Crew 3 Yes Hal Bews Sent back Moved"]
 }
+
+test "settling the clear pairs leaves one whose forms disagree with what was said at the door" {
+  tab = open_small_island()
+  tab.click(cell("4"))
+  tab.paste(css("[role=grid]"), "2")
+  expect tab.is_visible("This points to B.") and tab.is_enabled("Settle 2 clear pairs")
+  tab.click("Send back")
+  expect tab.is_visible("This points to A.")
+  tab.click(css("button", showing: "clear pair"))
+  expect names(tab, having: ".is-visitor") == ["Margaret Flett"]
+}
