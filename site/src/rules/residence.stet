@@ -56,20 +56,24 @@ fn a_if(is_a: Bool, reason: Reason) -> Advice {
 
 // The undecided pairs that the forms alone settle, with both rows among `shown`. Someone who is on
 // three forms is left for the supervisor.
-pub fn clear_cases(forms: [Form], undecided: [Pair], shown: Set<Size>) -> List<(Pair, Verdict)> {
+pub fn clear_cases(census: Census, undecided: [Pair], shown: Set<Size>) -> List<(Pair, Verdict)> {
   claim every each in result {
     undecided.has(each.0) and shown.has(each.0.a) and shown.has(each.0.b)
   }
 
   // Each gets the verdict that its forms point to, and none can overrule another.
   claim every each in result {
-    each.0.b < forms.size
+    each.0.b < census.forms.size
       and each.1 != :undecided
-      and each.1 == from_forms(forms[each.0.a], forms[each.0.b]).verdict
+      and each.1 == from_forms(census.forms[each.0.a], census.forms[each.0.b]).verdict
   }
 
   claim share_no_row(result)
 
+  // None is settled against the advice on its own card.
+  claim every each in result { each.1 == advise(census, each.0).verdict }
+
+  forms = census.forms
   var pair_counts = List.filled(forms.size, 0)
   for at, pair in undecided {
     invariant every row in 0..forms.size {

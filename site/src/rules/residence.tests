@@ -1,5 +1,5 @@
 import ./forms { Nights, Role }
-import ./samples { form }
+import ./samples { census_of, form }
 
 fn bed(role: Role, nights: Nights?, was_here: Bool = true) -> Form {
   Form { ..form("Anna Flett", "2006-03-11", "Home"), role, nights, was_here }
@@ -41,10 +41,10 @@ test "a second visit to either door overrules the forms" (row: Bool) {
 }
 
 test "a pair isn't clear if a row is hidden, or is in another pair" {
-  forms = [bed(:child, 2), bed(:student, 5), bed(:crew, 1)]
+  census = census_of([bed(:child, 2), bed(:student, 5), bed(:crew, 1)])
   (first, second) = (Pair { a: 0, b: 1 }, Pair { a: 1, b: 2 })
   all: List<Size> = [0, 1, 2]
-  expect clear_cases(forms, [first], Set.of(all)) == [(first, :counts_at(:b))]
-  expect clear_cases(forms, [first], Set.of(all[1..])) == []
-  expect clear_cases(forms, [first, second], Set.of(all)) == []
+  expect clear_cases(census, [first], Set.of(all)) == [(first, :counts_at(:b))]
+  expect clear_cases(census, [first], Set.of(all[1..])) == []
+  expect clear_cases(census, [first, second], Set.of(all)) == []
 }

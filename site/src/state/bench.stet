@@ -86,7 +86,7 @@ pub fn step(direction: Direction) {
 }
 
 pub live clear_cases =
-  residence.clear_cases(work.forms, work.review.undecided, Set.of(sheet.matching))
+  residence.clear_cases(work.census, work.review.undecided, Set.of(sheet.matching))
 
 pub fn settle_clear_cases() {
   count = @clear_cases.size
