@@ -55,7 +55,7 @@ fn a_if(is_a: Bool, reason: Reason) -> Advice {
 }
 
 // The undecided pairs that the forms alone settle, with both rows among `shown`. Someone who is on
-// three forms is left for the supervisor.
+// three forms is left for the supervisor, and so are forms that a second visit has contradicted.
 pub fn clear_cases(census: Census, undecided: [Pair], shown: Set<Size>) -> List<(Pair, Verdict)> {
   claim every each in result {
     undecided.has(each.0) and shown.has(each.0.a) and shown.has(each.0.b)
@@ -92,7 +92,8 @@ pub fn clear_cases(census: Census, undecided: [Pair], shown: Set<Size>) -> List<
     if not shown.has(pair.a) or not shown.has(pair.b) { continue }
     if pair_counts[pair.a] > 1 or pair_counts[pair.b] > 1 { continue }
     verdict = from_forms(forms[pair.a], forms[pair.b]).verdict
-    if verdict != :undecided { clear.push((pair, verdict)) }
+    if verdict == :undecided or verdict != advise(census, pair).verdict { continue }
+    clear.push((pair, verdict))
   }
 
   clear

@@ -48,3 +48,14 @@ test "a pair isn't clear if a row is hidden, or is in another pair" {
   expect clear_cases(census, [first], Set.of(all[1..])) == []
   expect clear_cases(census, [first, second], Set.of(all)) == []
 }
+
+test "after a second visit, a pair is clear only if the door agrees with the forms" {
+  (truth, is_clear) =
+    each((Truth { islander: 1, lives_here: false }, true), (Truth { islander: 2 }, false))
+  census = Census([
+    (Form { ..bed(:child, 2), visit: :sent_back }, truth),
+    (bed(:student, 5), Truth { islander: 1 }),
+  ])
+  both: List<Size> = [0, 1]
+  expect clear_cases(census, [Pair { a: 0, b: 1 }], Set.of(both)).size == Int(is_clear)
+}
