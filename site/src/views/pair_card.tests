@@ -142,3 +142,13 @@ test "the note on the cursor's row shows beside the table" {
   tab.press("home")
   expect tab.texts(css(".cursor-note")) == ["Note on Olaf Leask. Born at Christmas"]
 }
+
+test "calling a pair two people for a second time isn't a step to undo" {
+  tab = open_small_island()
+  for key in ["alt+x", "alt+n", "alt+x"] { tab.press(key) }
+  tab.click(cell("Peggy Flett"))
+  tab.click("Two people")
+  expect masthead(tab) == ["9", "0", "9", "1"]
+  tab.click("Undo")
+  expect masthead(tab) == ["9", "0", "9", "2"]
+}
