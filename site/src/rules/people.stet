@@ -128,6 +128,10 @@ pub fn People.decide(edit self, pair: Pair, verdict: Verdict) {
   claim @verdict(pair) == verdict
   claim if verdict is :counts_at(side) { @counts(pair.row(side)) }
 
+  // Giving the verdict that already stands changes nothing, so it's never a step to undo.
+  spec is_restated = old @counts(pair.a) or old @counts(pair.b)
+  claim if is_restated and old @verdict(pair) == verdict { identical(self, old self) }
+
   // Nobody else is moved, dropped or counted again.
   claim every row in 0..@size() {
     old @are_one(row, pair.a) or old @are_one(row, pair.b) or @home(row) == old @home(row)
