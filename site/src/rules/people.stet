@@ -171,8 +171,7 @@ pub fn People.decide(edit self, pair: Pair, verdict: Verdict) {
     is_theirs or @verdict(other) == old @verdict(other)
   }
 
-  // Picking the same row again mustn't change who follows whom, or it would be a step to undo.
-  if verdict is :counts_at(side) and @are_one(pair.a, pair.b) and @counts(pair.row(side)) { return }
+  if (@counts(pair.a) or @counts(pair.b)) and @verdict(pair) == verdict { return }
 
   @reopen(pair)
   match verdict {
