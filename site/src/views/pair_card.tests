@@ -152,3 +152,13 @@ test "calling a pair two people for a second time isn't a step to undo" {
   tab.click("Undo")
   expect masthead(tab) == ["9", "0", "9", "2"]
 }
+
+test "a click that also ends an edit settles the pair that was on the card" {
+  tab = open_small_island()
+  tab.click(cell("Olaf Leask"))
+  for key in ["right", "right", "enter"] { tab.press(key) }
+  tab.type(css(".data-grid input"), "2005-12-25")
+  expect doors(tab) == ["A 1 Kirk Wynd", "B Skua Hall"]
+  tab.click("Counts at B")
+  expect names(tab, having: ".is-visitor") == ["Margaret Flett"]
+}
