@@ -1,4 +1,7 @@
+import json
 import test_tabs { BrowserTab, css }
+import ../rules/census { Census }
+import ../rules/people { People }
 import ../small_island { cell, headings, masthead, names, open_small_island }
 
 with test_tabs
@@ -161,4 +164,46 @@ test "a click that also ends an edit settles the pair that was on the card" {
   expect doors(tab) == ["A 1 Kirk Wynd", "B Skua Hall"]
   tab.click("Counts at B")
   expect names(tab, having: ".is-visitor") == ["Margaret Flett"]
+}
+
+// Each of these edits would put another pair on the card. `steps` go right from the name.
+table Upset       | search: Str | name: Str        | steps: Int | typed: Str {
+  uncovers_a_pair | ""          | "Olaf Leask"     | 2          | "2005-12-25"
+  hides_the_row   | "wynd"      | "Margaret Flett" | 4          | "9 Dune End"
+}
+
+// Opens a tab whose card has Margaret and Peggy, and whose cursor is on the upset's cell.
+fn open_at(upset: Upset) -> BrowserTab {
+  tab = open_small_island()
+  tab.type("Search", upset.search)
+  tab.click(cell(upset.name))
+  for _ in 0..upset.steps { tab.press("right") }
+  tab
+}
+
+test "each button acts on the pair that was showing, whatever a half-typed cell goes on to change" {
+  set_time_limit(120s)
+  upset = each(Upset.all)
+  button = each("Counts at A", "Counts at B", "Two people", "Send back", "Reopen")
+  tab = open_at(upset)
+  if button == "Reopen" { tab.press("alt+x") }
+  tab.press("enter")
+  tab.type(css(".data-grid input"), upset.typed)
+  tab.click(button)
+
+  (margaret, peggy) = (1, 5)
+  var expected = People(9)
+  expected.decide(Pair { a: margaret, b: peggy }, match button {
+    "Counts at A" => :counts_at(:a)
+    "Counts at B" => :counts_at(:b)
+    "Two people" => :two_people
+    else => :undecided
+  })
+
+  text = tab.stored(:local, "census") else ""
+  saved = json.decode<Census>(text)
+  expect text.contains(upset.typed) and saved.people == expected
+  for row, form in saved.forms {
+    expect (form.visit == :sent_back) == (button == "Send back" and [margaret, peggy].has(row))
+  }
 }
