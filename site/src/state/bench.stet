@@ -59,6 +59,13 @@ fn stay_on(kept: Pair) {
   @followed = @pointed_at
 }
 
+// Pressing one of the card's buttons ends an edit, which could bring up another pair before the
+// button is let go.
+pub fn end_edit_and_stay() {
+  shown = @pair else return
+  if sheet.cursor.editing is not none and sheet.keep_edit() { stay_on(shown) }
+}
+
 pub fn clear() {
   @pin = none
   @held = none

@@ -24,6 +24,9 @@ fn correction(before: Row, after: Row) -> (Size, Form) {
   (after.id, work.forms[after.id].with_edit(before.form, after.form))
 }
 
+// Returns false if the cell refuses what was typed.
+pub fn keep_edit() -> Bool { @cursor.keep() }
+
 // The rows that match the search and the filters, in the table's order. Folding hides none.
 pub live matching = @table.positions
 pub live is_filtered = @table.shown_query.is_filtered()

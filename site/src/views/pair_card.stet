@@ -134,7 +134,13 @@ view Ruling(pair: Pair) {
       }
     </p>
     if @verdict != :undecided {
-      <button class="link" on.click={bench.decide(:undecided)}>"Reopen"</button>
+      <button
+        class="link"
+        on.pointerdown={bench.end_edit_and_stay()}
+        on.click={bench.decide(:undecided)}
+      >
+        "Reopen"
+      </button>
     }
   </div>
 }
@@ -153,7 +159,7 @@ view Advice(pair: Pair) {
 }
 
 view Choices(pair: Pair) {
-  <div class="choices">
+  <div class="choices" on.pointerdown={bench.end_edit_and_stay()}>
     <Choice pair={pair} verdict={:counts_at(:a)} does={:counts_at_a}/>
     <Choice pair={pair} verdict={:counts_at(:b)} does={:counts_at_b}/>
     <Choice pair={pair} verdict={:two_people} does={:two_people}/>
