@@ -1,4 +1,4 @@
-import test_tabs { css }
+import test_tabs { css, open_tab }
 import ../small_island { cell, masthead, open_small_island }
 
 with test_tabs
@@ -55,4 +55,12 @@ test "new returns replace the work only once that's confirmed" {
   }
 
   expect masthead(tab)[0] != "9"
+}
+
+test "once new returns are undone, the card doesn't pair two strangers" {
+  set_time_limit(180s)
+  tab = open_tab("/")
+  for step in ["More", "Start on new returns", "Replace", "Next pair", "Undo"] { tab.click(step) }
+  expect masthead(tab)[0] == "2,942"
+  expect tab.texts(css(".clues li")).filter(clue => clue.starts_with("Same")) != []
 }
