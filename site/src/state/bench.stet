@@ -8,8 +8,8 @@ import ./work
 
 var held: Pair? = none
 
-// The row that's being paired by hand, with whichever other row the cursor is on. Undo can bring
-// back other returns, so this and `held` may name rows that have gone.
+// The row that's being paired by hand, with whichever other row the cursor is on. Until
+// `follow_returns` has run, this and `held` may name rows that have gone.
 var pin: Size? = none
 pub live pinned = if @pin is some(row) and row < work.forms.size { @pin } else { none }
 
@@ -46,6 +46,12 @@ task follow_filter {
   if @held is some(kept) and not sheet.matching.any(row => kept.has(row)) { @held = none }
 }
 
+task follow_returns {
+  restart on work.truths
+
+  clear()
+}
+
 pub fn take_from_cursor() {
   if @pointed_at is not none and @pinned is none { @held = @pointed_at }
   @followed = @pointed_at
@@ -66,7 +72,7 @@ pub fn end_edit_and_stay() {
   if sheet.cursor.editing is not none and sheet.keep_edit() { stay_on(shown) }
 }
 
-pub fn clear() {
+fn clear() {
   @pin = none
   @held = none
 }

@@ -78,5 +78,4 @@ action ask_to_start_afresh() {
 pub fn start_afresh() {
   work.replace_returns(Random.below(1_000_000))
   sheet.clear_filters()
-  bench.clear()
 }

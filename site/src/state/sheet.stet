@@ -24,6 +24,12 @@ fn correction(before: Row, after: Row) -> (Size, Form) {
   (after.id, work.forms[after.id].with_edit(before.form, after.form))
 }
 
+task follow_returns {
+  restart on work.truths
+
+  if @cursor.editing is not none { @cursor.cancel() }
+}
+
 // Returns false if the cell refuses what was typed.
 pub fn keep_edit() -> Bool { @cursor.keep() }
 

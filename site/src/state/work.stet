@@ -23,6 +23,10 @@ pub live review = Review(@people, @suggested)
 pub live every_row: List<Size> = List.filled_by(@forms.size, row => row)
 pub live whole_island = tally_of(@every_row)
 
+// These change only when other returns take the place of these, as Undo or another tab can make
+// them do. A row's number then means someone else.
+pub live truths = @census.truths
+
 pub live can_undo = @desk.history.can_undo()
 pub live can_redo = @desk.history.can_redo()
 
