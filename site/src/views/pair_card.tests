@@ -207,3 +207,10 @@ test "each button acts on the pair that was showing, whatever a half-typed cell 
     expect (form.visit == :sent_back) == (button == "Send back" and [margaret, peggy].has(row))
   }
 }
+
+test "the card doesn't quote a door that nobody was sent back to" {
+  tab = open_small_island()
+  tab.type("Search", "margaret")
+  for step in ["Edit 1 row", "Change 1 row"] { tab.click(step) }
+  expect tab.texts(css("cite")) == ["Told to Ada Moar at A"]
+}
