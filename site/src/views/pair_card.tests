@@ -214,3 +214,23 @@ test "the card doesn't quote a door that nobody was sent back to" {
   for step in ["Edit 1 row", "Change 1 row"] { tab.click(step) }
   expect tab.texts(css("cite")) == ["Told to Ada Moar at A"]
 }
+
+test "each visited door is quoted, and Send back works until both have been" {
+  set_time_limit(120s)
+  tab = open_small_island()
+  var quoted = List<Text>()
+  for (name, cite) in [
+    ("margaret", "Told to Ada Moar at A"),
+    ("peggy", "Told to Dina Rosie at B"),
+  ] {
+    if each(true, false) { continue }
+    tab.type("Search", name)
+    for step in ["Edit 1 row", "Change 1 row"] { tab.click(step) }
+    quoted.push(cite)
+  }
+
+  expect tab.is_enabled("Send back") == (quoted.size < 2)
+  expect tab.texts(css("cite")) == quoted
+  tab.press("alt+r")
+  expect tab.count(css("cite")) == 2
+}
