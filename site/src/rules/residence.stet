@@ -2,7 +2,7 @@
 import ./census { Census, Truth }
 import ./forms { Form }
 import ./matching
-import ./people { Pair, Verdict, share_no_row }
+import ./people { Pair, Side, Verdict, share_no_row }
 
 pub table Reason  | text: Str {
   ashore          | "A berth isn't a home, so crew count ashore."
@@ -21,15 +21,15 @@ pub table Reason  | text: Str {
 pub data Advice { verdict: Verdict = :undecided, reason: Reason }
 
 pub fn advise(census: Census, pair: Pair) -> Advice {
-  if not is_revisited(census, pair) {
+  if revisited_doors(census, pair).is_empty() {
     return from_forms(census.forms[pair.a], census.forms[pair.b])
   }
 
   from_doorstep(census.truths[pair.a], census.truths[pair.b])
 }
 
-pub fn is_revisited(census: Census, pair: Pair) -> Bool {
-  census.forms[pair.a].visit == :sent_back or census.forms[pair.b].visit == :sent_back
+pub fn revisited_doors(census: Census, pair: Pair) -> List<Side> {
+  Side.all.filter(side => census.forms[pair.row(side)].visit == :sent_back)
 }
 
 // The first rule that tells the two addresses apart decides.

@@ -45,7 +45,7 @@ pub view PairCard() {
       <Clues pair={pair}/>
       <Ruling pair={pair}/>
       <Choices pair={pair}/>
-      if residence.is_revisited(work.census, pair) {
+      if not residence.revisited_doors(work.census, pair).is_empty() {
         <div class="doorsteps"><Doorsteps pair={pair}/></div>
       }
     }
@@ -163,7 +163,10 @@ view Choices(pair: Pair) {
     <Choice pair={pair} verdict={:counts_at(:a)} does={:counts_at_a}/>
     <Choice pair={pair} verdict={:counts_at(:b)} does={:counts_at_b}/>
     <Choice pair={pair} verdict={:two_people} does={:two_people}/>
-    <CommandButton does={:send_back} disabled={residence.is_revisited(work.census, pair)}/>
+    <CommandButton
+      does={:send_back}
+      disabled={residence.revisited_doors(work.census, pair) == Side.all}
+    />
   </div>
 }
 
@@ -176,9 +179,9 @@ view Choice(pair: Pair, verdict: Verdict, does: Command) {
 }
 
 view Doorsteps(pair: Pair) {
-  for side in Side.all {
+  for side in residence.revisited_doors(work.census, pair) {
     row = pair.row(side)
-    said = work.census.truths[row].doorstep
+    said = work.truths[row].doorstep
     <blockquote>
       <q>
         if said.is_empty() { "They live here, and have no other bed." } else { {said} }
