@@ -192,3 +192,12 @@ test "after the Undo key in a dialog, she's back in the search box and can type 
   for key in ["alt+m", "ctrl+z", "escape", "i"] { tab.press(key) }
   expect tab.value("Search") == "tai" and names(tab) == ["Rory Tait"]
 }
+
+test "the Help key works after she has left a cell that refused its text" {
+  tab = open_small_island()
+  search(tab, "flett")
+  type_what_a_cell_refuses(tab)
+  tab.click("Search")
+  tab.press("f1")
+  expect tab.count(css("dialog")) == 1
+}
