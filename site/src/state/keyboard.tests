@@ -201,3 +201,23 @@ test "the Help key works after she has left a cell that refused its text" {
   tab.press("f1")
   expect tab.count(css("dialog")) == 1
 }
+
+type Exit = search | button | map | resize
+
+test "however the focus left an open cell, the shortcuts work, and lead back to what was typed" {
+  set_time_limit(120s)
+  tab = open_small_island()
+  search(tab, "flett")
+  type_what_a_cell_refuses(tab)
+  match each(Exit.all) {
+    :search => tab.click("Search")
+    :button => tab.focus("Edit 3 rows")
+    :map => tab.focus("Show Westing")
+    :resize => tab.resize(800, 800)
+  }
+
+  tab.press("alt+b")
+  expect masthead(tab) == ["9", "1", "8", "2"]
+  tab.press("alt+t")
+  expect tab.is_focused(css(".data-grid input")) and tab.value(css(".data-grid input")) == "8"
+}
