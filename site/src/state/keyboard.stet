@@ -22,17 +22,13 @@ fn press(event: KeyboardEvent) {
     in_text_field: event.in_text_field,
   }
 
-  if is_undo_or_redo(key) {
-    if is_typing_in_cell() or is_dialog_open() {
-      forget_typing_in_search()
-      return
-    }
-
-    // The listener would leave these keys to a text field, and here that's the search box.
-    key.in_text_field = false
-  } else if sheet.cursor.editing is not none or is_dialog_open() {
+  if is_typing_in_cell() or is_dialog_open() {
+    if is_undo_or_redo(key) { forget_typing_in_search() }
     return
   }
+
+  // The listener would leave these keys to a text field, and here that's the search box.
+  if is_undo_or_redo(key) { key.in_text_field = false }
 
   command = @listener.press(key, commands.listed) else return
   event.prevent_default()
