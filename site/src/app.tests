@@ -86,6 +86,22 @@ test "a household that's typed with a stray space joins the one of that name" {
   expect headings(tab)[3..] == ["Skua Hall 3 listed 3 counted could fall by 1"]
 }
 
+test "a household with a doubled or no-break space joins the one that looks the same" {
+  set_time_limit(120s)
+  typed = each("Skua  Hall", "Skua\u{a0}Hall\u{a0}")
+  tab = open_small_island()
+  tab.click(cell("Inga Flett"))
+  for _ in 0..4 { tab.press("right") }
+  tab.paste(css("[role=grid]"), typed)
+
+  tab.type("Search", "jock")
+  tab.click("Edit 1 row")
+  tab.type("Column", "Household")
+  tab.type("New value", typed)
+  for step in ["Change 1 row", "Show all", "Group by Household"] { tab.click(step) }
+  expect headings(tab)[3..] == ["Skua Hall 4 listed 4 counted could fall by 2"]
+}
+
 test "a first visit shows the whole island" {
   // The stories make 109 rows look like doubles, and one more pair is alike by chance.
   expect masthead(open_tab("/")) == ["2,942", "0", "2,942", "110"]
