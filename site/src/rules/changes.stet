@@ -29,8 +29,8 @@ pub fn read(field: Field, typed: Str) -> Change? {
   match field {
     :visit => :visit(try Visit.from_name(text))
     :district => :district(try District.from_name(text))
-    :enumerator => :enumerator(try Name.of(text))
-    :household => :household(try Name.of(text))
+    :enumerator => :enumerator(try Name.of(forms.tidy(text)))
+    :household => :household(try Name.of(forms.tidy(text)))
     :role => :role(try Role.from_name(text))
     :nights if text.is_empty() => :nights(none)
     :nights => :nights(try Nights.of(try text.to_int()))

@@ -2,6 +2,7 @@
 import fields { Fields }
 import json { Json }
 import time { Date }
+import unicode
 
 pub const census_night = Date { year: 2026, month: 10, day: 18 }
 
@@ -40,6 +41,9 @@ pub table Visit | label: Str {
 
 pub type Name = Text where not it.is_blank(), "can't be blank"
 
+// Names that look the same should be the same, or a stray space would split a group.
+pub fn tidy(typed: Str) -> Text { unicode.words(typed).join(" ") }
+
 pub type Birthday = Date
   where 1900 <= it.year and it <= census_night, "must be between 1900 and census night"
 
@@ -67,14 +71,22 @@ pub Form is Fields { writes_null = true }
 // rest of the form while one of them was being typed.
 pub fn Form.with_edit(self, before: Form, after: Form) -> Form {
   // On its own, an edit gives the form as it was typed. A cell that wasn't typed in is kept.
-  claim if self == before { result.is_trimmed_copy_of(after) }
-  claim if after == before { result.is_trimmed_copy_of(self) }
+  claim if self == before {
+    result == Form { ..after, name: result.name, household: result.household }
+  }
+
+  claim if after == before { result == self }
+
+  // A name or a household is tidied only when it's typed, so no other edit can move a row.
+  claim result.name == if after.name == before.name { @name } else { tidy(after.name) }
+  claim result.household
+    == if after.household == before.household { @household } else { tidy(after.household) }
 
   Form {
-    name: newest(@name, before.name, after.name).trim(),
+    name: newest_name(@name, before.name, after.name),
     born: newest(@born, before.born, after.born),
     sex: newest(@sex, before.sex, after.sex),
-    household: newest(@household, before.household, after.household).trim(),
+    household: newest_name(@household, before.household, after.household),
     district: newest(@district, before.district, after.district),
     enumerator: newest(@enumerator, before.enumerator, after.enumerator),
     role: newest(@role, before.role, after.role),
@@ -85,12 +97,10 @@ pub fn Form.with_edit(self, before: Form, after: Form) -> Form {
   }
 }
 
-pub spec fn Form.is_trimmed_copy_of(self, other: Form) -> Bool {
-  @name == other.name.trim()
-    and @household == other.household.trim()
-    and self == Form { ..other, name: @name, household: @household }
-}
-
 fn newest<T: Equal + Copy>(current: T, before: T, after: T) -> T {
   if after == before { current } else { after }
+}
+
+fn newest_name(current: Name, before: Name, after: Name) -> Name {
+  if after == before { current } else { tidy(after) }
 }

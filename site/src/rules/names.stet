@@ -17,7 +17,7 @@ pub data Parts { given: Text, surname: Text }
 // Capitals, full stops and middle names make no difference to a match.
 pub fn parts(name: Str) -> Parts {
   plain = unicode.lower(name).replace(".", " ")
-  words = plain.words().list()
+  words = unicode.words(plain)
   Parts { given: words.first() else "", surname: words.last() else "" }
 }
 
