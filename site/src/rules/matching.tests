@@ -49,3 +49,8 @@ test "hundreds of identical rows make only a few pairs each" {
   forms = List.filled_by(300, row => form("Anna Flett", "2006-03-11", "House {row}"))
   expect 299 <= likely_pairs(forms).size <= 300 * 12
 }
+
+test "a leap-day birthday that's written a year out is still a likely double" {
+  forms = [form("Grace Manson", "2000-02-29", "Home"), form("Grace Manson", "1999-02-28", "Away")]
+  expect likely_pairs(forms) == [Pair { a: 0, b: 1 }]
+}
