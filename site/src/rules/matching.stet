@@ -69,11 +69,16 @@ fn by_birthday(forms: [Form]) -> List<Dated> {
   var dated = List<Dated>()
   for row, form in forms {
     born = form.born else continue
-    (day, month) = (Int(born.day), Int(born.month))
+    (month, day) = anniversary(born)
     dated.push(Dated { row, day: (min(day, month), max(day, month)), year: born.year })
   }
 
   dated.sorted_by(each => (each.day, each.year, forms[each.row].name[..]))
+}
+
+// The month and the day. A year before or after a leap day, that's 28 February.
+fn anniversary(born: Date) -> (Int, Int) {
+  if born.month == 2 and born.day == 29 { (2, 28) } else { (Int(born.month), Int(born.day)) }
 }
 
 table given_name_clue(likeness: Likeness) -> Clue {
@@ -94,6 +99,6 @@ fn birthday_clue(born: Date?, other_born: Date?) -> Clue {
   (some(one), some(other)) = (born, other_born) else return :birthday_missing
   if one == other { return :same_birthday }
   if (one.year, one.month, one.day) == (other.year, other.day, other.month) { return :date_swapped }
-  is_same_day = one.month == other.month and one.day == other.day
+  is_same_day = anniversary(one) == anniversary(other)
   if is_same_day and (one.year - other.year).abs() == 1 { :year_apart } else { :different_birthday }
 }
