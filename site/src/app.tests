@@ -175,6 +175,12 @@ test "on a phone, the page fits and a heading's figures are in view" {
   expect tab.bounding_boxes(css(".figures")).all(box => box.x + box.width <= 390.0)
 }
 
+test "a heading keeps its name when the table is scrolled to its last column" {
+  tab = open_small_island()
+  for key in ["down", "end"] { tab.press(key) }
+  expect tab.bounding_box(css(".table-group button", text: "Kirkton")).x >= 0.0
+}
+
 test "on the whole island, the headings add up to the population" {
   set_time_limit(120s)
   tab = open_tab("/")
