@@ -181,6 +181,22 @@ test "a heading keeps its name when the table is scrolled to its last column" {
   expect tab.bounding_box(css(".table-group button", text: "Kirkton")).x >= 0.0
 }
 
+test "no part of any heading moves when the table scrolls sideways, on a desk or a phone" {
+  set_time_limit(120s)
+  tab = open_small_island()
+  tab.resize(each(1280, 390), 800)
+  parts = css(".table-group :is(button, .figures)")
+  for grouping in ["District", "Household", "Enumerator", "Likely doubles"] {
+    tab.click("Group by {grouping}")
+    tab.click(cell("Inga Flett"))
+    before = tab.bounding_boxes(parts).map(box => box.x)
+    tab.press("end")
+    expect tab.bounding_box("Born").x < 0.0
+    expect before.size >= 6 and tab.bounding_boxes(parts).map(box => box.x) == before
+    for key in ["home", "right"] { tab.press(key) }
+  }
+}
+
 test "on the whole island, the headings add up to the population" {
   set_time_limit(120s)
   tab = open_tab("/")
