@@ -23,6 +23,9 @@
 .returns :global(.table-group .table-count) { display: none }
 .returns :global(.table-group svg) { visibility: visible; opacity: 1 }
 
+/* The grid pins the first cell of a row, but not of a heading. */
+.returns :global(.table-group td:first-child) { position: sticky; left: 0; z-index: 1 }
+
 /* A heading's figures run on over the empty cells beside them, and stay put as it scrolls. */
 .returns :global(.table-group td:has(.figures)) {
   position: sticky;
