@@ -22,6 +22,13 @@ test "three forms make three pairs, but can lose only two people" {
   expect figures(people, pairs, [0, 1, 2]) == Tally { listed: 3, counted: 2, could_fall: 1 }
 }
 
+test "of three forms, two that are different people leave only one to lose" {
+  pairs = [Pair { a: 0, b: 1 }, Pair { a: 0, b: 2 }, Pair { a: 1, b: 2 }]
+  var people = People(3)
+  people.decide(pairs[0], :two_people)
+  expect figures(people, pairs, [0, 1, 2]).could_fall == 1
+}
+
 test "a verdict is still listed once its clues have been edited away" {
   var people = People(4)
   people.decide(Pair { a: 0, b: 1 }, :counts_at(:a))
