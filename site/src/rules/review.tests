@@ -69,9 +69,28 @@ test "could fall agrees with trying every way to settle" (
   furthest = shown.counted - lowest_count(people, suggested, rows)
   expect furthest <= shown.could_fall
 
-  // It can only overstate if two rows of one knot have been ruled to be different people.
+  // It can only overstate if a knot of four rows or more has two that are different people.
   knots = Review(people, suggested).knots.leaders
-  if people.strangers.all(pair => knots[people.home(pair.a)] != knots[people.home(pair.b)]) {
-    expect furthest == shown.could_fall
+  is_tangled = people.strangers.any(pair => {
+    knot = knots[people.home(pair.a)]
+    knot == knots[people.home(pair.b)] and knots.count(leader => leader == knot) > 3
+  })
+
+  if not is_tangled { expect furthest == shown.could_fall }
+}
+
+test "could fall is exact for three forms, whatever has been decided and however they're grouped" {
+  var people = People(3), suggested = List<Pair>(), rows = List<Size>()
+  for pair in [Pair { a: 0, b: 1 }, Pair { a: 0, b: 2 }, Pair { a: 1, b: 2 }] {
+    verdict: Verdict? = each(none, :undecided, :two_people, :counts_at(:a), :counts_at(:b))
+    people.decide(people.restate(pair), verdict else continue)
+    suggested.push(pair)
   }
+
+  for row in 0..3 {
+    if each(true, false) { rows.push(row) }
+  }
+
+  shown = figures(people, suggested, rows)
+  expect shown.counted - shown.could_fall == lowest_count(people, suggested, rows)
 }
