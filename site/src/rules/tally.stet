@@ -34,54 +34,89 @@ pub fn tally(people: People, knots: Partition, rows: [Size]) -> Tally {
     }
   }
 
-  // The group is sure of one person from each knot that lies wholly inside it.
-  leaving = knots_that_leave(people, knots, Set.of(rows))
-  sure =
-    rows.filter(row => people.counts(row) and knots.leaders[row] == row and not leaving.has(row))
+  // However a knot is settled, those who stay apart need a row each. If there are more of them
+  // than it has rows outside the group, the group is sure of the rest.
+  group = Set.of(rows)
+  apart = staying_apart(people, knots)
+  outside = counted_rows(people).filter(row => not group.has(row))
+  var surplus = List.filled(knots.size(), 0)
+  for row in apart { surplus[knots.leaders[row]] += 1 }
+  for row in outside { surplus[knots.leaders[row]] -= 1 }
+  crowd = apart.filter(row => surplus[knots.leaders[row]] > 0)
+  exits = outside.filter(row => surplus[knots.leaders[row]] > 0)
 
-  // Each of those ends up counted at a different row of the group.
+  // Each of the crowd ends up counted at a different row, which is in the group or is an exit.
   prove every later: People {
-    if rows.all_distinct(row => row) and is_outcome(people, knots, later) {
-      sure.size <= counted(later, rows)
-    }
+    if is_outcome(people, knots, later) { crowd.size <= counted(later, rows) + exits.size }
   } by {
-    if rows.all_distinct(row => row) and is_outcome(people, knots, later) {
+    if is_outcome(people, knots, later) {
       pigeonhole(
-        sure,
+        crowd,
         row => later.persons.leaders.get(row) else row,
-        rows.filter(row => later.counts(row)),
+        rows.filter(row => later.counts(row)) + exits,
       )
     }
   }
 
   now = counted(people, rows)
-  Tally { listed: rows.size, counted: now, could_fall: now - sure.size }
+  sure = Size(crowd.size - exits.size)
+  Tally { listed: rows.size, counted: now, could_fall: now - sure }
 }
 
-// The leaders of the knots that have a row which counts outside the group.
-fn knots_that_leave(people: People, knots: Partition, group: Set<Size>) -> Set<Size> {
-  claim every row in 0..knots.size() {
-    if people.counts(row) and not group.has(row) { result.has(knots.leaders[row]) }
+fn counted_rows(people: People) -> List<Size> {
+  claim every row: Size { result.has(row) == people.counts(row) }
+  claim result.all_distinct(row => row)
+
+  var rows = List<Size>()
+  for row in 0..people.size() {
+    if people.counts(row) { rows.push(row) }
   }
 
-  var leaving = Set<Size>()
-  for row, leader in knots.leaders {
-    if people.counts(row) and not group.has(row) { leaving.add(leader) }
-  }
-
-  leaving
+  rows
 }
 
-// Whether `later` could come of settling undecided pairs: no visitor counts again, and people only
-// move within their knot.
-spec fn is_outcome(now: People, knots: Partition, later: People) -> Bool {
-  later.size() == now.size() and knots.size() == now.size() and every row in 0..now.size() {
-    if now.counts(row) {
-      now.counts(later.home(row)) and knots.leaders[later.home(row)] == knots.leaders[row]
-    } else {
-      not later.counts(row)
+// Rows that no undecided pairs can make one person: from each knot, two that were ruled to be
+// different people if it has any, and otherwise its leader.
+fn staying_apart(people: People, knots: Partition) -> List<Size> {
+  require knots.size() == people.size()
+  claim every row in result { people.counts(row) }
+  claim every later: People {
+    if is_outcome(people, knots, later) {
+      result.all_distinct(row => later.persons.leaders.get(row) else row)
     }
   }
+
+  var strangers_in = Map<Size, Pair>()
+  for pair in people.strangers {
+    invariant every leader, two in strangers_in {
+      people.strangers.has(two)
+        and knots.leaders[people.home(two.a)] == leader
+        and knots.leaders[people.home(two.b)] == leader
+    }
+
+    knot = knots.leaders[people.home(pair.a)]
+    if knot == knots.leaders[people.home(pair.b)] { strangers_in[knot] = pair }
+  }
+
+  counted_rows(people).filter(row => match strangers_in.get(knots.leaders[row]) {
+    some(pair) => row == people.home(pair.a) or row == people.home(pair.b)
+    none => row == knots.leaders[row]
+  })
+}
+
+// Whether `later` could come of settling undecided pairs: no verdict is taken back, and people only
+// move within their knot.
+spec fn is_outcome(now: People, knots: Partition, later: People) -> Bool {
+  later.size() == now.size()
+    and knots.size() == now.size()
+    and (every pair in now.strangers { later.strangers.has(pair) })
+    and every row in 0..now.size() {
+      if now.counts(row) {
+        now.counts(later.home(row)) and knots.leaders[later.home(row)] == knots.leaders[row]
+      } else {
+        later.home(row) == later.home(now.home(row))
+      }
+    }
 }
 
 // So `is_outcome` covers every run of verdicts, beginning with none.
