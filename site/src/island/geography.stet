@@ -75,6 +75,12 @@ pub fn pins(a: Form, b: Form) -> (Point, Point) {
 
   claim not covers_pin(result.0, result.1)
 
+  // Each stays at its own form's household if it can.
+  spec at_a = spot(a.district, a.household)
+  spec at_b = spot(b.district, b.household)
+  claim if is_clear(at_a, none) { result.0 == at_a }
+  claim if is_clear(at_b, result.0) { result.1 == at_b }
+
   first = pin_for(a, none)
   (first, pin_for(b, first))
 }

@@ -10,13 +10,17 @@ pub data Review { pairs: List<Pair>, undecided: List<Pair>, knots: Partition, ca
 pub fn Review.new(people: People, suggested: [Pair]) -> Review {
   require suggested.all(pair => pair.b < people.size())
 
-  // No undecided pair is lost, and each is in a knot, which is what a heading's range rests on.
+  // No undecided pair is lost.
   claim every pair in suggested {
     if people.verdict(people.restate(pair)) == :undecided {
       result.undecided.has(people.restate(pair))
     }
   }
 
+  // Nor is a settled pair among them, where Settle clear pairs could overrule its verdict.
+  claim every pair in result.undecided { people.verdict(pair) == :undecided }
+
+  // Each is in a knot, which is what a heading's range rests on.
   claim result.knots.size() == people.size()
   claim every pair in result.undecided {
     people.counts(pair.a)

@@ -59,7 +59,9 @@ pub fn sort_by_cursor_column() {
   @table.click_header(@table.visible_columns[cell.column].field)
 }
 
-pub fn focus() { Window.focus(if @cursor.editing is none { @cursor.id } else { @cursor.editor_id }) }
+pub fn focus() {
+  Window.focus(if @cursor.editing is none { @cursor.id } else { @cursor.editor_id })
+}
 
 pub live is_all_folded =
   not @cursor.groups.is_empty() and @cursor.groups.all(group => group.is_folded)
