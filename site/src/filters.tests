@@ -51,12 +51,12 @@ fn PlainRow.cell(self, column: Column) -> Text {
   }
 }
 
-// A row has to have every word of the search, and a ticked value in each column that has any. These
-// tests search for no number or date.
+// A row has to have every word of the search, and a ticked value in each column that has any.
 fn Filter.keeps(self, row: PlainRow) -> Bool {
   cells =
     Column.all.map(column => row.cell(column)) + [row.form.name, row.form.household, row.form.note]
-  text = cells.join(" ").lower_ascii()
+  numbers = [row.form.born.map(born => "{born}") else "", row.form.nights.map(n => "{n}") else ""]
+  text = (cells + numbers).join(" ").lower_ascii()
   @search.lower_ascii().words().list().all(word => text.contains(word))
     and @ticked.all(((column, _)) => @ticked.has((column, row.cell(column))))
 }
@@ -155,6 +155,17 @@ test "a bulk edit reaches just the matching rows, for any filters, search, order
 
     if rng.chance(0.5) { tab.press("alt+c") }
     expect_edit_reaches(tab, census, rows.filter(each => filter.keeps(each)))
+  }
+}
+
+test "a bulk edit reaches just the matching rows after a search for a number or a date" {
+  set_time_limit(180s)
+  census = half_settled()
+  (rows, tab) = (plain_rows(census), open_with(census))
+  for search in ["2006", "2020-06-18", "5 hall"] {
+    filter = Filter { search }
+    set_filter(tab, filter)
+    expect_edit_reaches(tab, census, rows.filter(row => filter.keeps(row)))
   }
 }
 
