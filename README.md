@@ -8,22 +8,31 @@ It's a page with no server, written in Stet. Stet's pages are experimental, and 
     stet test           # runs the tests
     stet release        # writes the site to site/dist
 
+## Questions for the owner
+
+- **Is *Send back* a bulk edit?** It marks both of the card's rows, even if the filter hides one, and the verdicts act on both too. It could mark only the row that matches.
+- **Which confirmation gives way when three forms disagree?** Say Margaret is Peggy, Peggy is Inga, and then that Margaret and Inga are two people. The card's visitor leaves with the rows that came with it, so Margaret and Peggy both count, unannounced. The page could ask, or reopen all three.
+- **Should a pair that's made by hand stay on the list while it's undecided?** It's kept only while it has a verdict. If it's just sent back or reopened, it isn't in "could fall by", and goes when the card moves on. Keeping it needs a new saved field.
+- **Is an upper bound enough for "could fall by" in a tangle?** It can overstate where four or more rows are linked, and two of them have been ruled to be different people. The exact figure needs a search that a large paste could make very slow.
+- **May the matcher miss a pair when over thirteen rows have a similar birthday?** It compares each row with the next twelve, so that pasting one date down the column doesn't freeze the page.
+- **Is the browser's ordinary storage safe enough?** A killed browser can lose the last minute's work, and the download can't be read back in. A save that can't be read is set aside under `census.unread`, which the page can't restore.
+
 ## Using it
 
 - **Settle a pair.** The card shows two forms with their differences marked, and what the residence rules say. Pick where the person counts (Alt+A or Alt+B) or call them two people (Alt+X), and go on with Alt+N. The other row stays, faded, as a visitor.
 - **Send someone back** (Alt+R) when the forms can't settle it, and hear what was said at the door.
 - **Search, filter, sort and group** by district, household or enumerator. Grouping by *Likely doubles* pulls the pairs together. Each heading has people listed, people counted, and how far that could still fall.
-- **Correct a cell** by typing in it, or paste over a block. *Edit rows* changes a column in every row that matches the filter, and *Settle clear pairs* does the easy cases at once.
+- **Correct a cell** by typing in it, or paste over a block. *Edit rows* changes a column in every row that matches the filter, and *Settle clear pairs* does the easy cases at once, unless a second visit has contradicted their forms.
 - **See where the doubt is** on the map. The card's A and B are marked at their households, or nearby in the same district if they'd cover a label or each other.
 - **Check your count** against who really lives there. A few doubles stay hidden until you type in a birthday from the form's margin, or pair their rows by hand (Alt+W).
 
-F1 has the residence rules and all the keys. Your work is saved in the browser. Undo goes back 100 steps, and is cleared by a reload or by a change in another tab.
+F1 has the residence rules and all the keys. Your work is saved in the browser. Undo goes back 100 steps, and is cleared by a reload or by a change in another tab. A tab that has missed another's work catches up, and asks you to repeat your change. You're warned if the save can't be read.
 
 Ctrl+Z and Ctrl+Shift+Z do what the Undo and Redo buttons do, even in the search box, and never change the search or the filters. While you're typing in a cell, or a dialog is open, they reach only the text that you've typed there.
 
 Someone on three or more forms is settled a pair at a time. A row that becomes a visitor takes its own visitors along, and gets them back if you reopen that pair or call it two people. A save from before that was recorded doesn't say who went along, so reopening one of its pairs frees only the row on the card.
 
-*Send back* and the verdicts act on the card's pair, even if the filter hides one of its rows.
+A second visit to either door changes the advice. The card quotes only the doors that were visited, and *Send back* works until both have been.
 
 Both rows of an undecided pair count, so settling it can only lower a figure. "Could fall by" doesn't add up across groups, because a pair that spans two could lower either of them, but not both. Under a filter, the headings cover the matching rows, and the bottom line says how many count elsewhere.
 
@@ -34,13 +43,13 @@ These are proved, in site/src/rules and site/src/island:
 | Rule | Where the proof stops | Where |
 |-|-|-|
 | Rows that are confirmed as one person count exactly once between them. | | people.stet |
-| Picking a row makes every row of both people count there. Reopening a pair, or calling it two people, moves only its visitor and the rows that came with that. Nobody else moves, and verdicts about other people stand. | Which rows came with a visitor is proved only as far as the next rule says. | people.stet |
+| Picking a row makes every row of both people count there. Reopening a pair, or calling it two people, moves only its visitor and the rows that came with that. Nobody else moves, and verdicts about other people stand. Giving a pair the verdict that it has changes nothing. | Which rows came with a visitor is proved only as far as the next rule says. | people.stet |
 | If you settle an undecided pair, and then change the verdict or take it back, the first one leaves no trace, however many forms the two are on. | With other verdicts in between, it's compared with a plain model on five rows. | people.stet |
 | The desk gives each verdict that it's passed, in order, and changes no form. | | desk.stet |
-| A correction or a paste gives each of its rows the new form, and changes no other row and no verdict. That form is what was typed, with the name and household trimmed. | Merging it with another tab's change to the same form is tested. | desk.stet, forms.stet |
+| A correction or a paste gives each of its rows the new form, and changes no other row and no verdict. That form is what was typed, with the spaces tidied in a typed name or household. | What tidying does, and merging with another tab's change to the same form, are tested. | desk.stet, forms.stet |
 | A bulk edit sets the chosen column in each row that it's given, and changes no other column, row or verdict. | Reading the value from what was typed is tested. | desk.stet, changes.stet |
 | If any of those changed something, one undo restores the whole census. Redo reverses an undo. | Going back further, to 100 steps, is tested. | desk.stet |
-| *Settle clear pairs* picks only undecided pairs with both rows among those that it's given. Each gets the verdict that the residence rules advise, and none overrules another. | That it picks any, and the residence rules themselves, are tested. | residence.stet, desk.stet |
+| *Settle clear pairs* picks only undecided pairs with both rows among those that it's given. Each gets the verdict that its forms point to and its card advises, and none overrules another. | That it picks any, and the residence rules themselves, are tested. | residence.stet, review.stet, desk.stet |
 | However rows are grouped, the groups' counts add up to the count of all those rows. | | tally.stet |
 | However the undecided pairs are settled, a group's count doesn't rise, and falls by no more than its "could fall by". | It covers the pairs that were found. That the figure is no larger than it need be is tested. | tally.stet, review.stet |
 | The table is given every form, in order, and a row is a visitor just when it isn't counted. | | rows.stet, review.stet |
@@ -50,12 +59,10 @@ The map's proof rules out a panic. The others are about calls that return: that 
 
 No proof covers state/ or views/. These are only tested:
 
-- That the page gives a bulk edit just the rows that match the filter. On the whole island, filters.tests tries every value of every filter, and 36 mixes of filters, search words, order, grouping and folds. It compares all that's saved with a plain filter's answer, and again after one undo. It tries a paste and *Settle clear pairs* under one filter each. It doesn't search for numbers or dates.
+- That the page gives a bulk edit just the rows that match the filter. On the whole island, filters.tests tries every value of every filter, 36 mixes of filters, search words, order, grouping and folds, and three searches for numbers or dates. It compares all that's saved with a plain filter's answer, and again after one undo. It tries a paste and *Settle clear pairs* under one filter each.
 - That the page passes on the right pair and cells, and draws the answers. Page tests read the figures back for a nine-row island that was worked out by hand, and add up every heading of each grouping on the whole island.
-- That "could fall by" is no larger than it need be. It's compared with trying every way to settle small cases. It can overstate where three or more rows are linked, and two of them have been ruled to be different people.
-- Finding likely doubles, the marks on differences, the final check, saving and the keys.
-
-The matcher compares each row with the next twelve that have a similar birthday, so it can miss a pair if you give many rows one date.
+- That "could fall by" is no larger than it need be. It's compared with trying every way to settle small cases, including every case of three rows.
+- Finding likely doubles, the marks on differences, the final check, saving and the keys. No command saves over work that its tab hasn't seen, though two saves within a few milliseconds can still lose one.
 
 ## The code
 
