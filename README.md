@@ -11,7 +11,7 @@ It's a page with no server, written in Stet. Stet's pages are experimental, and 
 ## Questions for the owner
 
 - **Is *Send back* a bulk edit?** It marks both of the card's rows, even if the filter hides one, and the verdicts act on both too. It could mark only the row that matches.
-- **Which confirmation gives way when three forms disagree?** Say Margaret is Peggy, Peggy is Inga, and then that Margaret and Inga are two people. The card's visitor leaves with the rows that came with it, so Margaret and Peggy both count, unannounced. The page could ask, or reopen all three.
+- **Which confirmation gives way when three forms disagree?** Say Margaret is Peggy, Peggy is Inga, and then that Margaret and Inga are two people. The card's visitor leaves with the rows that came with it, so Margaret stops being Peggy, and nothing says so. The page could ask, or reopen all three.
 - **Should a pair that's made by hand stay on the list while it's undecided?** It's kept only while it has a verdict. If it's just sent back or reopened, it isn't in "could fall by", and goes when the card moves on. Keeping it needs a new saved field.
 - **Is an upper bound enough for "could fall by" in a tangle?** It can overstate where four or more rows are linked, and two of them have been ruled to be different people. The exact figure needs a search that a large paste could make very slow.
 - **May the matcher miss a pair when over thirteen rows have a similar birthday?** It compares each row with the next twelve, so that pasting one date down the column doesn't freeze the page.
