@@ -12,7 +12,6 @@ It's a page with no server, written in Stet. Stet's pages are experimental, and 
 
 - **Is *Send back* a bulk edit?** It marks both of the card's rows, even if the filter hides one, and the verdicts act on both too. It could mark only the row that matches.
 - **Which confirmation gives way when three forms disagree?** Say Margaret is Peggy, Peggy is Inga, and then that Margaret and Inga are two people. The card's visitor leaves with the rows that came with it, so Margaret stops being Peggy, and nothing says so. The page could ask, or reopen all three.
-- **Should a pair that's made by hand stay on the list while it's undecided?** It's kept only while it has a verdict. If it's just sent back or reopened, it isn't in "could fall by", and goes when the card moves on. Keeping it needs a new saved field.
 - **Is an upper bound enough for "could fall by" in a tangle?** It can overstate where four or more rows are linked, and two of them have been ruled to be different people. The exact figure needs a search that a large paste could make very slow.
 - **May the matcher miss a pair when over thirteen rows have a similar birthday?** It compares each row with the next twelve, so that pasting one date down the column doesn't freeze the page.
 - **Is the browser's ordinary storage safe enough?** A killed browser can lose the last minute's work, and the download can't be read back in. A save that can't be read is set aside under `census.unread`, which the page can't restore.
@@ -32,7 +31,9 @@ Ctrl+Z and Ctrl+Shift+Z do what the Undo and Redo buttons do, even in the search
 
 Someone on three or more forms is settled a pair at a time. A row that becomes a visitor takes its own visitors along, and gets them back if you reopen that pair or call it two people. A save from before that was recorded doesn't say who went along, so reopening one of its pairs frees only the row on the card.
 
-A second visit to either door changes the advice. The card quotes only the doors that were visited, and *Send back* works until both have been.
+A second visit to either door changes the advice. The card quotes only the doors that were visited. *Send back* works until both have been, and after that for a pair that isn't on the list yet.
+
+A pair whose two rows the matcher doesn't suggest is **kept** once you send it back or reopen its verdict, as part of the same step to undo. Just looking at two rows keeps nothing. A kept pair is saved, no correction removes it, and it's like any other undecided pair: if one of its rows becomes a visitor, it follows that person. New returns have none. A pair that the matcher does suggest isn't kept, and goes if you correct its clues away.
 
 Both rows of an undecided pair count, so settling it can only lower a figure. "Could fall by" doesn't add up across groups, because a pair that spans two could lower either of them, but not both. Under a filter, the headings cover the matching rows, and the bottom line says how many count elsewhere.
 
@@ -45,13 +46,14 @@ These are proved, in site/src/rules and site/src/island:
 | Rows that are confirmed as one person count exactly once between them. | | people.stet |
 | Picking a row makes every row of both people count there. Reopening a pair, or calling it two people, moves only its visitor and the rows that came with that. Nobody else moves, and verdicts about other people stand. Giving a pair the verdict that it has changes nothing. | Which rows came with a visitor is proved only as far as the next rule says. | people.stet |
 | If you settle an undecided pair, and then change the verdict or take it back, the first one leaves no trace, however many forms the two are on. | With other verdicts in between, it's compared with a plain model on five rows. | people.stet |
-| The desk gives each verdict that it's passed, in order, and changes no form. | | desk.stet |
+| The desk gives each verdict that it's passed, in order, and changes no form. *Send back* marks its two rows as visited, and changes no other cell and no verdict. | | desk.stet |
+| An undecided pair that's sent back, or a pair that's reopened, is then on the list of undecided pairs. It's kept just if it wasn't suggested. No verdict, correction or bulk edit changes what's kept, and a kept pair is on that list, once, for as long as its two people have no verdict. | Saving it, and which pairs the page passes on as suggested, are tested. | desk.stet, people.stet, review.stet |
 | A correction or a paste gives each of its rows the new form, and changes no other row and no verdict. That form is what was typed, with the spaces tidied in a typed name or household. | What tidying does, and merging with another tab's change to the same form, are tested. | desk.stet, forms.stet |
 | A bulk edit sets the chosen column in each row that it's given, and changes no other column, row or verdict. | Reading the value from what was typed is tested. | desk.stet, changes.stet |
 | If any of those changed something, one undo restores the whole census. Redo reverses an undo. | Going back further, to 100 steps, is tested. | desk.stet |
 | *Settle clear pairs* picks only undecided pairs with both rows among those that it's given. Each gets the verdict that its forms point to and its card advises, and none overrules another. | That it picks any, and the residence rules themselves, are tested. | residence.stet, review.stet, desk.stet |
 | However rows are grouped, the groups' counts add up to the count of all those rows. | | tally.stet |
-| However the undecided pairs are settled, a group's count doesn't rise, and falls by no more than its "could fall by". | It covers the pairs that were found. That the figure is no larger than it need be is tested. | tally.stet, review.stet |
+| However the undecided pairs are settled, a group's count doesn't rise, and falls by no more than its "could fall by". | It covers the pairs that were found or kept. That the figure is no larger than it need be is tested. | tally.stet, review.stet |
 | The table is given every form, in order, and a row is a visitor just when it isn't counted. | | rows.stet, review.stet |
 | For any two forms, there's always a place on the map for both markers, clear of each other and of the room that's kept for every district's name and figures. A marker stays at its household if that's clear. | Tests check that a marker that moves stays in its district, that the widest labels fit their room, and that the drawn markers cover none. | geography.stet |
 

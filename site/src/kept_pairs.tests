@@ -1,7 +1,9 @@
 // A pair that the matcher doesn't suggest, from the time that it's sent back or reopened.
+import json
 import test_tabs { BrowserTab, css, open_tab }
+import ./rules/census { Census }
 import ./small_island { cell, filter_by, headings, masthead, names, open_small_island }
-import ./whole_island { pair_by_hand, standing }
+import ./whole_island { go_to, pair_by_hand, standing }
 
 with test_tabs
 
@@ -10,6 +12,14 @@ fn pair_the_freyas(tab: BrowserTab) {
 }
 
 fn statuses(tab: BrowserTab) -> List<Text> { tab.texts(css(".standing")) }
+
+fn doors(tab: BrowserTab) -> List<Text> { tab.texts(css(".pair-card h3")) }
+
+fn type_birthday(tab: BrowserTab, born: Str) {
+  for key in ["home", "right", "right", "enter"] { tab.press(key) }
+  tab.type(css(".data-grid input"), born)
+  tab.press("enter")
+}
 
 test "a pair that's made by hand and sent back is kept, in one step to undo" {
   set_time_limit(120s)
@@ -33,6 +43,48 @@ test "a pair that's made by hand and sent back is kept, in one step to undo" {
   expect standing(tab) == (2942, 114, 111)
 }
 
+test "looking at two rows keeps nothing, but reopening their verdict does" {
+  set_time_limit(120s)
+  tab = open_tab("/")
+  pair_the_freyas(tab)
+  tab.click("Stop pairing")
+  expect standing(tab) == (2942, 113, 110) and tab.is_disabled("Undo")
+  pair_the_freyas(tab)
+  tab.click("Counts at B")
+  expect standing(tab) == (2941, 113, 110)
+  tab.click("Reopen")
+  expect standing(tab) == (2942, 114, 111)
+}
+
+test "a kept pair is listed once while the matcher suggests it too, and stays when it stops" {
+  set_time_limit(120s)
+  tab = open_tab("/")
+  pair_the_freyas(tab)
+  tab.click("Send back")
+  for (born, clue) in [("2007-04-08", "Same birthday"), ("", "Birthday missing")] {
+    go_to(tab, "Freya Manson", "Petrel Hall")
+    type_birthday(tab, born)
+    expect tab.is_visible(clue) and standing(tab) == (2942, 114, 111)
+  }
+}
+
+test "a kept pair follows someone whose row becomes a visitor" {
+  set_time_limit(120s)
+  tab = open_tab("/")
+  for household in ["15 Peat Road", "17 Noust Road"] {
+    pair_by_hand(tab, "Yusuf Sinclair", "Fulmar Hall", household)
+    tab.click("Send back")
+  }
+
+  expect standing(tab) == (2942, 115, 112)
+  tab.click("Counts at B")
+  expect standing(tab) == (2941, 114, 111)
+  go_to(tab, "Yusuf Sinclair", "15 Peat Road")
+  expect doors(tab) == ["A 15 Peat Road", "B 17 Noust Road"] and tab.is_disabled("Send back")
+  tab.click("Two people")
+  expect standing(tab) == (2941, 113, 110)
+}
+
 // The ways to be left in doubt about Olaf and Olav, whom the matcher doesn't suggest. They're on
 // the card, paired by hand, before the `keys` are pressed.
 table Doubt                    | keys: List<Text>   | button: Str {
@@ -47,9 +99,7 @@ table Doubt                    | keys: List<Text>   | button: Str {
 
 fn type_olafs_birthday(tab: BrowserTab, born: Str) {
   tab.click(cell("Olaf Leask"))
-  for key in ["right", "right", "enter"] { tab.press(key) }
-  tab.type(css(".data-grid input"), born)
-  tab.press("enter")
+  type_birthday(tab, born)
 }
 
 fn open_before(doubt: Doubt) -> BrowserTab {
@@ -83,7 +133,7 @@ fn expect_the_leasks_everywhere(tab: BrowserTab) {
   for (from, step) in [("John Muir", "Next pair"), ("Margaret Flett", "Previous pair")] {
     tab.click(cell(from))
     tab.click(step)
-    expect tab.texts(css(".pair-card h3")) == ["A Skua Hall", "B 3 Pier Road"]
+    expect doors(tab) == ["A Skua Hall", "B 3 Pier Road"]
   }
 
   filter_by(tab, "Status", "Resident")
@@ -105,4 +155,39 @@ test "however a doubt is raised, it's one step, and then shows wherever an undec
   for born in ["2005-12-25", "1950-01-01"] { type_olafs_birthday(tab, born) }
   tab.reload()
   expect_the_leasks_everywhere(tab)
+}
+
+test "a verdict in a save from before pairs were kept is kept when it's reopened" {
+  tab = open_before(each(Doubt.reopened_from_a, :reopened_from_two_people))
+  (older, some(_)) = (tab.stored(:local, "census") else "").cut_text(`,"followers"`) else {
+    panic("a save ends with its followers and its kept pairs")
+  }
+
+  tab.store(:local, "census", "{older}}}")
+  tab.reload()
+  for step in [cell("Olav Leask"), "Reopen"] { tab.click(step) }
+  expect masthead(tab) == ["9", "0", "9", "4"]
+}
+
+test "the key for Reopen doesn't keep a pair that has no verdict" {
+  tab = open_before(:sent_back)
+  tab.press("alt+o")
+  expect masthead(tab) == ["9", "0", "9", "3"] and tab.is_disabled("Undo")
+}
+
+test "a pair that the matcher suggests isn't kept, and goes when its clues are corrected" {
+  tab = open_small_island()
+  for key in ["alt+r", "alt+x", "alt+o"] { tab.press(key) }
+  tab.click(cell("Peggy Flett"))
+  type_birthday(tab, "1950-01-01")
+  expect masthead(tab) == ["9", "0", "9", "2"]
+}
+
+test "new returns have no kept pairs, and Undo brings back the old ones" {
+  set_time_limit(120s)
+  tab = open_before(:sent_back)
+  for step in ["Send back", "More", "Start on new returns", "Replace"] { tab.click(step) }
+  expect json.decode<Census>(tab.stored(:local, "census") else "").people.kept == []
+  tab.click("Undo")
+  expect masthead(tab) == ["9", "0", "9", "4"]
 }

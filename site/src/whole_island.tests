@@ -38,7 +38,9 @@ pub fn standing(tab: BrowserTab) -> (Int, Int, Int) {
   (number(counted), number(pairs), number(could_fall))
 }
 
-fn number(text: Str) -> Int { text.replace(",", "").to_int() else panic("{text} isn't a number") }
+fn number(text: Str) -> Int {
+  text.replace(",", "").to_int() else panic("{text} isn't a number")
+}
 
 pub fn go_to(tab: BrowserTab, name: Str, household: Str) {
   tab.type("Search", name)

@@ -28,3 +28,5 @@ pub fn Census.new(rows: [(Form, Truth)]) -> Census {
 pub fn Census.set_form(edit self, row: Size, take form: Form) { @forms[row] = form }
 
 pub fn Census.decide(edit self, pair: Pair, verdict: Verdict) { @people.decide(pair, verdict) }
+
+pub fn Census.keep(edit self, pair: Pair, suggested: [Pair]) { @people.keep(pair, suggested) }

@@ -19,7 +19,7 @@ fn open_and_reopen(save: Str) -> Tally? {
   tally.tally(census.people, Review(census.people, suggested).knots, every_row)
 }
 
-// A save that has visitors, a follower and two strangers.
+// A save that has visitors, a follower, two strangers and a kept pair.
 fn sample_save() -> Text {
   var census = samples.census_of(
     List.filled_by(4, row => samples.form("Anna Flett", "2006-03-11", "House {row}"))
@@ -27,6 +27,7 @@ fn sample_save() -> Text {
   census.decide(Pair { a: 0, b: 1 }, :counts_at(:b))
   census.decide(Pair { a: 1, b: 2 }, :counts_at(:b))
   census.decide(Pair { a: 2, b: 3 }, :two_people)
+  census.keep(Pair { a: 0, b: 3 }, [])
   json.encode(census)
 }
 

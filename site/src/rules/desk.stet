@@ -4,6 +4,7 @@ import ./census { Census }
 import ./changes { Change }
 import ./forms { Form }
 import ./people { Pair, People, Verdict, share_no_row }
+import ./review { Review }
 
 const undo_steps = 100
 
@@ -55,7 +56,50 @@ pub fn Desk.edit_all(edit self, rows: [Size], change: Change) {
   @move_to(next)
 }
 
+pub fn Desk.send_back(edit self, pair: Pair, suggested: [Pair]) {
+  require pair.b < @census.forms.size
+  claim @census.people.is_keeping(old @census.people, pair, suggested)
+  claim @census.truths == old @census.truths and @census.forms.size == old @census.forms.size
+  claim every row, before in old @census.forms {
+    @census.forms[row] == if pair.has(row) { Form { ..before, visit: :sent_back } } else { before }
+  }
+
+  claim @census == old @census or after_undo(self) == old @census
+
+  var next = @census
+  for row in [pair.a, pair.b] {
+    next.set_form(row, Form { ..@census.forms[row], visit: :sent_back })
+  }
+
+  next.keep(pair, suggested)
+  @move_to(next)
+}
+
+// Takes back a pair's verdict. A pair that has none was only being looked at, and isn't kept.
+pub fn Desk.reopen(edit self, pair: Pair, suggested: [Pair]) {
+  require pair.b < @census.forms.size
+  claim @census.forms == old @census.forms and @census.truths == old @census.truths
+  claim if old @census.people.verdict(pair) == :undecided {
+    identical(self, old self)
+  } else {
+    @census.people.is_keeping(old @census.people.after_verdict(pair, :undecided), pair, suggested)
+  }
+
+  claim @census == old @census or after_undo(self) == old @census
+
+  if @census.people.verdict(pair) == :undecided { return }
+
+  var next = @census
+  next.decide(pair, :undecided)
+  next.keep(pair, suggested)
+  @move_to(next)
+}
+
 pub fn Desk.decide(edit self, verdicts: [(Pair, Verdict)]) {
+  // Taking a verdict back is left to `reopen`, which sees that its pair isn't lost.
+  require verdicts.all(each => each.1 != :undecided)
+  claim @census.people.kept == old @census.people.kept
+
   // A visitor's row stays in the table, just as it was written.
   claim @census.forms == old @census.forms and @census.truths == old @census.truths
   claim @census.people == after_verdicts(old @census.people, verdicts)
@@ -124,4 +168,28 @@ fn after_undo_and_redo(take desk: Desk) -> Census {
 pub proof fn redo_restores_what_was_undone(desk: Desk) {
   require desk.history.can_undo()
   claim after_undo_and_redo(desk) == desk.census
+}
+
+fn waiting_after_send_back(take desk: Desk, pair: Pair, suggested: [Pair]) -> List<Pair> {
+  desk.send_back(pair, suggested)
+  Review(desk.census.people, suggested).undecided
+}
+
+fn waiting_after_reopen(take desk: Desk, pair: Pair, suggested: [Pair]) -> List<Pair> {
+  desk.reopen(pair, suggested)
+  Review(desk.census.people, suggested).undecided
+}
+
+// Whoever made the pair on the card, it's waiting for a verdict once it's sent back or reopened.
+pub proof fn no_doubt_is_dropped(desk: Desk, pair: Pair, suggested: [Pair]) {
+  require pair.b < desk.census.forms.size and desk.census.people.restate(pair) == pair
+
+  spec is_undecided = desk.census.people.verdict(pair) == :undecided
+  claim if waiting_after_send_back(desk, pair, suggested) returns waiting {
+    waiting.has(pair) == is_undecided
+  }
+
+  claim if waiting_after_reopen(desk, pair, suggested) returns waiting {
+    is_undecided or waiting.has(pair)
+  }
 }

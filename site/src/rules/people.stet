@@ -44,22 +44,26 @@ fn Follower.is_current(self, persons: Partition) -> Bool {
 }
 
 // Each set of `persons` is one person, who counts at the row that leads it. `strangers` are the
-// pairs that were ruled to be two people.
+// pairs that were ruled to be two people. `kept` are those that were sent back or reopened when the
+// matcher didn't suggest them. They outlast a verdict, as a suggested pair does.
 pub type People {
   pub readonly persons: Partition,
   pub readonly strangers: List<Pair>,
   followers: List<Follower> = [],
+  pub readonly kept: List<Pair> = [],
 }
   claim every pair in @strangers {
     pair.b < @persons.size() and @persons.leaders[pair.a] != @persons.leaders[pair.b]
   }
   claim every follower in @followers { follower.is_current(@persons) }
+  claim every pair in @kept { pair.b < @persons.size() }
 
 pub People is Json
 
 pub fn People.new(size: Size) -> People {
   claim result.size() == size
   claim every row in 0..size { result.counts(row) }
+  claim result.kept.is_empty()
 
   People { persons: Partition(size), strangers: [] }
 }
@@ -121,10 +125,27 @@ pub fn People.verdict(self, pair: Pair) -> Verdict {
   if @strangers.any(other => @are_same_two(pair, other)) { :two_people } else { :undecided }
 }
 
+// Puts a pair on the list for good, unless the matcher has put it there.
+pub fn People.keep(edit self, pair: Pair, suggested: [Pair]) {
+  require pair.b < @size()
+
+  if not suggested.has(pair) and not @kept.has(pair) { @kept.push(pair) }
+}
+
+// Whether these are `before`'s verdicts and kept pairs, with `pair` kept too if it needs to be.
+pub spec fn People.is_keeping(self, before: People, pair: Pair, suggested: [Pair]) -> Bool {
+  @persons == before.persons
+    and @strangers == before.strangers
+    and @followers == before.followers
+    and every other: Pair {
+      @kept.has(other) == (before.kept.has(other) or (other == pair and not suggested.has(pair)))
+    }
+}
+
 // Replaces whatever was decided about a pair.
 pub fn People.decide(edit self, pair: Pair, verdict: Verdict) {
   require pair.b < @size()
-  claim @size() == old @size()
+  claim @size() == old @size() and @kept == old @kept
   claim @verdict(pair) == verdict
   claim if verdict is :counts_at(side) { @counts(pair.row(side)) }
 

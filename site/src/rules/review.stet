@@ -10,8 +10,8 @@ pub data Review { pairs: List<Pair>, undecided: List<Pair>, knots: Partition, ca
 pub fn Review.new(people: People, suggested: [Pair]) -> Review {
   require suggested.all(pair => pair.b < people.size())
 
-  // No undecided pair is lost.
-  claim every pair in suggested {
+  // No undecided pair is lost, whether it's suggested or kept.
+  claim every pair in suggested + people.kept {
     if people.verdict(people.restate(pair)) == :undecided {
       result.undecided.has(people.restate(pair))
     }
@@ -19,6 +19,9 @@ pub fn Review.new(people: People, suggested: [Pair]) -> Review {
 
   // Nor is a settled pair among them, where Settle clear pairs could overrule its verdict.
   claim every pair in result.undecided { people.verdict(pair) == :undecided }
+
+  // None is listed twice.
+  claim result.undecided.all_distinct(pair => pair)
 
   // Each is in a knot, which is what a heading's range rests on.
   claim result.knots.size() == people.size()
@@ -41,12 +44,12 @@ pub fn Review.new(people: People, suggested: [Pair]) -> Review {
 // A verdict outlives the clues that led to it, so its pair is listed even if it's not `suggested`.
 fn all_pairs(people: People, suggested: [Pair]) -> Set<Pair> {
   require suggested.all(pair => pair.b < people.size())
-  claim every pair in suggested { result.has(people.restate(pair)) }
+  claim every pair in suggested + people.kept { result.has(people.restate(pair)) }
   claim every pair in result {
     people.are_one(pair.a, pair.b) or (people.counts(pair.a) and people.counts(pair.b))
   }
 
-  var pairs = suggested + people.strangers
+  var pairs = suggested + people.kept + people.strangers
   for row, home in people.persons.leaders {
     if home != row { pairs.push(Pair.between(row, home)) }
   }

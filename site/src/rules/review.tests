@@ -94,3 +94,23 @@ test "could fall is exact for three forms, whatever has been decided and however
   shown = figures(people, suggested, rows)
   expect shown.counted - shown.could_fall == lowest_count(people, suggested, rows)
 }
+
+test "a kept pair is just like a suggested one, whatever verdicts come before and after" (
+  steps: List<(Row, Row, Verdict?)>,
+) {
+  var keeping = People(5), plain = People(5), suggested = List<Pair>()
+  for (one, other, step) in steps {
+    if one == other { continue }
+    pair = plain.restate(Pair.between(one, other))
+    if step is some(verdict) {
+      keeping.decide(pair, verdict)
+      plain.decide(pair, verdict)
+    } else {
+      keeping.keep(pair, [])
+      suggested.push(pair)
+    }
+
+    expect Review(keeping, []) == Review(plain, suggested)
+    expect Review(keeping, suggested) == Review(plain, suggested)
+  }
+}

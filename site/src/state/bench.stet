@@ -1,6 +1,6 @@
 // The pair that's laid out beside the table, and what the supervisor does with it.
 import widgets/toasts
-import ../rules/people { Pair, Verdict }
+import ../rules/people { Pair, Side, Verdict }
 import ../rules/queue { Direction }
 import ../rules/residence
 import ./sheet
@@ -84,12 +84,18 @@ pub fn toggle_pin() {
 
 pub fn decide(verdict: Verdict) {
   shown = @pair else return
-  if work.decide([(shown, verdict)]) { stay_on(shown) }
+  is_made = if verdict == :undecided { work.reopen(shown) } else { work.decide([(shown, verdict)]) }
+  if is_made { stay_on(shown) }
 }
+
+// There has to be a door left to visit, or else a pair to put on the list.
+pub live can_send_back = @pair is some(shown)
+  and (residence.revisited_doors(work.census, shown) != Side.all
+    or not work.review.pairs.has(shown))
 
 pub fn send_back() {
   shown = @pair else return
-  if work.edit_all([shown.a, shown.b], :visit(:sent_back)) { stay_on(shown) }
+  if not @can_send_back or work.send_back(shown) { stay_on(shown) }
 }
 
 pub fn step(direction: Direction) {

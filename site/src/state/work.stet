@@ -71,6 +71,16 @@ pub fn redo() { try_change(it => it.redo()) }
 
 pub fn decide(verdicts: [(Pair, Verdict)]) -> Bool { try_change(it => it.decide(verdicts)) }
 
+pub fn reopen(pair: Pair) -> Bool {
+  suggestions = copy @suggested
+  try_change(it => it.reopen(pair, suggestions))
+}
+
+pub fn send_back(pair: Pair) -> Bool {
+  suggestions = copy @suggested
+  try_change(it => it.send_back(pair, suggestions))
+}
+
 pub fn edit_all(rows: [Size], change: Change) -> Bool {
   try_change(it => it.edit_all(rows, change))
 }

@@ -163,10 +163,7 @@ view Choices(pair: Pair) {
     <Choice pair={pair} verdict={:counts_at(:a)} does={:counts_at_a}/>
     <Choice pair={pair} verdict={:counts_at(:b)} does={:counts_at_b}/>
     <Choice pair={pair} verdict={:two_people} does={:two_people}/>
-    <CommandButton
-      does={:send_back}
-      disabled={residence.revisited_doors(work.census, pair) == Side.all}
-    />
+    <CommandButton does={:send_back} disabled={not bench.can_send_back}/>
   </div>
 }
 
