@@ -1,6 +1,11 @@
 // What she's told when a verdict splits someone who was confirmed on several forms.
+import json
 import test_tabs { BrowserTab, css, open_tab }
-import ./whole_island { go_to, standing }
+import ./rules/census { Census }
+import ./rules/people { Pair, Side }
+import ./rules/samples
+import ./small_island { cell }
+import ./whole_island { go_to, open_with, standing }
 
 with test_tabs
 
@@ -22,4 +27,55 @@ test "splitting someone who is on three forms says how each row now stands" {
   expect standing(tab).0 == 2941
   tab.click("Undo")
   expect standing(tab).0 == 2940
+}
+
+// Someone who was confirmed on `count` forms, in any order of winners, and then a bystander.
+fn confirmed_on(count: Size) -> Census {
+  var census = samples.census_of(
+    List.filled_by(count + 1, row => samples.form("Anna Flett", "", "House {row}"))
+  )
+  for row in 1..count {
+    census.decide(census.people.restate(Pair { a: 0, b: row }), :counts_at(each(Side.all)))
+  }
+
+  census
+}
+
+// Reads the message as she would. For each house that it names, it gives the one where that row's
+// person is said to count.
+fn homes_told(message: Str) -> Map<Int, Int> {
+  var homes = Map<Int, Int>()
+  for sentence in message.split_text("counts at ").list()[1..] {
+    houses = sentence.split_text("House ").list()[1..].filter_map(rest => rest[..1].to_int())
+    expect sentence.contains("visitor") == (houses.size > 1)
+    for house in houses { homes[house] = houses[0] }
+  }
+
+  homes
+}
+
+test "any verdict that splits three or more forms says where each counts, and no other does" {
+  set_time_limit(300s)
+  count = each(2, 3, 4)
+  census = confirmed_on(count)
+  tab = open_with(census)
+  for row in 0..count {
+    if census.people.counts(row) { continue }
+    for key in ["alt+x", "alt+o", if row < census.people.home(row) { "alt+a" } else { "alt+b" }] {
+      tab.click(cell("House {row}"))
+      tab.press(key)
+      now = json.decode<Census>(tab.stored(:local, "census") else "").people
+      is_split = now.persons.leaders[..count].any(home => home != now.home(0))
+      if is_split and count >= 3 {
+        expect messages(tab).map(homes_told)
+          == [Map.of(List.filled_by(count, at => at), at => (at, Int(now.home(at))))]
+      } else {
+        expect messages(tab) == []
+      }
+
+      // Once it's untrue, it has to go.
+      tab.click("Undo")
+      expect messages(tab) == []
+    }
+  }
 }
