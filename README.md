@@ -11,7 +11,6 @@ It's a page with no server, written in Stet. Stet's pages are experimental, and 
 ## Questions for the owner
 
 - **Is *Send back* a bulk edit?** It marks both of the card's rows, even if the filter hides one, and the verdicts act on both too. It could mark only the row that matches.
-- **Which confirmation gives way when three forms disagree?** Say Margaret is Peggy, Peggy is Inga, and then that Margaret and Inga are two people. The card's visitor leaves with the rows that came with it, so Margaret stops being Peggy, and nothing says so. The page could ask, or reopen all three.
 - **Is an upper bound enough for "could fall by" in a tangle?** It can overstate where four or more rows are linked, and two of them have been ruled to be different people. The exact figure needs a search that a large paste could make very slow.
 - **May the matcher miss a pair when over thirteen rows have a similar birthday?** It compares each row with the next twelve, so that pasting one date down the column doesn't freeze the page.
 - **Is the browser's ordinary storage safe enough?** A killed browser can lose the last minute's work, and the download can't be read back in. A save that can't be read is set aside under `census.unread`, which the page can't restore.
@@ -29,7 +28,7 @@ F1 has the residence rules and all the keys. Your work is saved in the browser. 
 
 Ctrl+Z and Ctrl+Shift+Z do what the Undo and Redo buttons do, even in the search box, and never change the search or the filters. While you're typing in a cell, or a dialog is open, they reach only the text that you've typed there.
 
-Someone on three or more forms is settled a pair at a time. A row that becomes a visitor takes its own visitors along, and gets them back if you reopen that pair or call it two people. A save from before that was recorded doesn't say who went along, so reopening one of its pairs frees only the row on the card.
+Someone on three or more forms is settled a pair at a time. A row that becomes a visitor takes its own visitors along, and gets them back if you reopen that pair or call it two people. Whenever that splits someone who was confirmed on three or more forms, a message says where each of the two now counts, and where they're a visitor. It stays until it's dismissed, stops being true, or is replaced by the next such message. A save from before that was recorded doesn't say who went along, so reopening one of its pairs frees only the row on the card.
 
 A second visit to either door changes the advice. The card quotes only the doors that were visited. *Send back* works until both have been, and after that for a pair that isn't on the list yet.
 
@@ -46,6 +45,7 @@ These are proved, in site/src/rules and site/src/island:
 | Rows that are confirmed as one person count exactly once between them. | | people.stet |
 | Picking a row makes every row of both people count there. Reopening a pair, or calling it two people, moves only its visitor and the rows that came with that. Nobody else moves, and verdicts about other people stand. Giving a pair the verdict that it has changes nothing. | Which rows came with a visitor is proved only as far as the next rule says. | people.stet |
 | If you settle an undecided pair, and then change the verdict or take it back, the first one leaves no trace, however many forms the two are on. | With other verdicts in between, it's compared with a plain model on five rows. | people.stet |
+| A split is reported just when a verdict parts someone who was on three or more forms. The report has all of their rows and no others, each with the row where it now counts. | Putting that into words, and showing it, are tested. | split.stet |
 | The desk gives each verdict that it's passed, in order, and changes no form. *Send back* marks its two rows as visited, and changes no other cell and no verdict. | | desk.stet |
 | An undecided pair that's sent back, or a pair that's reopened, is then on the list of undecided pairs. It's kept just if it wasn't suggested. No verdict, correction or bulk edit changes what's kept, and a kept pair is on that list, once, for as long as its two people have no verdict. | Saving it, and which pairs the page passes on as suggested, are tested. | desk.stet, people.stet, review.stet |
 | A correction or a paste gives each of its rows the new form, and changes no other row and no verdict. That form is what was typed, with the spaces tidied in a typed name or household. | What tidying does, and merging with another tab's change to the same form, are tested. | desk.stet, forms.stet |

@@ -53,7 +53,7 @@ test "looking at two rows keeps nothing, but reopening their verdict does" {
   tab.click("Counts at B")
   expect standing(tab) == (2941, 113, 110)
   tab.click("Reopen")
-  expect standing(tab) == (2942, 114, 111)
+  expect standing(tab) == (2942, 114, 111) and not tab.is_visible("Dismiss")
 }
 
 test "a kept pair is listed once while the matcher suggests it too, and stays when it stops" {

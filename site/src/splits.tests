@@ -1,6 +1,6 @@
 // What she's told when a verdict splits someone who was confirmed on several forms.
 import json
-import test_tabs { BrowserTab, css, open_tab }
+import test_tabs { BrowserTab, css, open_tab, wait }
 import ./rules/census { Census }
 import ./rules/people { Pair, Side }
 import ./rules/samples
@@ -21,10 +21,10 @@ test "splitting someone who is on three forms says how each row now stands" {
   go_to(tab, "Alice Marwick", "23 Mill Burn")
   tab.click(each("Two people", "Reopen"))
   expect messages(tab) == [
-    "Those 3 forms now count as two people. One counts at 23 Mill Burn. "
+    "Alice Marwick's 3 forms now count as two people. One counts at 23 Mill Burn. "
       + "The other counts at 13 Broch Lane, and is a visitor at Fulmar Hall.",
   ]
-  expect standing(tab).0 == 2941
+  expect standing(tab).0 == 2941 and tab.is_visible("Dismiss")
   tab.click("Undo")
   expect standing(tab).0 == 2940
 }
@@ -78,4 +78,24 @@ test "any verdict that splits three or more forms says where each counts, and no
       expect messages(tab) == []
     }
   }
+}
+
+test "the message outlasts other work, until it's dismissed" {
+  set_time_limit(120s)
+  var census =
+    samples.census_of(List.filled_by(6, row => samples.form("Anna Flett", "", "House {row}")))
+  for b in 1..=3 { census.decide(Pair { a: 0, b }, :counts_at(:a)) }
+  tab = open_with(census)
+  for step in [cell("House 1"), "Reopen", cell("House 4"), "Pair by hand", cell("House 5")] {
+    tab.click(step)
+  }
+
+  tab.click("Counts at A")
+  wait(5m)
+  expect messages(tab) == [
+    "Anna Flett's 4 forms now count as two people. One counts at House 1. "
+      + "The other counts at House 0, and is a visitor at House 2 and at House 3.",
+  ]
+  for step in ["OK", "Undo"] { tab.click(step) }
+  expect messages(tab) == []
 }

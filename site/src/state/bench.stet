@@ -3,6 +3,7 @@ import widgets/toasts
 import ../rules/people { Pair, Side, Verdict }
 import ../rules/queue { Direction }
 import ../rules/residence
+import ../rules/split { Split }
 import ./sheet
 import ./work
 
@@ -84,8 +85,30 @@ pub fn toggle_pin() {
 
 pub fn decide(verdict: Verdict) {
   shown = @pair else return
+  split = Split.made_by(work.people, shown, verdict)
   is_made = if verdict == :undecided { work.reopen(shown) } else { work.decide([(shown, verdict)]) }
-  if is_made { stay_on(shown) }
+  if not is_made { return }
+  if split is not none { @unread_split = split }
+  stay_on(shown)
+}
+
+var unread_split: Split? = none
+
+live split_message: Text? = match @unread_split {
+  some(split) if split.still_stands(work.people) => split.describe(work.forms)
+  else => none
+}
+
+// The message stays until it's dismissed or stops being true. Only a toast with a button can be
+// taken away like that.
+task tell_of_split {
+  restart on @split_message
+
+  if @split_message is some(text) {
+    _ = await toasts.show_with_button(text, "OK", kind: :warning, duration: 0s)
+  }
+
+  @unread_split = none
 }
 
 // There has to be a door left to visit, or else a pair to put on the list.
