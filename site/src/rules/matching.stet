@@ -46,8 +46,24 @@ fn is_likely(one: Form, other: Form) -> Bool {
   one.household != other.household and score(one, other) >= likely_score
 }
 
+// Whether two birthdays are the same, or a slip apart.
+fn are_alike(born: Date?, other_born: Date?) -> Bool { birthday_clue(born, other_born).points > 0 }
+
+// Whether more than 100 other rows have a birthday like this one, which a row of `forms` has.
+spec fn is_crowded(forms: [Form], born: Date?) -> Bool {
+  forms.count(form => are_alike(born, form.born)) - 1 > 100
+}
+
 // Names alone never score enough, so only rows with similar birthdays have to be compared.
 pub fn likely_pairs(forms: [Form]) -> List<Pair> {
+  // A likely pair can be missed only if both of its birthdays are crowded.
+  claim every pair: Pair {
+    if pair.b < forms.size and is_likely(forms[pair.a], forms[pair.b]) {
+      result.has(pair)
+        or (is_crowded(forms, forms[pair.a].born) and is_crowded(forms, forms[pair.b].born))
+    }
+  }
+
   dated = by_birthday(forms)
   var pairs = List<Pair>()
   for at, one in dated {
