@@ -12,7 +12,6 @@ It's a page with no server, written in Stet. Stet's pages are experimental, and 
 
 - **Is *Send back* a bulk edit?** It marks both of the card's rows, even if the filter hides one, and the verdicts act on both too. It could mark only the row that matches.
 - **Is an upper bound enough for "could fall by" in a tangle?** It can overstate where four or more rows are linked, and two of them have been ruled to be different people. The exact figure needs a search that a large paste could make very slow.
-- **May the matcher miss a pair when over thirteen rows have a similar birthday?** It compares each row with the next twelve, so that pasting one date down the column doesn't freeze the page.
 - **Is the browser's ordinary storage safe enough?** A killed browser can lose the last minute's work, and the download can't be read back in. A save that can't be read is set aside under `census.unread`, which the page can't restore.
 
 ## Using it
@@ -34,6 +33,8 @@ A second visit to either door changes the advice. The card quotes only the doors
 
 A pair whose two rows the matcher doesn't suggest is **kept** once you send it back or reopen its verdict, as part of the same step to undo. Just looking at two rows keeps nothing. A kept pair is saved, no correction removes it, and it's like any other undecided pair: if one of its rows becomes a visitor, it follows that person. New returns have none. A pair that the matcher does suggest isn't kept, and goes if you correct its clues away.
 
+The matcher misses no likely pair for a row whose birthday is the same as, or a slip from, those of **at most 100 other rows**. A slip is a day and month that are swapped, or a year out. Two rows that are both beyond that limit are compared only if they're within twelve of each other, in order of birthday and name. For as long as any comparison is skipped, the card warns that doubles may be hidden, and names the commonest crowded date.
+
 Both rows of an undecided pair count, so settling it can only lower a figure. "Could fall by" doesn't add up across groups, because a pair that spans two could lower either of them, but not both. Under a filter, the headings cover the matching rows, and the bottom line says how many count elsewhere.
 
 ## The rules that it keeps
@@ -51,6 +52,7 @@ These are proved, in site/src/rules and site/src/island:
 | A correction or a paste gives each of its rows the new form, and changes no other row and no verdict. That form is what was typed, with the spaces tidied in a typed name or household. | What tidying does, and merging with another tab's change to the same form, are tested. | desk.stet, forms.stet |
 | A bulk edit sets the chosen column in each row that it's given, and changes no other column, row or verdict. | Reading the value from what was typed is tested. | desk.stet, changes.stet |
 | If any of those changed something, one undo restores the whole census. Redo reverses an undo. | Going back further, to 100 steps, is tested. | desk.stet |
+| The matcher suggests only likely pairs. It misses one only if both of its rows are beyond the limit of 100, and then it reports a date that's beyond the limit. | The clues that make a pair likely, which dates are a slip apart, and showing the warning, are tested. | matching.stet |
 | *Settle clear pairs* picks only undecided pairs with both rows among those that it's given. Each gets the verdict that its forms point to and its card advises, and none overrules another. | That it picks any, and the residence rules themselves, are tested. | residence.stet, review.stet, desk.stet |
 | However rows are grouped, the groups' counts add up to the count of all those rows. | | tally.stet |
 | However the undecided pairs are settled, a group's count doesn't rise, and falls by no more than its "could fall by". | It covers the pairs that were found or kept. That the figure is no larger than it need be is tested. | tally.stet, review.stet |
@@ -64,7 +66,7 @@ No proof covers state/ or views/. These are only tested:
 - That the page gives a bulk edit just the rows that match the filter. On the whole island, filters.tests tries every value of every filter, 36 mixes of filters, search words, order, grouping and folds, and three searches for numbers or dates. It compares all that's saved with a plain filter's answer, and again after one undo. It tries a paste and *Settle clear pairs* under one filter each.
 - That the page passes on the right pair and cells, and draws the answers. Page tests read the figures back for a nine-row island that was worked out by hand, and add up every heading of each grouping on the whole island.
 - That "could fall by" is no larger than it need be. It's compared with trying every way to settle small cases, including every case of three rows.
-- Finding likely doubles, the marks on differences, the final check, saving and the keys. No command saves over work that its tab hasn't seen, though two saves within a few milliseconds can still lose one.
+- The marks on differences, the final check, saving and the keys. No command saves over work that its tab hasn't seen, though two saves within a few milliseconds can still lose one.
 
 ## The code
 

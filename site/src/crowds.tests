@@ -1,8 +1,9 @@
 // Birthdays that many rows share, as when enumerators write 1 January for a day that they don't
 // know.
-import test_tabs { BrowserTab, css }
+import test_tabs { BrowserTab, css, open_tab, wait }
 import ./rules/forms { Form }
 import ./rules/samples { census_of, form }
+import ./small_island { cell }
 import ./whole_island { open_with, standing }
 
 with test_tabs
@@ -30,4 +31,36 @@ test "a double is found among 14 or 101 rows that share a birthday, with no warn
   tab = open_with(census_of(fletts_and_others(more_noras)))
   expect standing(tab) == (14 + more_noras, 1, 1) and warnings(tab) == []
   expect tab.texts(css(".pair-card h3")) == ["A 1 Kirk Wynd", "B 3 Pier Road"]
+}
+
+const warning = "Doubles may be hidden. "
+  + "Too many rows have the birthday 1990-01-01, or one like it, to compare them all."
+
+test "the warning lasts for just as long as a comparison is skipped" {
+  set_time_limit(120s)
+  tab = open_with(census_of(fletts_and_others(88)))
+  expect warnings(tab) == [warning] and not tab.is_visible("Every likely pair is settled.")
+  wait(5m)
+  tab.type("Search", "Mary Aith")
+  for step in [cell("1990-01-01"), "Pair by hand"] { tab.click(step) }
+  expect warnings(tab) == [warning]
+
+  tab.click("Stop pairing")
+  tab.paste(css("[role=grid]"), "1950-06-07")
+  expect standing(tab) == (102, 1, 1) and warnings(tab) == []
+  tab.click("Two people")
+  expect tab.is_visible("Every likely pair is settled.")
+}
+
+test "one date that's pasted down the whole column is warned of, until it's undone" {
+  set_time_limit(180s)
+  tab = open_tab("/")
+  tab.click("Group by None")
+  for key in ["alt+t", "ctrl+home", "right", "right", "ctrl+shift+down"] { tab.press(key) }
+  tab.paste(css("[role=grid]"), "1990-01-01")
+  expect warnings(tab) == [warning]
+  tab.type("Search", "1990-01-01")
+  expect tab.is_visible("Edit 2,942 rows")
+  tab.click("Undo")
+  expect standing(tab) == (2942, 113, 110) and warnings(tab) == []
 }

@@ -33,7 +33,7 @@ fn plain_rows(census: Census) -> List<PlainRow> {
     })
   }
 
-  for pair in matching.likely_pairs(census.forms) {
+  for pair in matching.search(census.forms).pairs {
     if census.people.verdict(pair) != :undecided { continue }
     for row in [pair.a, pair.b] { rows[census.people.home(row)].status = "Undecided" }
   }

@@ -11,7 +11,7 @@ import ./rules/people { Verdict }
 pub fn half_settled() -> Census {
   var census = island.returns(island.first_seed)
   verdicts = [Verdict.counts_at(:a), :undecided, :counts_at(:b), :undecided, :two_people]
-  for at, pair in matching.likely_pairs(census.forms) {
+  for at, pair in matching.search(census.forms).pairs {
     census.decide(census.people.restate(pair), verdicts[at % verdicts.size])
   }
 

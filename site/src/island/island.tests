@@ -18,7 +18,7 @@ test "a seed always gives the same island" {
 
 // Follows the advice, and sends someone back only where there's none.
 fn settle_everything(edit census: Census) {
-  suggested = matching.likely_pairs(census.forms)
+  suggested = matching.search(census.forms).pairs
   while Review(census.people, suggested).undecided.first() is some(pair) {
     if residence.advise(census, pair).verdict == :undecided {
       census.set_form(pair.a, Form { ..census.forms[pair.a], visit: :sent_back })

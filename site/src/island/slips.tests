@@ -9,6 +9,6 @@ test "no slip hides a double, whatever their birthday and their name" {
     surname = gazetteer.surnames[at % gazetteer.surnames.size]
     who = Islander { id: 0, given, surname, sex: :female, born }
     written = with_slip(edit rng, who, who.form(gazetteer.halls[0], :student))
-    expect matching.likely_pairs([who.form(gazetteer.boats[0], :crew), written]).size == 1
+    expect matching.search([who.form(gazetteer.boats[0], :crew), written]).pairs.size == 1
   }
 }

@@ -10,7 +10,7 @@ import ./tally { Tally }
 // reopened.
 fn open_and_reopen(save: Str) -> Tally? {
   var census = try json.try_decode<Census>(save)
-  suggested = matching.likely_pairs(census.forms)
+  suggested = matching.search(census.forms).pairs
   review = Review(census.people, suggested)
   every_row = rows.all(census, review).map(row => row.id)
   _ = residence.clear_cases(census, review.undecided, Set.of(every_row))

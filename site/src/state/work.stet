@@ -18,7 +18,9 @@ var desk: Desk = Desk(@saved.found else island.returns(island.first_seed))
 pub live census = @desk.census
 pub live forms = @census.forms
 pub live people = @census.people
-live suggested = matching.likely_pairs(@forms)
+live search = matching.search(@forms)
+live suggested = @search.pairs
+pub live crowded_date = @search.crowded_date
 pub live review = Review(@people, @suggested)
 pub live every_row: List<Size> = List.filled_by(@forms.size, row => row)
 pub live whole_island = tally_of(@every_row)

@@ -49,12 +49,24 @@ pub view PairCard() {
         <div class="doorsteps"><Doorsteps pair={pair}/></div>
       }
     }
+    <CrowdWarning/>
     <Notice/>
     <CursorNote/>
   </section>
 }
 
-// This comes below the buttons, so that they don't move from under a second click.
+// These come below the buttons, so that they don't move from under a second click.
+view CrowdWarning() {
+  date = work.crowded_date else return
+
+  <div class="alert warning" role="alert">
+    <span>
+      <strong>"Doubles may be hidden. "</strong>
+      "Too many rows have the birthday {date}, or one like it, to compare them all."
+    </span>
+  </div>
+}
+
 view Notice() {
   if bench.pinned is some(row) {
     <div class="notice">
@@ -63,7 +75,13 @@ view Notice() {
     </div>
   } else if work.review.undecided.is_empty() {
     <div class="notice">
-      <span>"Every likely pair is settled."</span>
+      <span>
+        if work.crowded_date is none {
+          "Every likely pair is settled."
+        } else {
+          "Every pair that was found is settled."
+        }
+      </span>
       <button class="primary" on.click={commands.run(:check)}>"Check my count"</button>
     </div>
   } else if bench.pair is none {
