@@ -8,11 +8,15 @@ It's a page with no server, written in Stet. Stet's pages are experimental, and 
     stet test           # runs the tests
     stet release        # writes the site to site/dist
 
-## Questions for the owner
+## Rules and limits
 
-- **Is *Send back* a bulk edit?** It marks both of the card's rows, even if the filter hides one, and the verdicts act on both too. It could mark only the row that matches.
-- **Is an upper bound enough for "could fall by" in a tangle?** It can overstate where four or more rows are linked, and two of them have been ruled to be different people. The exact figure needs a search that a large paste could make very slow.
-- **Is the browser's ordinary storage safe enough?** A killed browser can lose the last minute's work, and the download can't be read back in. A save that can't be read is set aside under `census.unread`, which the page can't restore.
+- **A doubt is kept.** A pair whose two rows the matcher doesn't suggest is kept once you send it back or reopen its verdict, as part of the same step to undo. Just looking at two rows keeps nothing. A kept pair is saved, no correction removes it, and it's like any other undecided pair: if one of its rows becomes a visitor, it follows that person. New returns have none. Sending back or reopening a pair that the matcher does suggest doesn't keep it, so it goes if you correct its clues away.
+- **A split is never silent.** Whenever *Reopen* or *Two people* splits someone who was confirmed on three or more forms, a message says where each of the two now counts, and where they're a visitor. The page doesn't ask first. The message stays until it's dismissed, stops being true, or is replaced by the next such message.
+- **A crowded birthday is warned of.** The matcher misses no likely pair for a row whose birthday is the same as, or a slip from, those of at most 100 other rows. A slip is a day and month that are swapped, or a year out. Two rows that are both beyond that limit are compared only if they're within twelve of each other, in order of birthday and name. For as long as any comparison is skipped, the card warns that doubles may be hidden, and names the commonest crowded date.
+- **Send back isn't a bulk edit.** It and the verdicts act on both of the card's rows, whatever the filter.
+- **"Could fall by" is only an upper bound** where four or more rows are linked, and two of them have been ruled to be different people.
+- **Work is kept only in the browser's ordinary storage.** A killed browser can lose the last minute's work, and the download can't be read back in. A save that can't be read is set aside under `census.unread`, which the page can't restore.
+- **An older save's three-form verdict frees only the card's row** when it's reopened or called two people, since that save doesn't say which rows went along.
 
 ## Using it
 
@@ -27,13 +31,9 @@ F1 has the residence rules and all the keys. Your work is saved in the browser. 
 
 Ctrl+Z and Ctrl+Shift+Z do what the Undo and Redo buttons do, even in the search box, and never change the search or the filters. While you're typing in a cell, or a dialog is open, they reach only the text that you've typed there.
 
-Someone on three or more forms is settled a pair at a time. A row that becomes a visitor takes its own visitors along, and gets them back if you reopen that pair or call it two people. Whenever that splits someone who was confirmed on three or more forms, a message says where each of the two now counts, and where they're a visitor. It stays until it's dismissed, stops being true, or is replaced by the next such message. A save from before that was recorded doesn't say who went along, so reopening one of its pairs frees only the row on the card.
+Someone on three or more forms is settled a pair at a time. A row that becomes a visitor takes its own visitors along, and gets them back if you reopen that pair or call it two people.
 
 A second visit to either door changes the advice. The card quotes only the doors that were visited. *Send back* works until both have been, and after that for a pair that isn't on the list yet.
-
-A pair whose two rows the matcher doesn't suggest is **kept** once you send it back or reopen its verdict, as part of the same step to undo. Just looking at two rows keeps nothing. A kept pair is saved, no correction removes it, and it's like any other undecided pair: if one of its rows becomes a visitor, it follows that person. New returns have none. A pair that the matcher does suggest isn't kept, and goes if you correct its clues away.
-
-The matcher misses no likely pair for a row whose birthday is the same as, or a slip from, those of **at most 100 other rows**. A slip is a day and month that are swapped, or a year out. Two rows that are both beyond that limit are compared only if they're within twelve of each other, in order of birthday and name. For as long as any comparison is skipped, the card warns that doubles may be hidden, and names the commonest crowded date.
 
 Both rows of an undecided pair count, so settling it can only lower a figure. "Could fall by" doesn't add up across groups, because a pair that spans two could lower either of them, but not both. Under a filter, the headings cover the matching rows, and the bottom line says how many count elsewhere.
 
@@ -45,7 +45,7 @@ These are proved, in site/src/rules and site/src/island:
 |-|-|-|
 | Rows that are confirmed as one person count exactly once between them. | | people.stet |
 | Picking a row makes every row of both people count there. Reopening a pair, or calling it two people, moves only its visitor and the rows that came with that. Nobody else moves, and verdicts about other people stand. Giving a pair the verdict that it has changes nothing. | Which rows came with a visitor is proved only as far as the next rule says. | people.stet |
-| If you settle an undecided pair, and then change the verdict or take it back, the first one leaves no trace, however many forms the two are on. | With other verdicts in between, it's compared with a plain model on five rows. | people.stet |
+| If you settle an undecided pair, and then change the verdict or take it back, the first one leaves no trace in who is who, however many forms the two are on. | With other verdicts in between, it's compared with a plain model on five rows. | people.stet |
 | A split is reported just when a verdict parts someone who was on three or more forms. The report has all of their rows and no others, each with the row where it now counts. | Putting that into words, and showing it, are tested. | split.stet |
 | The desk gives each verdict that it's passed, in order, and changes no form. *Send back* marks its two rows as visited, and changes no other cell and no verdict. | | desk.stet |
 | An undecided pair that's sent back, or a pair that's reopened, is then on the list of undecided pairs. It's kept just if it wasn't suggested. No verdict, correction or bulk edit changes what's kept, and a kept pair is on that list, once, for as long as its two people have no verdict. | Saving it, and which pairs the page passes on as suggested, are tested. | desk.stet, people.stet, review.stet |
