@@ -12,7 +12,13 @@ It's a page with no server, written in Stet. Stet's pages are experimental, and 
 
 - **A doubt is kept.** A pair whose two rows the matcher doesn't suggest is kept once you send it back or reopen its verdict, as part of the same step to undo. Just looking at two rows keeps nothing. A kept pair is saved, no correction removes it, and it's like any other undecided pair: if one of its rows becomes a visitor, it follows that person. New returns have none. Sending back or reopening a pair that the matcher does suggest doesn't keep it, so it goes if you correct its clues away.
 - **A split is never silent.** Whenever *Reopen* or *Two people* splits someone who was confirmed on three or more forms, a message says where each of the two now counts, and where they're a visitor. The page doesn't ask first. The message stays until it's dismissed, stops being true, or is replaced by the next such message.
-- **A crowded birthday is warned of.** The matcher misses no likely pair for a row whose birthday is the same as, or a slip from, those of at most 100 other rows. A slip is a day and month that are swapped, or a year out. Two rows that are both beyond that limit are compared only if they're within twelve of each other, in order of birthday and name. For as long as any comparison is skipped, the card warns that doubles may be hidden, and names the commonest crowded date.
+- **A crowded birthday is warned of.** The matcher misses no likely pair for a row whose birthday is the same as, or a slip from, those of at most 100 other rows. A slip is a day and month that are swapped, or a year out. Two rows that are both beyond that limit are compared only if they're within twelve of each other, in order of birthday and name. For as long as any comparison is skipped, the card warns that doubles may be hidden, and names the commonest crowded date. So does the hint in *Check my count*, in place of any other, unless the survey finds that the count is perfect.
+- **A plan loses no pair.** An undecided pair needs a visit if its card says "Worth a second visit", and asking about either row answers it. Only rows that match the filter are asked about, and a pair with no such row is left out. Every other pair is answered by the plan or listed as left over, and is left over only if each enumerator who could answer it is full.
+- **A plan spares needless knocks.** A door is one household under one enumerator, and nobody gets more doors than your limit, which is from 1 to 99. Among enumerators with room, the plan takes the door that answers the most pairs not yet answered, again and again. Ties go to the enumerator with the fewest doors, then the first by name, then by walking order. No door is listed twice, or without a pair to answer.
+- **Walking order** is by street, A to Z whatever the case or accents, and then by house number. That's the first of a household's words, if it starts with a digit, so 12a comes between 12 and 13. A household with no number in front is its own street.
+- **A call sheet never shows the other row.** An entry has one row's name and birthday, and each different reason of the pairs that it's asked about for. Only the list of pairs left over has both addresses, and that's on no sheet and not in the download.
+- **Sending out changes only the planned rows' Visit,** in one step to undo. Unlike *Send back*, it keeps no pair.
+- **Settling answered pairs overrules nothing.** An answered pair is undecided, has a row that's Sent back, and has both rows among those that match the filter as you click. The earliest in the returns gets the verdict that its card advises, and then the pairs are looked at again, until none is left. So the verdicts can be more or fewer than the button said. It's one step to undo, and never joins people whom you ruled different, or parts rows that you confirmed.
 - **Send back isn't a bulk edit.** It and the verdicts act on both of the card's rows, whatever the filter.
 - **"Could fall by" is only an upper bound** where four or more rows are linked, and two of them have been ruled to be different people.
 - **Work is kept only in the browser's ordinary storage.** A killed browser can lose the last minute's work, and the download can't be read back in. A save that can't be read is set aside under `census.unread`, which the page can't restore.
