@@ -1,6 +1,7 @@
 // Birthdays that many rows share, as when enumerators write 1 January for a day that they don't
 // know.
 import test_tabs { BrowserTab, css, open_tab, wait }
+import ./rules/census { Census, Truth }
 import ./rules/forms { Form }
 import ./rules/samples { census_of, form }
 import ./small_island { cell }
@@ -52,13 +53,40 @@ test "the warning lasts for just as long as a comparison is skipped" {
   expect tab.is_visible("Every likely pair is settled.")
 }
 
+fn hint(tab: BrowserTab) -> Text {
+  for step in ["More", css("[role=menuitem]", text: "Check my count")] { tab.click(step) }
+  shown = tab.texts(css("dialog p.muted")).join("")
+  tab.click("Back to the table")
+  shown
+}
+
+const crowd_hint =
+  "Doubles may be hidden, as too many rows have the birthday 1990-01-01, or one like it."
+
+test "the survey's hint blames the verdicts for a double only if no crowd could have hidden it" {
+  set_time_limit(120s)
+  more_noras = each(87, 88)
+  rows = fletts_and_others(more_noras)
+  truths = List.filled_by(rows.size, row => Truth { islander: max(row, 1), lives_here: row > 0 })
+  tab = open_with(Census(List.filled_by(rows.size, row => (rows[row], truths[row]))))
+  tab.press("alt+x")
+  expect standing(tab) == (14 + more_noras, 0, 0)
+  expect (hint(tab) == crowd_hint) == (more_noras == 88)
+  expect hint(tab).starts_with("Some verdicts are wrong.") == (more_noras == 87)
+}
+
+test "a count that's perfect is praised, even in a crowd" {
+  tab = open_with(census_of(fletts_and_others(88)))
+  expect hint(tab) == "Every islander is counted at the address where they live."
+}
+
 test "one date that's pasted down the whole column is warned of, until it's undone" {
   set_time_limit(180s)
   tab = open_tab("/")
   tab.click("Group by None")
   for key in ["alt+t", "ctrl+home", "right", "right", "ctrl+shift+down"] { tab.press(key) }
   tab.paste(css("[role=grid]"), "1990-01-01")
-  expect warnings(tab) == [warning]
+  expect warnings(tab) == [warning] and hint(tab) == crowd_hint
   tab.type("Search", "1990-01-01")
   expect tab.is_visible("Edit 2,942 rows")
   tab.click("Undo")

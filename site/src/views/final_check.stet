@@ -42,6 +42,10 @@ fn hint(found: Audit) -> Text {
     return "Every islander is counted at the address where they live."
   }
 
+  if work.crowded_date is some(date) {
+    return "Doubles may be hidden, as too many rows have the birthday {date}, or one like it."
+  }
+
   if not work.review.undecided.is_empty() { return "Both rows of an undecided pair still count." }
   if found.extra > 0 and work.forms.any(form => form.born is none) {
     return "A row with no birthday can't be matched. Search for “margin”, and type in the dates."
