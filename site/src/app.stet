@@ -19,7 +19,7 @@ const narrow_window = "(max-width: 900px)"
 
 const layout = [
   Pane { label: "Table", least: 420 },
-  Pane { label: "Pair and map", size: 420, least: 340 },
+  Pane { label: "Pair and map", size: 380, least: 340 },
 ]
 
 view Page() {

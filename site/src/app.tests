@@ -1,5 +1,5 @@
 import test_tabs { BrowserTab, css, open_tab }
-import ./small_island { cell, headings, masthead, names, open_small_island, totals }
+import ./small_island { cell, filter_by, headings, masthead, names, open_small_island, totals }
 import ./whole_island { half_settled, open_with }
 
 with test_tabs
@@ -173,6 +173,25 @@ test "on a phone, the page fits and a heading's figures are in view" {
   tab.click("Counts at A")
   expect not tab.overflows_horizontally(css("html, main"))
   expect tab.bounding_boxes(css(".figures")).all(box => box.x + box.width <= 390.0)
+}
+
+test "on a phone, every control of the toolbar is within the screen's width" {
+  set_time_limit(120s)
+  tab = open_tab("/")
+  tab.resize(390, 800)
+  if each(false, true) { filter_by(tab, "Enumerator", "Ben Learmonth") }
+  controls = tab.bounding_boxes(css(".tools > *, .tools .segmented button"))
+  expect controls.size >= 17 and controls.all(box => box.x >= 0.0 and box.x + box.width <= 390.0)
+  expect not tab.overflows_horizontally(css("html, main, .tools"))
+}
+
+test "at 1440 by 900, the Visit column shows without scrolling, and leaves room for a scrollbar" {
+  set_time_limit(120s)
+  tab = open_tab("/")
+  tab.resize(1440, 900)
+  (grid, visit) = (tab.bounding_box(css(".data-grid")), tab.bounding_box(css("th", text: "Visit")))
+  expect tab.bounding_box("Status").x > 0.0
+  expect visit.x + visit.width + 15.0 <= grid.x + grid.width
 }
 
 test "a heading keeps its name when the table is scrolled to its last column" {

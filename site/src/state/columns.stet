@@ -25,19 +25,20 @@ pub const visits = Visit.all.map(each => option(each.name, each.label))
 const sexes = Sex.all.map(each => option(each.name, each.label))
 const statuses = Status.all.map(each => option(each.name, each.label))
 
+// Every column up to Visit fits beside the card in a window that's 1440 wide, with a scrollbar.
 pub const all: List<Column> = [
-  column("form.name", "Name", width: 196),
+  column("form.name", "Name", width: 180),
   // A heading's figures start under the first numeric column, so this one is called numeric.
-  column("status", "Status", options: statuses, width: 106, numeric: true),
-  column("form.born", "Born", width: 92),
+  column("status", "Status", options: statuses, width: 102, numeric: true),
+  column("form.born", "Born", width: 86),
   column("form.sex", "Sex", options: sexes, width: 52),
-  column("form.household", "Household", width: 136),
-  column("form.district", "District", options: districts, width: 84),
-  column("form.role", "Listed as", options: roles, width: 84),
-  column("form.nights", "Nights", width: 68),
-  column("form.was_here", "On the night", width: 102),
-  column("form.enumerator", "Enumerator", options: enumerators, width: 120),
-  column("form.visit", "Visit", options: visits, width: 84),
+  column("form.household", "Household", width: 126),
+  column("form.district", "District", options: districts, width: 78),
+  column("form.role", "Listed as", options: roles, width: 82),
+  column("form.nights", "Nights", width: 64),
+  column("form.was_here", "On the night", width: 96),
+  column("form.enumerator", "Enumerator", options: enumerators, width: 104),
+  column("form.visit", "Visit", options: visits, width: 74),
   column("form.note", "Note", width: 230),
   column("case", "Case", hidden: true, searchable: false),
 ]

@@ -1,5 +1,5 @@
 .returns {
-  --name-width: 196px;
+  --name-width: 180px;
   position: relative;
   display: flex;
   flex-direction: column;
@@ -21,6 +21,7 @@
 .returns :global(.data-grid tr[aria-rowindex] > :first-child) { padding-left: 12px }
 .returns :global(.data-grid th .table-sort) { flex-direction: row; justify-content: start; font-size: 12px }
 .returns :global(.table-group .table-count) { display: none }
+.returns :global(.table-group button) { padding-inline: 0 }
 .returns :global(.table-group svg) { visibility: visible; opacity: 1 }
 
 /* The grid pins the first cell of a row, but not of a heading. */

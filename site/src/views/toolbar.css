@@ -9,7 +9,7 @@
   white-space: nowrap;
 }
 
-@media (max-width: 900px) {
-  .tools { flex-wrap: nowrap; overflow-x: auto }
-  .tools > :global(*) { flex: none }
+@media (max-width: 600px) {
+  .segmented { flex-wrap: wrap }
+  .segmented button { padding-inline: 7px }
 }
