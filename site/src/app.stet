@@ -14,6 +14,7 @@ import ./views/help { Help }
 import ./views/masthead { Masthead }
 import ./views/pair_card { PairCard }
 import ./views/returns { Returns }
+import ./views/visit_plan { VisitPlan }
 
 const narrow_window = "(max-width: 900px)"
 
@@ -72,6 +73,7 @@ view OpenDialog() {
 
   match kind {
     :bulk_edit => <BulkEdit on.close={dialogs.close()}/>
+    :visit_plan => <VisitPlan on.close={dialogs.close()}/>
     :final_check => <FinalCheck on.close={dialogs.close()}/>
     :help => <Help on.close={dialogs.close()}/>
     :palette => <shortcuts.Palette

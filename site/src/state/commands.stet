@@ -24,6 +24,7 @@ pub table Command | keys: Str     | label: Str {
   next_grouping   | "alt+g"       | "Change the grouping"
   fold            | "alt+c"       | "Fold or unfold every group"
   bulk_edit       | "alt+m"       | "Edit the matching rows"
+  plan_visits     | "alt+v"       | "Plan visits"
   settle_clear    | ""            | "Settle the clear pairs"
   check           | ""            | "Check my count"
   download        | ""            | "Download the matching rows"
@@ -55,6 +56,7 @@ pub fn run(command: Command) {
     :next_grouping => sheet.next_grouping()
     :fold => sheet.toggle_folds()
     :bulk_edit => if not sheet.matching.is_empty() { dialogs.open(:bulk_edit) }
+    :plan_visits => dialogs.open(:visit_plan)
     :settle_clear => bench.settle_clear_cases()
     :check => dialogs.open(:final_check)
     :download => download.matching_rows()

@@ -1,6 +1,6 @@
 // Which dialog is open, if any.
 
-pub type Kind = bulk_edit | palette | help | final_check
+pub type Kind = bulk_edit | visit_plan | palette | help | final_check
 
 pub var current: Kind? = none
 

@@ -5,6 +5,7 @@ import ../state/bench
 import ../state/columns { Grouping }
 import ../state/dialogs
 import ../state/sheet
+import ./command_button { CommandButton }
 
 const filtered_fields = ["status", "form.district", "form.enumerator", "form.role", "form.visit"]
 
@@ -20,13 +21,14 @@ view Filters() {
     if sheet.is_filtered {
       <button class="ghost" on.click={sheet.clear_filters()}>"Show all"</button>
     }
+    <CommandButton does={:plan_visits} class="end"/>
     <PairByHand/>
   </div>
 }
 
 view PairByHand() {
   <button
-    class="end icon"
+    class="icon"
     aria-label="Pair by hand"
     data-tip="Pair the cursor's row with another, for a double that the clues missed"
     aria-pressed={bench.pinned is not none}
