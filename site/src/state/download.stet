@@ -1,5 +1,6 @@
 import browser
 import csv
+import ../rules/call_sheets { CallSheet }
 import ./sheet
 import ./work
 
@@ -13,6 +14,26 @@ pub fn matching_rows() {
     writer.write_row(sheet.table.cell_texts(sheet.all_rows[row], columns) + [home])
   }
 
-  // Excel needs the mark at the start to read the file as UTF-8.
-  Files.download(File(["\u{feff}{writer.take_text()}"], "orrasay-census.csv"))
+  save(writer.take_text(), "orrasay-census.csv")
+}
+
+// Saves a line for each row to ask about, in the order of the sheets.
+pub fn visits(sheets: [CallSheet]) {
+  var writer = csv.Writer.for_people(',')
+  writer.write_row(["Enumerator", "Household", "Name", "Born", "Why"])
+  for each in sheets {
+    for stop in each.stops {
+      for entry in stop.entries {
+        born = entry.born.map(date => "{date}") else ""
+        writer.write_row([each.enumerator, stop.household, entry.name, born, entry.why()])
+      }
+    }
+  }
+
+  save(writer.take_text(), "orrasay-visits.csv")
+}
+
+// Excel needs the mark at the start to read the file as UTF-8.
+fn save(text: Str, name: Str) {
+  Files.download(File(["\u{feff}{text}"], name))
 }

@@ -20,10 +20,14 @@ h4 { font: 600 13px / 1.5 var(--font-sans); color: var(--primary-text) }
 .door { grid-template-columns: 10rem minmax(0, 1fr); padding: 4px 0; border-top: 1px solid var(--border) }
 .door li { grid-template-columns: 10rem 5.5rem minmax(0, 1fr) }
 
-/* Only the sheets scroll, so that the limit and the buttons stay in view. */
+footer { display: flex; flex-wrap: wrap; align-items: center; justify-content: end; gap: 8px; margin-top: 10px }
+footer small { flex: 1 1 18rem }
+
+/* The limit and the buttons stay in view, and the pairs left over can't bury the sheets. */
 @media screen {
   .visit-plan { display: flex; flex-direction: column; margin-top: 4dvh; max-height: 92dvh }
   .papers { min-height: 5rem; overflow-y: auto }
+  .left-over ul { max-height: 30dvh; overflow-y: auto }
 }
 
 @media (max-width: 700px) {

@@ -1,8 +1,10 @@
 // A dialog that shares out the second visits, with a call sheet for each enumerator.
 import widgets/dialog { Dialog }
+import widgets/toasts
 import ../rules/call_sheets { CallSheet, Stop }
 import ../rules/people { Pair }
 import ../rules/visits { Plan }
+import ../state/download
 import ../state/sheet
 import ../state/work
 
@@ -14,6 +16,14 @@ pub view VisitPlan(on.close) {
   live plan =
     @limit.map(limit => Plan(work.census, work.review.undecided, Set.of(sheet.matching), limit))
   live sheets = @plan.map(plan => call_sheets.all(work.census, plan.calls)) else []
+
+  // The dialog closes, or a second click would send out a round that hasn't been looked at.
+  fn send_out() {
+    rows = @plan?.rows() else return
+    if not work.edit_all(rows, :visit(:sent_back)) { return }
+    toasts.show("Marked {rows.size.with_noun("row", "rows")} as Sent back.")
+    on.close()
+  }
 
   <Dialog class="visit-plan" aria-label="The plan of second visits" on.close={on.close()}>
     <header>
@@ -38,7 +48,14 @@ pub view VisitPlan(on.close) {
       </div>
     }
     <footer>
+      if not @sheets.is_empty() {
+        <small class="muted">"Download first. Once they're sent out, these leave the plan."</small>
+      }
       <button on.click={on.close()}>"Close"</button>
+      <button disabled={@sheets.is_empty()} on.click={download.visits(@sheets)}>"Download"</button>
+      <button class="primary" disabled={@sheets.is_empty()} on.click={send_out()}>
+        "Send them out"
+      </button>
     </footer>
   </Dialog>
 }
@@ -61,7 +78,7 @@ view LeftOver(pairs: List<Pair>) {
   <section class="left-over">
     <h3>"Left over"</h3>
     <p class="muted">"Everyone who could ask is full. This list is for you, and is on no sheet."</p>
-    <ul>
+    <ul aria-label="Pairs left over" tabindex="0">
       for pair in pairs key (pair.a, pair.b) row_height 24 {
         <li>"{whereabouts(pair.a)}, with {whereabouts(pair.b)}"</li>
       }

@@ -1,6 +1,10 @@
+import csv
+import json
 import test_tabs { BrowserTab, css, open_tab }
+import ../rules/census { Census }
+import ../rules/forms { Form }
 import ../small_island { cell, filter_by, open_small_island }
-import ../whole_island { go_to, standing }
+import ../whole_island { go_to, pair_by_hand, standing }
 
 with test_tabs
 
@@ -45,6 +49,15 @@ test "the plan shares 29 pairs among 24 doors, whether or not the clear pairs ar
   written = tab.texts(css(".call-sheet"))
   expect not written.any(text => text.contains("Lowrie") or text.contains("10 Shore Street"))
 
+  tab.click("Download")
+  file = tab.downloads()[0].text()
+  expect not file.contains("Lowrie") and not file.contains("10 Shore Street")
+  lines = csv.rows(file, ',')
+  expect lines.size == 30 and lines[0] == ["Enumerator", "Household", "Name", "Born", "Why"]
+  expect lines[1] == ["Ada Moar", "5 Glebe Park", "Laurence Shearer", "2012-01-29", disputed]
+  expect lines[1..].map(line => line[2..].join(" ")) == tab.texts(css(".door li"))
+  expect Set.of(lines[1..].map(line => line[1])).keys() == tab.texts(css(".door h4"))
+
   for step in ["Close", "Undo"] { tab.click(step) }
   expect standing(tab) == (2942, 113, 110) and tab.is_disabled("Undo")
   tab.press("alt+v")
@@ -61,6 +74,10 @@ test "a lower limit leaves pairs over, and says which" {
   tab.type(limit, "1")
   expect said(tab) == "29 pairs need a visit. 10 doors are planned, and 14 pairs are left over."
   expect tab.count(css(".door li")) == 15 and left_over(tab).size == 14
+
+  for step in ["Send them out", "Plan visits"] { tab.click(step) }
+  expect tab.value(limit) == "1"
+  expect said(tab) == "14 pairs need a visit. 9 doors are planned, and 5 pairs are left over."
 }
 
 test "a limit that isn't a whole number from 1 to 99 is refused" {
@@ -71,6 +88,7 @@ test "a limit that isn't a whole number from 1 to 99 is refused" {
     expect round(tab, 1) == ["2 Market Street", "Rory Tayt", "John Muir"]
     tab.type(limit, typed)
     expect said(tab) == "Give a whole number from 1 to 99." and sheets(tab) == []
+    expect tab.is_disabled("Download") and tab.is_disabled("Send them out")
   }
 }
 
@@ -113,4 +131,84 @@ test "the plan says so when nobody in the filter needs a visit" {
   tab.type("Search", each("Flett", "no such name"))
   tab.press("alt+v")
   expect said(tab) == "Nobody in this filter needs a visit." and sheets(tab) == []
+  expect tab.is_disabled("Download") and tab.is_disabled("Send them out")
+}
+
+fn saved(tab: BrowserTab) -> Census { json.decode<Census>(tab.stored(:local, "census") else "") }
+
+test "sending out changes only the planned rows' Visit, in one step to undo" {
+  set_time_limit(120s)
+  tab = open_cleared()
+  before = saved(tab)
+  for step in ["Plan visits", "Download", "Send them out"] { tab.click(step) }
+  expect tab.is_visible("Marked 29 rows as Sent back.") and standing(tab) == (2866, 37, 34)
+
+  planned = csv.rows(tab.downloads()[0].text(), ',').map(line => (line[1], line[2]))
+  var expected = copy before
+  for row, form in before.forms {
+    if planned.has((form.household, form.name)) {
+      expected.set_form(row, Form { ..form, visit: :sent_back })
+    }
+  }
+
+  expect saved(tab) == expected and expected.forms.count(form => form.visit == :sent_back) == 29
+  tab.click("Plan visits")
+  expect said(tab) == "Nobody needs a visit."
+  for step in ["Close", "Undo"] { tab.click(step) }
+  expect saved(tab) == before
+}
+
+test "sending out under a filter on Visit marks the planned rows, and keeps no pair" {
+  tab = open_small_island()
+
+  // Margaret becomes Rory Tait's visitor, so Peggy is weighed against him. That isn't suggested.
+  for step in [cell("Margaret Flett"), "Pair by hand", cell("Rory Tait"), "Counts at B"] {
+    tab.click(step)
+  }
+
+  filter_by(tab, "District", "Lanthorn")
+  filter_by(tab, "Visit", "Once")
+  before = saved(tab)
+  for step in ["Plan visits", "Send them out"] { tab.click(step) }
+  expect saved(tab).forms.filter(form => form.visit == :sent_back).map(form => form.name)
+    == ["Peggy Flett"]
+  expect saved(tab).people == before.people
+}
+
+test "a plan that another tab has overtaken isn't sent out, and is made again" {
+  tab = open_small_island()
+  tab.press("alt+v")
+  var other = saved(tab)
+  other.decide(Pair { a: 2, b: 3 }, :two_people)
+  tab.store(:local, "census", json.encode(other), is_heard: false)
+  tab.click("Send them out")
+  expect saved(tab) == other and round(tab, 1) == ["2 Market Street", "John Muir"]
+}
+
+test "the plan is made, downloaded and sent out by keyboard" {
+  tab = open_small_island()
+  tab.press("alt+v")
+  expect tab.is_focused(limit)
+  for key in ["ctrl+a", "1", "enter", "tab", "tab", "tab", "enter"] { tab.press(key) }
+  expect tab.value(limit) == "1" and tab.downloads().size == 1
+  for key in ["tab", "enter"] { tab.press(key) }
+  expect tab.count(cell("Sent back")) == 2 and tab.is_focused(css("[role=grid]"))
+  tab.press("ctrl+z")
+  expect tab.count(cell("Sent back")) == 0
+}
+
+test "on a phone, the plan can be read and sent out" {
+  set_time_limit(120s)
+  tab = open_cleared()
+  tab.resize(390, 800)
+  tab.click("Plan visits")
+  tab.type(limit, "3")
+  expect not tab.overflows_horizontally(css("dialog, .papers"))
+  for box in tab.bounding_boxes(css("dialog, dialog :is(input, button, .papers)")) {
+    expect box.x >= 0.0 and box.x + box.width <= 390.0
+    expect box.y >= 0.0 and box.y + box.height <= 800.0
+  }
+
+  tab.click("Send them out")
+  expect tab.is_visible("Marked 28 rows as Sent back.")
 }
