@@ -180,8 +180,8 @@ test "on a phone, every control of the toolbar is within the screen's width" {
   tab = open_tab("/")
   tab.resize(390, 800)
   if each(false, true) { filter_by(tab, "Enumerator", "Ben Learmonth") }
-  controls = tab.bounding_boxes(css(".tools > *, .tools .segmented button"))
-  expect controls.size >= 17 and controls.all(box => box.x >= 0.0 and box.x + box.width <= 390.0)
+  controls = tab.bounding_boxes(css(".tools > *, .tools :is(.segmented, .settle) button"))
+  expect controls.size >= 20 and controls.all(box => box.x >= 0.0 and box.x + box.width <= 390.0)
   expect not tab.overflows_horizontally(css("html, main, .tools"))
 }
 

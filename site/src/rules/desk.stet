@@ -1,5 +1,6 @@
 // The census and its history. Every change goes through here, and is one step to undo.
 import extra/undo { History }
+import ./answers
 import ./census { Census }
 import ./changes { Change }
 import ./forms { Form }
@@ -139,6 +140,14 @@ spec fn after_verdicts(people: People, verdicts: [(Pair, Verdict)]) -> People {
   (pair, verdict) = verdicts.last() else return people
   before = after_verdicts(people, verdicts[..verdicts.size - 1])
   if pair.b < before.size() { before.after_verdict(pair, verdict) } else { before }
+}
+
+// Returns how many verdicts it gave. `shown` has the rows that matched the filter beforehand.
+pub fn Desk.settle_answered(edit self, suggested: [Pair], shown: Set<Size>) -> Int {
+  var next = @census
+  count = answers.settle(edit next, suggested, shown)
+  @move_to(next)
+  count
 }
 
 // A change that makes no difference isn't a step, so Undo always does something.

@@ -1,5 +1,6 @@
 // The pair that's laid out beside the table, and what the supervisor does with it.
 import widgets/toasts
+import ../rules/answers
 import ../rules/people { Pair, Side, Verdict }
 import ../rules/queue { Direction }
 import ../rules/residence
@@ -135,4 +136,14 @@ pub fn settle_clear_cases() {
   if count == 0 or not work.decide(@clear_cases) { return }
   clear()
   toasts.show("Settled {count.with_noun("pair", "pairs")} by the residence rules.")
+}
+
+pub live answered = answers.answered(work.census, work.review.undecided, Set.of(sheet.matching))
+
+pub fn settle_answered() {
+  if @answered.is_empty() { return }
+  count = work.settle_answered(Set.of(sheet.matching))
+  if count == 0 { return }
+  clear()
+  toasts.show("Gave {count.with_noun("verdict", "verdicts")} from the second visits.")
 }

@@ -26,6 +26,7 @@ pub table Command | keys: Str     | label: Str {
   bulk_edit       | "alt+m"       | "Edit the matching rows"
   plan_visits     | "alt+v"       | "Plan visits"
   settle_clear    | ""            | "Settle the clear pairs"
+  settle_answered | ""            | "Settle the answered pairs"
   check           | ""            | "Check my count"
   download        | ""            | "Download the matching rows"
   new_returns     | ""            | "Start on new returns"
@@ -58,6 +59,7 @@ pub fn run(command: Command) {
     :bulk_edit => if not sheet.matching.is_empty() { dialogs.open(:bulk_edit) }
     :plan_visits => dialogs.open(:visit_plan)
     :settle_clear => bench.settle_clear_cases()
+    :settle_answered => bench.settle_answered()
     :check => dialogs.open(:final_check)
     :download => download.matching_rows()
     :new_returns => ask_to_start_afresh()

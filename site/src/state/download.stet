@@ -34,6 +34,4 @@ pub fn visits(sheets: [CallSheet]) {
 }
 
 // Excel needs the mark at the start to read the file as UTF-8.
-fn save(text: Str, name: Str) {
-  Files.download(File(["\u{feff}{text}"], name))
-}
+fn save(text: Str, name: Str) { Files.download(File(["\u{feff}{text}"], name)) }

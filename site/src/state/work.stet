@@ -83,6 +83,14 @@ pub fn send_back(pair: Pair) -> Bool {
   try_change(it => it.send_back(pair, suggestions))
 }
 
+// Returns how many verdicts it gave.
+pub fn settle_answered(shown: Set<Size>) -> Int {
+  suggestions = copy @suggested
+  var count = 0
+  try_change(it => { count = it.settle_answered(suggestions, shown) })
+  count
+}
+
 pub fn edit_all(rows: [Size], change: Change) -> Bool {
   try_change(it => it.edit_all(rows, change))
 }

@@ -22,7 +22,16 @@ pub view Help(on.close) {
           <li>"Anyone else counts where they sleep most nights of the week."</li>
           <li>"If that's even, they count where they were on census night."</li>
         </ol>
-        <p>"When the forms can't settle it, send the enumerator back to ask."</p>
+        <h3>"Second visits"</h3>
+        <p>
+          "When the forms can't settle it, send the enumerator back to ask. "<b>"Plan visits"</b>
+          " shares out all such pairs in the filter, on call sheets to download and send out."
+        </p>
+        <p>
+          <b>"Settle answered pairs"</b>
+          " then gives each the verdict that its card advises, if both "
+          "rows match the filter. It's in the toolbar, and under Find a command."
+        </p>
         <h3>"In the table"</h3>
         <p>
           "The arrows move, and Shift selects a block. Type or press Enter to correct a cell, and "

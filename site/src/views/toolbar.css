@@ -9,6 +9,8 @@
   white-space: nowrap;
 }
 
+.settle { display: flex; flex-wrap: wrap; gap: 6px }
+
 @media (max-width: 600px) {
   .segmented { flex-wrap: wrap }
   .segmented button { padding-inline: 7px }

@@ -61,6 +61,10 @@ view BulkButtons() {
   <button class="end" disabled={sheet.matching.is_empty()} on.click={dialogs.open(:bulk_edit)}>
     <Icon name={icons.pencil}/>"Edit {sheet.matching.size.with_noun("row", "rows")}"
   </button>
+  <div class="settle"><SettleButtons/></div>
+}
+
+view SettleButtons() {
   <button
     disabled={bench.clear_cases.is_empty()}
     data-tip="Strong matches that the residence rules decide, with both rows in the filter"
@@ -68,5 +72,13 @@ view BulkButtons() {
   >
     <Icon name={icons.check_check}/>
     "Settle {bench.clear_cases.size.with_noun("clear pair", "clear pairs")}"
+  </button>
+  <button
+    disabled={bench.answered.is_empty()}
+    data-tip="Undecided pairs that have a row sent back, with both rows in the filter"
+    on.click={bench.settle_answered()}
+  >
+    <Icon name={icons.door_open}/>
+    "Settle {bench.answered.size.with_noun("answered pair", "answered pairs")}"
   </button>
 }
