@@ -80,15 +80,33 @@ test "a count that's perfect is praised, even in a crowd" {
   expect hint(tab) == "Every islander is counted at the address where they live."
 }
 
-test "one date that's pasted down the whole column is warned of, until it's undone" {
-  set_time_limit(180s)
-  tab = open_tab("/")
+fn paste_one_date(tab: BrowserTab) {
   tab.click("Group by None")
   for key in ["alt+t", "ctrl+home", "right", "right", "ctrl+shift+down"] { tab.press(key) }
   tab.paste(css("[role=grid]"), "1990-01-01")
+}
+
+test "one date that's pasted down the whole column is warned of, until it's undone" {
+  set_time_limit(180s)
+  tab = open_tab("/")
+  paste_one_date(tab)
   expect warnings(tab) == [warning] and hint(tab) == crowd_hint
   tab.type("Search", "1990-01-01")
   expect tab.is_visible("Edit 2,942 rows")
   tab.click("Undo")
   expect standing(tab) == (2942, 113, 110) and warnings(tab) == []
+}
+
+test "with one date down the whole column, 25,000 pairs are planned for, sent out and settled" {
+  set_time_limit(180s)
+  tab = open_tab("/")
+  paste_one_date(tab)
+  tab.press("alt+v")
+  tab.type("Most doors for each enumerator", "99")
+  expect tab.texts(css(".summary"))
+    == ["25,106 pairs need a visit. 753 doors are planned, and no pair is left over."]
+  for step in ["Send them out", css(".settle button:last-child")] { tab.click(step) }
+  expect tab.is_disabled("Settle 0 answered pairs") and standing(tab).1 < 25_267 - 25_106
+  tab.click("Undo")
+  expect standing(tab).1 == 25_267
 }

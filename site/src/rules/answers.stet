@@ -2,7 +2,6 @@
 import ./census { Census }
 import ./people { Pair }
 import ./residence
-import ./review { Review }
 
 // Those of `undecided` that have a row sent back, and both rows among `shown`.
 pub fn answered(census: Census, undecided: [Pair], shown: Set<Size>) -> List<Pair> {
@@ -18,9 +17,22 @@ pub fn answered(census: Census, undecided: [Pair], shown: Set<Size>) -> List<Pai
 pub fn settle(edit census: Census, suggested: [Pair], shown: Set<Size>) -> Int {
   var count = 0
   loop {
-    pairs = answered(census, Review(census.people, suggested).undecided, shown)
-    pair = pairs.first() else return count
-    census.decide(pair, residence.advise(census, pair).verdict)
-    count += 1
+    pairs = answered_in_order(census, suggested, shown)
+    if pairs.is_empty() { return count }
+    for pair in pairs {
+      verdict = residence.advise(census, pair).verdict
+      census.settle(pair, verdict)
+      count += 1
+
+      // Only making one person of two can change the other pairs.
+      if verdict != :two_people { break }
+    }
   }
+}
+
+fn answered_in_order(census: Census, suggested: [Pair], shown: Set<Size>) -> List<Pair> {
+  people = census.people
+  listed = (suggested + people.kept).map(pair => people.restate(pair))
+  pairs = answered(census, people.undecided_among(listed), shown)
+  Set.of(pairs).keys().sorted_by(pair => (pair.a, pair.b))
 }

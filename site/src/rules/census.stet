@@ -29,4 +29,10 @@ pub fn Census.set_form(edit self, row: Size, take form: Form) { @forms[row] = fo
 
 pub fn Census.decide(edit self, pair: Pair, verdict: Verdict) { @people.decide(pair, verdict) }
 
+pub fn Census.settle(edit self, pair: Pair, verdict: Verdict) {
+  proved require pair.b < @people.size() and @people.verdict(pair) == :undecided
+
+  @people.settle(pair, verdict)
+}
+
 pub fn Census.keep(edit self, pair: Pair, suggested: [Pair]) { @people.keep(pair, suggested) }

@@ -125,6 +125,13 @@ pub fn People.verdict(self, pair: Pair) -> Verdict {
   if @strangers.any(other => @are_same_two(pair, other)) { :two_people } else { :undecided }
 }
 
+// Those of `pairs` that have no verdict. There can be thousands of strangers, and `verdict` would
+// go through them all for each pair.
+pub fn People.undecided_among(self, pairs: [Pair]) -> List<Pair> {
+  apart = Set.of(@strangers.map(pair => @restate(pair)))
+  pairs.filter(pair => not @are_one(pair.a, pair.b) and not apart.has(@restate(pair)))
+}
+
 // Puts a pair on the list for good, unless the matcher has put it there.
 pub fn People.keep(edit self, pair: Pair, suggested: [Pair]) {
   require pair.b < @size()
@@ -195,6 +202,13 @@ pub fn People.decide(edit self, pair: Pair, verdict: Verdict) {
   if (@counts(pair.a) or @counts(pair.b)) and @verdict(pair) == verdict { return }
 
   @reopen(pair)
+  @settle(pair, verdict)
+}
+
+// Gives a verdict to a pair that has none.
+pub fn People.settle(edit self, pair: Pair, verdict: Verdict) {
+  proved require pair.b < @size() and @verdict(pair) == :undecided
+
   match verdict {
     :undecided => {}
     :counts_at(:a) => @join(pair.a, pair.b)

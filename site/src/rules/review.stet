@@ -32,7 +32,7 @@ pub fn Review.new(people: People, suggested: [Pair]) -> Review {
   }
 
   pairs = all_pairs(people, suggested).keys().sorted_by(pair => (pair.a, pair.b))
-  undecided = pairs.filter(pair => people.verdict(pair) == :undecided)
+  undecided = people.undecided_among(pairs)
   Review {
     knots: tally.knots_of(people.size(), undecided),
     cases: tally.knots_of(people.size(), pairs),
