@@ -1,6 +1,6 @@
 // Settles the pairs that a second visit has answered.
 import ./census { Census }
-import ./people { Pair }
+import ./people { Pair, People }
 import ./residence
 
 // Those of `undecided` that have a row sent back, and both rows among `shown`.
@@ -15,11 +15,32 @@ pub fn answered(census: Census, undecided: [Pair], shown: Set<Size>) -> List<Pai
 // Gives the earliest answered pair the verdict that its card advises, and looks again, until none
 // is left. Returns how many verdicts that took.
 pub fn settle(edit census: Census, suggested: [Pair], shown: Set<Size>) -> Int {
+  require suggested.all(pair => pair.b < census.forms.size)
+  claim census.forms == old census.forms and census.truths == old census.truths
+  claim census.people.kept == old census.people.kept
+  claim overrules_nothing(old census.people, census.people)
+  claim leaves_hidden_rows(old census.people, census.people, shown)
+  claim none_is_answered(census, suggested, shown)
+
+  spec before = census
   var count = 0
   loop {
+    invariant census.forms == before.forms and census.truths == before.truths
+    invariant census.people.kept == before.people.kept
+    invariant overrules_nothing(before.people, census.people)
+    invariant leaves_hidden_rows(before.people, census.people, shown)
+
     pairs = answered_in_order(census, suggested, shown)
     if pairs.is_empty() { return count }
-    for pair in pairs {
+    for at, pair in pairs {
+      invariant census.forms == before.forms and census.truths == before.truths
+      invariant census.people.kept == before.people.kept
+      invariant overrules_nothing(before.people, census.people)
+      invariant leaves_hidden_rows(before.people, census.people, shown)
+      invariant every i in at..pairs.size {
+        census.people.both_count(pairs[i]) and census.people.verdict(pairs[i]) == :undecided
+      }
+
       verdict = residence.advise(census, pair).verdict
       census.settle(pair, verdict)
       count += 1
@@ -31,8 +52,44 @@ pub fn settle(edit census: Census, suggested: [Pair], shown: Set<Size>) -> Int {
 }
 
 fn answered_in_order(census: Census, suggested: [Pair], shown: Set<Size>) -> List<Pair> {
+  require suggested.all(pair => pair.b < census.forms.size)
+  claim result.all_distinct(pair => pair)
+  claim every pair in result {
+    census.people.both_count(pair) and is_answered(census, pair, shown)
+  }
+
+  claim if result.is_empty() { none_is_answered(census, suggested, shown) }
+
   people = census.people
   listed = (suggested + people.kept).map(pair => people.restate(pair))
   pairs = answered(census, people.undecided_among(listed), shown)
   Set.of(pairs).keys().sorted_by(pair => (pair.a, pair.b))
+}
+
+// Rows that were confirmed as one person still are, and those that were ruled different aren't.
+pub spec fn overrules_nothing(before: People, after: People) -> Bool {
+  every pair: Pair {
+    (if before.are_one(pair.a, pair.b) { after.are_one(pair.a, pair.b) })
+      and (if before.verdict(pair) == :two_people { after.verdict(pair) == :two_people })
+  }
+}
+
+// Someone who counted at a row outside the filter still counts there, with the same rows.
+pub spec fn leaves_hidden_rows(before: People, after: People, shown: Set<Size>) -> Bool {
+  after.size() == before.size() and every row in 0..before.size() {
+    after.home(row) == before.home(row) or (shown.has(before.home(row)) and shown.has(after.home(row)))
+  }
+}
+
+pub spec fn none_is_answered(census: Census, suggested: [Pair], shown: Set<Size>) -> Bool {
+  every pair in suggested + census.people.kept {
+    pair.b < census.people.size() and not is_answered(census, census.people.restate(pair), shown)
+  }
+}
+
+spec fn is_answered(census: Census, pair: Pair, shown: Set<Size>) -> Bool {
+  pair.b < census.forms.size
+    and census.people.verdict(pair) == :undecided
+    and [pair.a, pair.b].all(row => shown.has(row))
+    and [pair.a, pair.b].any(row => census.forms[row].visit == :sent_back)
 }

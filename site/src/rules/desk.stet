@@ -144,6 +144,14 @@ spec fn after_verdicts(people: People, verdicts: [(Pair, Verdict)]) -> People {
 
 // Returns how many verdicts it gave. `shown` has the rows that matched the filter beforehand.
 pub fn Desk.settle_answered(edit self, suggested: [Pair], shown: Set<Size>) -> Int {
+  require suggested.all(pair => pair.b < @census.forms.size)
+  claim @census.forms == old @census.forms and @census.truths == old @census.truths
+  claim @census.people.kept == old @census.people.kept
+  claim answers.overrules_nothing(old @census.people, @census.people)
+  claim answers.leaves_hidden_rows(old @census.people, @census.people, shown)
+  claim answers.none_is_answered(@census, suggested, shown)
+  claim @census == old @census or after_undo(self) == old @census
+
   var next = @census
   count = answers.settle(edit next, suggested, shown)
   @move_to(next)

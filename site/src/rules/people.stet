@@ -128,6 +128,9 @@ pub fn People.verdict(self, pair: Pair) -> Verdict {
 // Those of `pairs` that have no verdict. There can be thousands of strangers, and `verdict` would
 // go through them all for each pair.
 pub fn People.undecided_among(self, pairs: [Pair]) -> List<Pair> {
+  require pairs.all(pair => pair.b < @size())
+  claim result == pairs.filter(pair => @verdict(pair) == :undecided)
+
   apart = Set.of(@strangers.map(pair => @restate(pair)))
   pairs.filter(pair => not @are_one(pair.a, pair.b) and not apart.has(@restate(pair)))
 }
