@@ -77,7 +77,8 @@ pub spec fn overrules_nothing(before: People, after: People) -> Bool {
 // Someone who counted at a row outside the filter still counts there, with the same rows.
 pub spec fn leaves_hidden_rows(before: People, after: People, shown: Set<Size>) -> Bool {
   after.size() == before.size() and every row in 0..before.size() {
-    after.home(row) == before.home(row) or (shown.has(before.home(row)) and shown.has(after.home(row)))
+    after.home(row) == before.home(row)
+      or (shown.has(before.home(row)) and shown.has(after.home(row)))
   }
 }
 
