@@ -53,7 +53,6 @@ pub fn Plan.new(census: Census, undecided: [Pair], shown: Set<Size>, limit: Limi
   options = possible_calls(forms, needed, shown)
   var calls = List<Call>(), loads = Map<Text, Size>(), is_asked = List.filled(forms.size, false)
   while best_option(options, is_asked, loads, limit) is some(at) {
-    invariant is_asked.size == forms.size
     invariant every row in 0..forms.size { is_asked[row] == asks_about(calls, row) }
     invariant every enumerator: Text {
       (loads.get(enumerator) else 0) == doors_given(calls, enumerator) <= limit
