@@ -22,6 +22,8 @@ test "an entry has each different reason of its own row's pairs, once" {
       reasons: [:nights_disputed, :nights_missing],
     },
   ]
+  expect entries[1].why()
+    == "Between them, the forms claim more than seven nights a week. A form doesn't say how many nights."
   expect all(census, plan.calls)
     == [CallSheet { enumerator: "Ada Moar", stops: [Stop { household: "Skua Hall", entries }] }]
 }

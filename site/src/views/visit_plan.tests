@@ -175,6 +175,20 @@ test "sending out under a filter on Visit marks the planned rows, and keeps no p
   expect saved(tab).people == before.people
 }
 
+test "a row with no birthday says so on its sheet, and has a blank in the download" {
+  tab = open_small_island()
+  for step in [cell("Olaf Leask"), "Pair by hand", cell("Olav Leask"), "Two people", "Reopen"] {
+    tab.click(step)
+  }
+
+  filter_by(tab, "District", "Lanthorn")
+  for step in ["Plan visits", "Download"] { tab.click(step) }
+  thin = "The clues are thin, and this may be two people."
+  expect tab.texts(css(".door li")) == ["Olaf Leask No birthday {thin}"]
+  expect csv.rows(tab.downloads()[0].text(), ',')[1..]
+    == [["Dina Rosie", "Skua Hall", "Olaf Leask", "", thin]]
+}
+
 test "a plan that another tab has overtaken isn't sent out, and is made again" {
   tab = open_small_island()
   tab.press("alt+v")
