@@ -28,6 +28,8 @@ It's a page with no server, written in Stet. Stet's pages are experimental, and 
 
 - **Settle a pair.** The card shows two forms with their differences marked, and what the residence rules say. Pick where the person counts (Alt+A or Alt+B) or call them two people (Alt+X), and go on with Alt+N. The other row stays, faded, as a visitor.
 - **Send someone back** (Alt+R) when the forms can't settle it, and hear what was said at the door.
+- **Plan visits** (Alt+V) to share out all such pairs in the filter. Set the most doors for each enumerator, which is 5 when the page opens, and read their call sheets. *Download* saves those as a CSV. *Send them out* marks their rows as Sent back and closes the plan. The sheets aren't saved, so download them first.
+- **Settle answered pairs** to give every pair that has had a second visit the verdict on its card. It's beside *Settle clear pairs*, and Ctrl+K finds both.
 - **Search, filter, sort and group** by district, household or enumerator. Grouping by *Likely doubles* pulls the pairs together. Each heading has people listed, people counted, and how far that could still fall.
 - **Correct a cell** by typing in it, or paste over a block. *Edit rows* changes a column in every row that matches the filter, and *Settle clear pairs* does the easy cases at once, unless a second visit has contradicted their forms.
 - **See where the doubt is** on the map. The card's A and B are marked at their households, or nearby in the same district if they'd cover a label or each other.
@@ -60,6 +62,11 @@ These are proved, in site/src/rules and site/src/island:
 | If any of those changed something, one undo restores the whole census. Redo reverses an undo. | Going back further, to 100 steps, is tested. | desk.stet |
 | The matcher suggests only likely pairs. It misses one only if both of its rows are beyond the limit of 100, and then it reports a date that's beyond the limit. | The clues that make a pair likely, which dates are a slip apart, and showing the warning, are tested. | matching.stet |
 | *Settle clear pairs* picks only undecided pairs with both rows among those that it's given. Each gets the verdict that its forms point to and its card advises, and none overrules another. | That it picks any, and the residence rules themselves, are tested. | residence.stet, review.stet, desk.stet |
+| Of the undecided pairs that a plan is given, each that needs a visit and has a matching row is either answered or left over, and never both. It's left over only if each enumerator who could answer it is full. | The residence rules, which say what needs a visit, are tested. | visits.stet |
+| No enumerator gets more doors than the limit, and no door is listed twice. Each door has a pair to answer that no other door was chosen for, and asks about just its own matching rows in those pairs. | Which door is chosen next, and the order of doors and rows, are compared with a plain model. Reading the limit is tested. | visits.stet |
+| Each door on a call sheet has the names and birthdays of just the rows that are planned there. | That no door is missing from the sheets, their reasons and the CSV are tested. | call_sheets.stet |
+| The rows to send out are just those that are planned. | *Send them out* is a bulk edit of their Visit, with the rules above. That the page makes that edit is tested. | visits.stet |
+| *Settle answered pairs* leaves no answered pair among the rows that it's given. It never joins people who were ruled different, or parts rows that were confirmed. It moves nobody from or to a row outside those, changes no form and keeps no pair, and one undo restores the whole census. | Which pairs it takes, in what order, their verdicts and how many it reports are compared with a plain model. | answers.stet, desk.stet |
 | However rows are grouped, the groups' counts add up to the count of all those rows. | | tally.stet |
 | However the undecided pairs are settled, a group's count doesn't rise, and falls by no more than its "could fall by". | It covers the pairs that were found or kept. That the figure is no larger than it need be is tested. | tally.stet, review.stet |
 | The table is given every form, in order, and a row is a visitor just when it isn't counted. | | rows.stet, review.stet |
@@ -69,7 +76,7 @@ The map's proof rules out a panic. The others are about calls that return: that 
 
 No proof covers state/ or views/. These are only tested:
 
-- That the page gives a bulk edit just the rows that match the filter. On the whole island, filters.tests tries every value of every filter, 36 mixes of filters, search words, order, grouping and folds, and three searches for numbers or dates. It compares all that's saved with a plain filter's answer, and again after one undo. It tries a paste and *Settle clear pairs* under one filter each.
+- That the page gives a bulk edit just the rows that match the filter. On the whole island, filters.tests tries every value of every filter, 36 mixes of filters, search words, order, grouping and folds, and three searches for numbers or dates. It compares all that's saved with a plain filter's answer, and again after one undo. It tries a paste and *Settle clear pairs* under one filter each. *Plan visits* and *Settle answered pairs* are tried under a few filters and searches, in their own tests.
 - That the page passes on the right pair and cells, and draws the answers. Page tests read the figures back for a nine-row island that was worked out by hand, and add up every heading of each grouping on the whole island.
 - That "could fall by" is no larger than it need be. It's compared with trying every way to settle small cases, including every case of three rows.
 - The marks on differences, the final check, saving and the keys. No command saves over work that its tab hasn't seen, though two saves within a few milliseconds can still lose one.
@@ -78,4 +85,4 @@ No proof covers state/ or views/. These are only tested:
 
 In site/src, rules/ has plain functions and their claims, island/ makes up the returns and lays out the map, state/ has the page's vars, and views/ draws them.
 
-The table is extra/data_table's grid. The page also uses the starter's look, extra/panes, extra/undo, icons, and the dialog, toasts, menus, tooltips and shortcuts widgets. It leaves extra/diff_view, which shows a before and an after, since neither of two forms is the older and the marks have to sit inside cells. It leaves widgets/tabs because the groupings rearrange one table, and aren't separate panels.
+The table is extra/data_table's grid. The page also uses the starter's look, extra/panes, extra/undo, icons, and the dialog, toasts, menus, tooltips and shortcuts widgets. The call sheets are lists and not data tables, since their order is fixed and each is handed out whole. It leaves extra/diff_view, which shows a before and an after, since neither of two forms is the older and the marks have to sit inside cells. It leaves widgets/tabs because the groupings rearrange one table, and aren't separate panels.
