@@ -8,8 +8,16 @@ It's a page with no server, written in Stet. Stet's pages are experimental, and 
     stet test           # runs the tests
     stet release        # writes the site to site/dist
 
+## A question for the owner
+
+**Should a bulk edit of District move rows that the filter hides?** A change of district takes the household along, but SPEC.md says that a bulk edit touches only rows matching the filter. Where a bulk edit can't do both, it's refused. So *Edit rows* never brings anyone along: it either has all who must move, or names a household that it would split. I've counted a paste that changes several rows as a bulk edit too.
+
 ## Rules and limits
 
+- **A change of district takes the household along.** After a row's District changes, every row whose Household is exactly the same is in that district, visitors too. Nothing else changes in those that come along, and no verdict does, so the population is the same. A message says how many came, and one Undo takes it all back. A paste goes by the households as it leaves them. Giving a row the district that it has moves nobody.
+- **A household can still be split,** by changing only a row's Household, or in an older save. It stays so until the district of one of its rows changes.
+- **A bulk edit never changes a row that the filter hides.** So *Edit rows*, or a paste that changes several rows, is refused if a hidden row would have to come along. Typing or pasting in one row isn't a bulk edit, and brings its household whatever the filter.
+- **A refused change changes nothing,** adds no step to undo, and says why, naming a household. A paste is also refused if it would change rows of one household to two different districts.
 - **A doubt is kept.** A pair whose two rows the matcher doesn't suggest is kept once you send it back or reopen its verdict, as part of the same step to undo. Just looking at two rows keeps nothing. A kept pair is saved, no correction removes it, and it's like any other undecided pair: if one of its rows becomes a visitor, it follows that person. New returns have none. Sending back or reopening a pair that the matcher does suggest doesn't keep it, so it goes if you correct its clues away.
 - **A split is never silent.** Whenever *Reopen* or *Two people* splits someone who was confirmed on three or more forms, a message says where each of the two now counts, and where they're a visitor. The page doesn't ask first. The message stays until it's dismissed, stops being true, or is replaced by the next such message.
 - **A crowded birthday is warned of.** The matcher misses no likely pair for a row whose birthday is the same as, or a slip from, those of at most 100 other rows. A slip is a day and month that are swapped, or a year out. Two rows that are both beyond that limit are compared only if they're within twelve of each other, in order of birthday and name. For as long as any comparison is skipped, the card warns that doubles may be hidden, and names the commonest crowded date. So does the hint in *Check my count*, in place of any other, unless the survey finds that the count is perfect.
