@@ -4,6 +4,7 @@ import ./answers
 import ./census { Census }
 import ./changes { Change }
 import ./forms { Form }
+import ./households
 import ./people { Pair, People, Verdict, share_no_row }
 import ./review { Review }
 
@@ -16,25 +17,32 @@ pub fn Desk.new(take census: Census) -> Desk {
   Desk { census, history: History<Census>.new(max_steps: undo_steps) }
 }
 
-// Gives some rows the forms that were typed or pasted into their cells.
-pub fn Desk.correct(edit self, corrections: [(Size, Form)]) {
+// Gives some rows the forms that were typed or pasted into their cells, and returns how many others
+// came along. A change to several rows is a bulk edit, so it may bring only rows that are `shown`.
+pub fn Desk.correct(edit self, corrections: [(Size, Form)], shown: Set<Size>) -> Int {
   claim @census.people == old @census.people and @census.truths == old @census.truths
   claim @census.forms.size == old @census.forms.size
   claim every row, before in old @census.forms {
-    corrections.any(each => each.0 == row) or @census.forms[row] == before
+    corrections.any(each => each.0 == row)
+      or @census.forms[row] == Form { ..before, district: @census.forms[row].district }
   }
 
   // Each correction is made, unless a later one is for the same row.
-  claim every at, correction in corrections {
-    is_last = every later in at + 1..corrections.size { corrections[later].0 != correction.0 }
-    if is_last { @census.forms.get(correction.0) == correction.1 }
+  claim every at, (row, form) in corrections {
+    is_last = every later in at + 1..corrections.size { corrections[later].0 != row }
+    if succeeds and is_last {
+      @census.forms[row] == Form { ..form, district: @census.forms[row].district }
+    }
   }
 
   claim @census == old @census or after_undo(self) == old @census
 
   var next = @census
   for (row, form) in corrections { next.set_form(row, form) }
+  reach: read Set<Size>? = if corrections.size > 1 { shown } else { none }
+  count = households.bring_along(edit next, @census.forms, reach)
   @move_to(next)
+  count
 }
 
 // A bulk edit. `rows` are those that match the filter.

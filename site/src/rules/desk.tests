@@ -42,7 +42,7 @@ test "undo goes back a hundred steps, and redo comes forward through them all" {
 
 test "corrections and verdicts are undone in order" {
   var desk = Desk(three_rows())
-  desk.correct([(1, form("Beatrice", "", "Away"))])
+  _ = desk.correct([(1, form("Beatrice", "", "Away"))], Set.of([0, 1, 2]))
   desk.decide([(Pair { a: 0, b: 1 }, :counts_at(:b))])
   expect not desk.census.people.counts(0)
   desk.undo()
@@ -54,9 +54,10 @@ test "corrections and verdicts are undone in order" {
 test "a correction keeps the verdicts, and the last one for a row wins" {
   var desk = Desk(three_rows())
   desk.decide([(Pair { a: 0, b: 1 }, :counts_at(:b)), (Pair { a: 1, b: 2 }, :two_people)])
-  desk.correct([
-    (0, form("Anna", "", "Away")), (2, form("Kit", "", "Home")), (0, form("Anne", "", "Away")),
-  ])
+  _ = desk.correct(
+    [(0, form("Anna", "", "Away")), (2, form("Kit", "", "Home")), (0, form("Anne", "", "Away"))],
+    Set.of([0, 1, 2]),
+  )
   expect desk.census.forms.map(each => each.name) == ["Anne", "Bea", "Kit"]
   expect desk.census.people.persons.leaders == [1, 1, 2]
   expect desk.census.people.verdict(Pair { a: 1, b: 2 }) == :two_people

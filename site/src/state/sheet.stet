@@ -17,8 +17,22 @@ pub live cursor = grid.cursor(
   @table,
   can_edit: (_, field) => field.starts_with("form."),
   group_by: @grouping.field,
-  on.edit: work.correct(value.map(each => correction(each.before, each.after))),
+  on.edit: correct(value),
 )
+
+fn correct(edits: [grid.Edit<Row>]) {
+  is_made = work.correct(edits.map(each => correction(each.before, each.after)), Set.of(@matching))
+  if not is_made { take_back_news() }
+}
+
+// Once `correct` returns, the grid says "Changed 2 cells", even if they were refused. Canceling
+// clears that line.
+action take_back_news() {
+  restart if running
+
+  await sleep(0s)
+  if @cursor.editing is none and not @cursor.news.is_empty() { @cursor.cancel() }
+}
 
 fn correction(before: Row, after: Row) -> (Size, Form) {
   (after.id, work.forms[after.id].with_edit(before.form, after.form))

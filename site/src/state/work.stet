@@ -6,6 +6,7 @@ import ../rules/census { Census }
 import ../rules/changes { Change }
 import ../rules/desk { Desk }
 import ../rules/forms { Form }
+import ../rules/households { Refusal }
 import ../rules/matching
 import ../rules/people { Pair, Verdict }
 import ../rules/review { Review }
@@ -46,8 +47,8 @@ task warn_of_unreadable_save {
 fn catch_up() { @desk = Desk(@saved.found else return) }
 
 // Makes a change and saves it. A tab that was frozen, or kept for the Back button, may have missed
-// another's work. Then it only catches up, and returns false.
-fn try_change(make_change: fn(edit Desk)) -> ignorable Bool {
+// another's work. Then it only catches up, and returns false, as it does if the change is refused.
+fn try_change(make_change: fn(edit Desk) fails Refusal) -> ignorable Bool {
   known = copy @saved.found
   @saved.read_again()
   if @saved.found is not none and @saved.found != known {
@@ -58,14 +59,27 @@ fn try_change(make_change: fn(edit Desk)) -> ignorable Bool {
     return false
   }
 
-  make_change(edit @desk)
+  make_change(edit @desk) catch refusal {
+    toasts.show(refusal.describe(), kind: :warning, duration: 15s)
+    return false
+  }
+
   @saved.set(@desk.census)
   true
 }
 
 pub fn tally_of(rows: [Size]) -> Tally { tally.tally(@people, @review.knots, rows) }
 
-pub fn correct(corrections: [(Size, Form)]) { try_change(it => it.correct(corrections)) }
+pub fn correct(corrections: [(Size, Form)], shown: Set<Size>) -> Bool {
+  var count = 0
+  if not try_change(it => { count = it.correct(corrections, shown) }) { return false }
+  if count > 0 {
+    rows = count.with_noun("row", "rows")
+    toasts.show("{rows} came along, to keep each household in one district.")
+  }
+
+  true
+}
 
 pub fn undo() { try_change(it => it.undo()) }
 

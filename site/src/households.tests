@@ -1,0 +1,213 @@
+// A change of district takes the household along. The figures on the first island are the owner's.
+import json
+import test_tabs { BrowserTab, css, in_row, open_tab }
+import ./island/island
+import ./rules/census { Census }
+import ./rules/forms { District, Form }
+import ./small_island { headings, masthead, open_small_island }
+
+with test_tabs
+
+const grid = css("[role=grid]")
+const household_cell = css("td:nth-child(5)")
+const district_cell = css("td:nth-child(6)")
+
+fn first_island() -> Census { island.returns(island.first_seed) }
+
+fn saved(tab: BrowserTab) -> Census { json.decode<Census>(tab.stored(:local, "census") else "") }
+
+fn row_of(census: Census, name: Str, household: Str) -> Size {
+  row = census.forms.find_where(form => form.name == name and form.household == household)
+  row else panic("{name} isn't at {household}")
+}
+
+// Scrolls to a row of the first island, with no search, and puts the cursor in one of its cells.
+// The grid guesses the height of the rows that it hasn't drawn, so that takes a few tries.
+fn go_to(tab: BrowserTab, name: Str, household: Str, column: Str) {
+  row = row_of(first_island(), name, household)
+  for _ in 0..6 {
+    drawn = tab.attribute(css("tr:nth-child(1 of :has(.standing))"), "aria-rowindex")
+    top = drawn?.to_int() else panic("no row is drawn")
+    tab.scroll_by(css(".data-grid"), 0.0, 27.0 * F64(row - top - 10))
+  }
+
+  tab.click(in_row(name, column))
+}
+
+fn type_district(tab: BrowserTab, district: Str) {
+  tab.press("enter")
+  tab.type(css(".data-grid select"), district)
+  tab.press("enter")
+}
+
+fn messages(tab: BrowserTab) -> List<Text> {
+  tab.texts(css(".toast")).map(text => text.replace(" ×", ""))
+}
+
+fn came_along(rows: Str) -> Text { "{rows} came along, to keep each household in one district." }
+
+// How many each district's heading lists.
+fn listed(tab: BrowserTab, districts: [Str]) -> List<Text> {
+  tab.click("Fold all")
+  all = headings(tab).map(heading => heading.cut(' '))
+  tab.click("Unfold")
+  districts.map(district => {
+    (_, figures) = all.first_where(each => each.0 == district) else panic("no {district}")
+    "{(figures else "").cut(' ').0}"
+  })
+}
+
+// Names the rows whose district isn't what it was, and checks that nothing else has changed.
+fn moved(tab: BrowserTab, before: Census) -> List<Text> {
+  var after = saved(tab), found = List<Text>()
+  for row, was in before.forms {
+    now = copy after.forms[row]
+    if now.district != was.district { found.push("{now.name} to {now.district.label}") }
+    after.set_form(row, Form { ..now, district: was.district })
+  }
+
+  is_otherwise_the_same = after == before
+  expect is_otherwise_the_same
+  found
+}
+
+test "a typed district takes the household along, in one step that outlasts a reload" {
+  set_time_limit(180s)
+  tab = open_tab("/")
+  expect listed(tab, ["Westing", "Sandgarth", "Kirkton", "Fellside"])
+    == ["356", "344", "677", "253"]
+  go_to(tab, "Callum Tait", "37 Kelp Green", district_cell)
+  type_district(tab, "Sandgarth")
+  expect messages(tab) == [came_along("4 rows")]
+  taits = saved(tab).forms.filter(form => form.household == "37 Kelp Green")
+  expect taits.map(form => form.district) == List.filled(5, District.sandgarth)
+  expect moved(tab, first_island()) == taits.map(form => "{form.name} to Sandgarth")
+  expect listed(tab, ["Westing", "Sandgarth"]) == ["351", "349"]
+
+  tab.click("Undo")
+  expect listed(tab, ["Westing", "Sandgarth"]) == ["356", "344"] and tab.is_disabled("Undo")
+  tab.click("Redo")
+  tab.reload()
+  expect listed(tab, ["Westing", "Sandgarth"]) == ["351", "349"]
+}
+
+test "a paste takes each row's household to that row's district" {
+  set_time_limit(180s)
+  tab = open_tab("/")
+  go_to(tab, "Ivor Nicolson", "3 Kelp Green", district_cell)
+  tab.paste(grid, "Sandgarth\nKirkton")
+  expect messages(tab) == [came_along("2 rows")]
+  expect moved(tab, first_island()) == [
+    "Daniel Nicolson to Sandgarth",
+    "Ivor Nicolson to Sandgarth",
+    "Oscar Bain to Kirkton",
+    "Sofia Bain to Kirkton",
+  ]
+  expect listed(tab, ["Westing", "Sandgarth", "Kirkton"]) == ["352", "346", "679"]
+  tab.click("Undo")
+  expect moved(tab, first_island()) == [] and tab.is_disabled("Undo")
+}
+
+test "a paste that gives one household two districts is refused, and isn't said to be made" {
+  set_time_limit(180s)
+  tab = open_tab("/")
+  go_to(tab, "Daniel Nicolson", "3 Kelp Green", district_cell)
+  tab.paste(grid, "Kirkton\nSandgarth")
+  expect messages(tab) == [
+    "Nothing was changed, because 3 Kelp Green can't be in both Kirkton and Sandgarth. "
+      + "Give its rows the same district.",
+  ]
+  expect tab.texts(css(".grid-news")) == [""] and tab.is_focused(grid)
+  for name in ["Daniel Nicolson", "Ivor Nicolson"] {
+    expect tab.texts(in_row(name, district_cell)) == ["Westing"]
+  }
+
+  expect tab.is_disabled("Undo") and tab.stored(:local, "census") is none
+}
+
+test "a visitor comes along, and still counts at a row that stays" {
+  set_time_limit(180s)
+  tab = open_tab("/")
+  tab.click("Settle 76 clear pairs")
+  before = saved(tab)
+  go_to(tab, "Edward Tulloch", "3 Peat Road", district_cell)
+  type_district(tab, "Kirkton")
+  expect moved(tab, before)
+    == ["Edward Tulloch to Kirkton", "Eilidh Tulloch to Kirkton", "Nadia Groat to Kirkton"]
+  after = saved(tab)
+  visitor = row_of(after, "Nadia Groat", "3 Peat Road")
+  home = after.forms[after.people.home(visitor)]
+  expect after.forms[visitor].enumerator == "Col Scarth"
+  expect home.household == "6 Pier Road" and home.district == :quayside
+
+  tab.click("Fold all")
+  expect headings(tab)[0].starts_with("Fellside 250 listed 246 counted")
+  expect headings(tab)[1].starts_with("Kirkton 680 listed 668 counted")
+  expect masthead(tab)[2] == "2,866"
+}
+
+test "a row that's pasted into another household and its district leaves its old one behind" {
+  set_time_limit(180s)
+  tab = open_tab("/")
+  go_to(tab, "Callum Tait", "37 Kelp Green", household_cell)
+  tab.paste(grid, "1 Peat Road\tFellside")
+  var expected = first_island()
+  callum = row_of(expected, "Callum Tait", "37 Kelp Green")
+  expected.set_form(callum, Form { ..expected.forms[callum], household: "1 Peat Road" })
+  expect moved(tab, expected) == ["Callum Tait to Fellside"] and messages(tab) == []
+  expect listed(tab, ["Westing", "Fellside"]) == ["355", "254"]
+}
+
+test "a household that's split stays so until the district of one of its rows changes" {
+  set_time_limit(180s)
+  tab = open_tab("/")
+  go_to(tab, "Marek Tait", "37 Kelp Green", household_cell)
+  tab.paste(grid, "1 Kelp Green")
+  split = saved(tab)
+  expect split.forms.map(form => form.district) == first_island().forms.map(form => form.district)
+
+  go_to(tab, "Freya Aith", "1 Kelp Green", district_cell)
+  type_district(tab, "Sandgarth")
+  expect moved(tab, split) == [] and messages(tab) == []
+
+  go_to(tab, "Freya Aith", "1 Kelp Green", district_cell)
+  type_district(tab, "Kirkton")
+  expect moved(tab, split)
+    == ["Freya Aith to Kirkton", "Martha Aith to Kirkton", "Marek Tait to Kirkton"]
+  expect listed(tab, ["Westing", "Sandgarth", "Kirkton"]) == ["355", "342", "680"]
+  tab.click("Undo")
+  expect moved(tab, split) == []
+}
+
+test "a change to one row brings its household, though the search hides them" {
+  set_time_limit(120s)
+  tab = open_small_island()
+  before = saved(tab)
+  tab.type("Search", "peggy")
+  tab.click(in_row("Peggy Flett", district_cell))
+  if each(true, false) { type_district(tab, "Westing") } else { tab.paste(grid, "Westing") }
+  expect moved(tab, before) == ["Peggy Flett to Westing", "Olaf Leask to Westing"]
+  expect messages(tab) == [came_along("1 row")]
+}
+
+test "a paste over several rows is refused if a hidden row would have to come along" {
+  set_time_limit(120s)
+  tab = open_small_island()
+  before = saved(tab)
+  tab.click("Counts at B")
+  tab.click("Undo")
+  tab.type("Search", "flett")
+  tab.click(in_row("Inga Flett", district_cell))
+  tab.paste(grid, "Westing\nWesting")
+  expect messages(tab) == [
+    "Nothing was changed, because the filter hides rows of 1 Kirk Wynd that would have to move "
+      + "too. Widen the filter, or change the district in just one row.",
+  ]
+  expect moved(tab, before) == [] and tab.is_disabled("Undo") and tab.is_enabled("Redo")
+
+  tab.type("Search", "wynd")
+  tab.click(in_row("Inga Flett", district_cell))
+  tab.paste(grid, "Westing\nWesting")
+  expect moved(tab, before)
+    == ["Inga Flett to Westing", "Margaret Flett to Westing", "Rory Tait to Westing"]
+}
