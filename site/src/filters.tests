@@ -173,7 +173,7 @@ test "an edit of the filter's own column reaches every row that matched before i
   set_time_limit(120s)
   census = half_settled()
   tab = open_with(census)
-  filter = Filter { ticked: [(:district, "Norwick"), (:role, "Child")] }
+  filter = Filter { ticked: [(:district, "Norwick"), (:enumerator, "Effie Gunn")] }
   shown = plain_rows(census).filter(row => filter.keeps(row))
   set_filter(tab, filter)
   tab.press("alt+m")
@@ -182,6 +182,23 @@ test "an edit of the filter's own column reaches every row that matched before i
   tab.click("Change {shown.size} rows")
   expect tab.is_disabled("Edit 0 rows")
   expect_one_step(tab, census, shown, form => Form { ..form, district: :westing })
+}
+
+test "a bulk edit that would move children without their hidden parents is refused" {
+  set_time_limit(120s)
+  census = half_settled()
+  tab = open_with(census)
+  filter = Filter { ticked: [(:district, "Norwick"), (:role, "Child")] }
+  shown = plain_rows(census).filter(row => filter.keeps(row))
+  set_filter(tab, filter)
+  tab.press("alt+m")
+  tab.type("Column", "District")
+  tab.type("New value", "Westing")
+  tab.click("Change {shown.size} rows")
+  expect tab.has_text(css(".toast"), "the filter hides rows of {shown[0].form.household} ")
+  tab.click("Cancel")
+  expect_saved(tab, census)
+  expect tab.is_disabled("Undo") and tab.count(css(".toast")) == 1
 }
 
 test "a paste down a whole column reaches just the matching rows, even those out of view" {

@@ -201,7 +201,7 @@ test "a paste over several rows is refused if a hidden row would have to come al
   tab.paste(grid, "Westing\nWesting")
   expect messages(tab) == [
     "Nothing was changed, because the filter hides rows of 1 Kirk Wynd that would have to move "
-      + "too. Widen the filter, or change the district in just one row.",
+      + "too. Widen the filter, or type the district in one cell.",
   ]
   expect moved(tab, before) == [] and tab.is_disabled("Undo") and tab.is_enabled("Redo")
 
@@ -210,4 +210,19 @@ test "a paste over several rows is refused if a hidden row would have to come al
   tab.paste(grid, "Westing\nWesting")
   expect moved(tab, before)
     == ["Inga Flett to Westing", "Margaret Flett to Westing", "Rory Tait to Westing"]
+}
+
+test "a bulk edit of whole households has nobody to bring along" {
+  set_time_limit(180s)
+  tab = open_tab("/")
+  tab.type("Search", "Kelp Green")
+  tab.press("alt+m")
+  tab.type("Column", "District")
+  tab.type("New value", "Sandgarth")
+  tab.click("Change 23 rows")
+  expect messages(tab) == ["Changed 23 rows."] and moved(tab, first_island()).size == 23
+  tab.click("Show all")
+  expect listed(tab, ["Westing", "Sandgarth"]) == ["333", "367"]
+  tab.click("Undo")
+  expect listed(tab, ["Westing", "Sandgarth"]) == ["356", "344"] and tab.is_disabled("Undo")
 }

@@ -45,13 +45,14 @@ pub fn Desk.correct(edit self, corrections: [(Size, Form)], shown: Set<Size>) ->
   count
 }
 
-// A bulk edit. `rows` are those that match the filter.
+// A bulk edit. `rows` are those that match the filter, and no other may change. So it's refused if
+// one would have to come along.
 pub fn Desk.edit_all(edit self, rows: [Size], change: Change) {
   require rows.all(row => row < @census.forms.size)
   claim @census.people == old @census.people and @census.truths == old @census.truths
   claim @census.forms.size == old @census.forms.size
   claim every row, before in old @census.forms {
-    if rows.has(row) {
+    if succeeds and rows.has(row) {
       change.turns(before, @census.forms[row])
     } else {
       @census.forms[row] == before
@@ -62,6 +63,7 @@ pub fn Desk.edit_all(edit self, rows: [Size], change: Change) {
 
   var next = @census
   for row in rows { next.set_form(row, change.applied_to(@census.forms[row])) }
+  _ = households.bring_along(edit next, @census.forms, Set.of(rows))
   @move_to(next)
 }
 

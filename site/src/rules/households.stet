@@ -13,7 +13,7 @@ pub fn Refusal.describe(self) -> Text {
         + "Give its rows the same district."
     :hidden_rows(household) =>
       "Nothing was changed, because the filter hides rows of {household} that would have to move "
-        + "too. Widen the filter, or change the district in just one row."
+        + "too. Widen the filter, or type the district in one cell."
   }
 }
 

@@ -14,12 +14,20 @@ test "a bulk edit reaches just the matching rows, sorted or folded, and one undo
   tab.type("Column", "District")
   tab.type("New value", "Westing")
   tab.click("Change 2 rows")
+
+  // Each Muir shares a house with someone who's hidden, so their districts can't change.
+  expect tab.has_text(css(".toast"), "the filter hides rows of 2 Market Street")
+  expect tab.stored(:local, "census") == before
+  tab.type("Column", "Enumerator")
+  tab.type("New value", "Jo Matches")
+  tab.click("Change 2 rows")
   tab.click("Show all")
+  tab.click("Group by Enumerator")
   expect headings(tab) == [
-    "Kirkton 4 listed 4 counted could fall by 2",
-    "Lanthorn 2 listed 2 counted could fall by 1",
-    "Quayside 1 listed 1 counted can't move",
-    "Westing 2 listed 2 counted could fall by 1",
+    "Ada Moar 3 listed 3 counted could fall by 2",
+    "Ben Learmonth 2 listed 2 counted could fall by 1",
+    "Dina Rosie 2 listed 2 counted could fall by 1",
+    "Jo Matches 2 listed 2 counted could fall by 1",
   ]
   tab.click("Undo")
   expect tab.stored(:local, "census") == before and tab.is_disabled("Undo")
