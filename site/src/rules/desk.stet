@@ -20,29 +20,50 @@ pub fn Desk.new(take census: Census) -> Desk {
 // Gives some rows the forms that were typed or pasted into their cells, and returns how many others
 // came along. A change to several rows is a bulk edit, so it may bring only rows that are `shown`.
 pub fn Desk.correct(edit self, corrections: [(Size, Form)], shown: Set<Size>) -> Int {
+  spec before = old @census.forms
+  spec edited = as_typed(old @census, corrections).forms
   claim @census.people == old @census.people and @census.truths == old @census.truths
-  claim @census.forms.size == old @census.forms.size
-  claim every row, before in old @census.forms {
-    corrections.any(each => each.0 == row)
-      or @census.forms[row] == Form { ..before, district: @census.forms[row].district }
+  claim fails
+    == (households.is_torn(before, edited)
+      or (corrections.size > 1 and households.needs_hidden_row(before, edited, shown)))
+  claim if fails {
+    identical(self, old self)
+  } else {
+    households.has_come_along(before, edited, @census.forms)
+      and result == households.count_differing(edited, @census.forms)
   }
 
-  // Each correction is made, unless a later one is for the same row.
-  claim every at, (row, form) in corrections {
-    is_last = every later in at + 1..corrections.size { corrections[later].0 != row }
-    if succeeds and is_last {
-      @census.forms[row] == Form { ..form, district: @census.forms[row].district }
-    }
+  claim households.leaves_nobody_behind(before, @census.forms)
+  claim if corrections.size > 1 and corrections.all(each => shown.has(each.0)) {
+    every row, form in before { shown.has(row) or @census.forms[row] == form }
   }
 
   claim @census == old @census or after_undo(self) == old @census
 
-  var next = @census
-  for (row, form) in corrections { next.set_form(row, form) }
+  var next = as_typed(@census, corrections)
   reach: read Set<Size>? = if corrections.size > 1 { shown } else { none }
   count = households.bring_along(edit next, @census.forms, reach)
   @move_to(next)
   count
+}
+
+// The census with the corrections made, before anyone comes along.
+fn as_typed(census: Census, corrections: [(Size, Form)]) -> Census {
+  claim result.people == census.people and result.truths == census.truths
+  claim result.forms.size == census.forms.size
+  claim every row, before in census.forms {
+    corrections.any(each => each.0 == row) or result.forms[row] == before
+  }
+
+  // Each correction is made, unless a later one is for the same row.
+  claim every at, correction in corrections {
+    is_last = every later in at + 1..corrections.size { corrections[later].0 != correction.0 }
+    if is_last { result.forms.get(correction.0) == correction.1 }
+  }
+
+  var next = census
+  for (row, form) in corrections { next.set_form(row, form) }
+  next
 }
 
 // A bulk edit. `rows` are those that match the filter, and no other may change. So it's refused if
@@ -59,6 +80,17 @@ pub fn Desk.edit_all(edit self, rows: [Size], change: Change) {
     }
   }
 
+  // It's refused just when a row that would move has one of its household hidden, and elsewhere.
+  spec forms = old @census.forms
+  claim fails
+    == (change is :district(new) and any row in rows {
+      forms[row].district != new and any other, form in forms {
+        not rows.has(other) and form.household == forms[row].household and form.district != new
+      }
+    })
+
+  claim if fails { identical(self, old self) }
+  claim households.leaves_nobody_behind(forms, @census.forms)
   claim @census == old @census or after_undo(self) == old @census
 
   var next = @census
