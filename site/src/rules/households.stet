@@ -31,15 +31,9 @@ pub fn bring_along(edit census: Census, before: [Form], reach: read Set<Size>?) 
   moves = destinations(before, census.forms)
   var count = 0
   for row in 0..before.size {
-    invariant census.forms.size == edited.size
-    invariant every i in row..edited.size { census.forms[i] == edited[i] }
     invariant every i in 0..row {
       census.forms[i]
         == Form { ..edited[i], district: moves.get(edited[i].household) else edited[i].district }
-    }
-
-    invariant if reach is some(rows) {
-      every i in 0..row { rows.has(i) or census.forms[i] == edited[i] }
     }
 
     invariant count == range_list(0, row)
