@@ -226,3 +226,9 @@ test "a bulk edit of whole households has nobody to bring along" {
   tab.click("Undo")
   expect listed(tab, ["Westing", "Sandgarth"]) == ["356", "344"] and tab.is_disabled("Undo")
 }
+
+test "the help says that a household comes along" {
+  tab = open_small_island()
+  tab.press("f1")
+  expect tab.has_text(css(".help"), "the rest of its household comes along")
+}

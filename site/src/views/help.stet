@@ -38,6 +38,15 @@ pub view Help(on.close) {
           "Escape to leave it. Enter on a heading folds it. Click a column's name to sort by it."
         </p>
         <p>"A row with no birthday can't be matched, so look in its note for one."</p>
+        <h3>"Changing a district"</h3>
+        <p>
+          "When you change a row's district, the rest of its household comes along, visitors too. "
+          "One Undo takes them all back. Changing only a row's household leaves its district alone."
+        </p>
+        <p>
+          <b>"Edit rows"</b>", or a paste that changes several rows, is refused if the filter hides "
+          "someone who would have to move. So is a paste that gives one household two districts."
+        </p>
       </div>
       <shortcuts.Sheet commands={commands.listed}/>
     </div>
