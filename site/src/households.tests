@@ -232,3 +232,17 @@ test "the help says that a household comes along" {
   tab.press("f1")
   expect tab.has_text(css(".help"), "the rest of its household comes along")
 }
+
+test "a district that's being typed goes by the household that another tab has just given the row" {
+  set_time_limit(120s)
+  tab = open_small_island()
+  other = open_tab("/")
+  tab.double_click(in_row("Inga Flett", district_cell))
+  tab.type(css(".data-grid select"), "Westing")
+  other.click(in_row("Inga Flett", household_cell))
+  other.paste(grid, "Skua Hall")
+  before = saved(other)
+  tab.press("enter")
+  expect moved(tab, before)
+    == ["Inga Flett to Westing", "Peggy Flett to Westing", "Olaf Leask to Westing"]
+}
