@@ -40,6 +40,7 @@ It's a page with no server, written in Stet. Stet's pages are experimental, and 
 - **Settle answered pairs** to give every pair that has had a second visit the verdict on its card. It's beside *Settle clear pairs*, and Ctrl+K finds both.
 - **Search, filter, sort and group** by district, household or enumerator. Grouping by *Likely doubles* pulls the pairs together. Each heading has people listed, people counted, and how far that could still fall.
 - **Correct a cell** by typing in it, or paste over a block. *Edit rows* changes a column in every row that matches the filter, and *Settle clear pairs* does the easy cases at once, unless a second visit has contradicted their forms.
+- **Change a row's district,** and the rest of its household comes along. To move several households with *Edit rows*, filter so that all of their rows show, as a search for a street does.
 - **See where the doubt is** on the map. The card's A and B are marked at their households, or nearby in the same district if they'd cover a label or each other.
 - **Check your count** against who really lives there. A few doubles stay hidden until you type in a birthday from the form's margin, or pair their rows by hand (Alt+W).
 
@@ -65,8 +66,10 @@ These are proved, in site/src/rules and site/src/island:
 | A split is reported just when a verdict parts someone who was on three or more forms. The report has all of their rows and no others, each with the row where it now counts. | Putting that into words, and showing it, are tested. | split.stet |
 | The desk gives each verdict that it's passed, in order, and changes no form. *Send back* marks its two rows as visited, and changes no other cell and no verdict. | | desk.stet |
 | An undecided pair that's sent back, or a pair that's reopened, is then on the list of undecided pairs. It's kept just if it wasn't suggested. No verdict, correction or bulk edit changes what's kept, and a kept pair is on that list, once, for as long as its two people have no verdict. | Saving it, and which pairs the page passes on as suggested, are tested. | desk.stet, people.stet, review.stet |
-| A correction or a paste gives each of its rows the new form, and changes no other row and no verdict. That form is what was typed, with the spaces tidied in a typed name or household. | What tidying does, and merging with another tab's change to the same form, are tested. | desk.stet, forms.stet |
-| A bulk edit sets the chosen column in each row that it's given, and changes no other column, row or verdict. | Reading the value from what was typed is tested. | desk.stet, changes.stet |
+| A correction or a paste that isn't refused gives each of its rows the new form. Apart from the district of those who come along, it changes nothing else, and no verdict. That form is what was typed, with the spaces tidied in a typed name or household. | What tidying does, and merging with another tab's change to the same form, are tested. | desk.stet, forms.stet |
+| A bulk edit that isn't refused sets the chosen column in each row that it's given. It never changes another column, row or verdict. | Reading the value from what was typed is tested. | desk.stet, changes.stet |
+| After a correction, a paste or a bulk edit changes a row's district, its whole household is in that district. A row comes along only if one of its household was given a different district from the one it had, and the number that's reported is how many came. | Showing that number is tested. | households.stet, desk.stet |
+| A paste is refused just if it changes rows of one household to different districts, or changes several rows and would bring a hidden one along. A bulk edit is refused just if it would bring a hidden row along. A refusal leaves the census, Undo and Redo as they were. | That the page passes on the rows that match the filter, saves nothing, and names the right household, is tested. | households.stet, desk.stet |
 | If any of those changed something, one undo restores the whole census. Redo reverses an undo. | Going back further, to 100 steps, is tested. | desk.stet |
 | The matcher suggests only likely pairs. It misses one only if both of its rows are beyond the limit of 100, and then it reports a date that's beyond the limit. | The clues that make a pair likely, which dates are a slip apart, and showing the warning, are tested. | matching.stet |
 | *Settle clear pairs* picks only undecided pairs with both rows among those that it's given. Each gets the verdict that its forms point to and its card advises, and none overrules another. | That it picks any, and the residence rules themselves, are tested. | residence.stet, review.stet, desk.stet |
@@ -84,7 +87,7 @@ The map's proof rules out a panic. The others are about calls that return: that 
 
 No proof covers state/ or views/. These are only tested:
 
-- That the page gives a bulk edit just the rows that match the filter. On the whole island, filters.tests tries every value of every filter, 36 mixes of filters, search words, order, grouping and folds, and three searches for numbers or dates. It compares all that's saved with a plain filter's answer, and again after one undo. It tries a paste and *Settle clear pairs* under one filter each. *Plan visits* and *Settle answered pairs* are tried under a few filters and searches, in their own tests.
+- That the page gives a bulk edit just the rows that match the filter. On the whole island, filters.tests tries every value of every filter, 36 mixes of filters, search words, order, grouping and folds, and three searches for numbers or dates. It compares all that's saved with a plain filter's answer, and again after one undo. It tries a paste and *Settle clear pairs* under one filter each, and households.tests tries pastes of districts under a search. *Plan visits* and *Settle answered pairs* are tried under a few filters and searches, in their own tests.
 - That the page passes on the right pair and cells, and draws the answers. Page tests read the figures back for a nine-row island that was worked out by hand, and add up every heading of each grouping on the whole island.
 - That "could fall by" is no larger than it need be. It's compared with trying every way to settle small cases, including every case of three rows.
 - The marks on differences, the final check, saving and the keys. No command saves over work that its tab hasn't seen, though two saves within a few milliseconds can still lose one.
