@@ -44,7 +44,8 @@ pub view Help(on.close) {
           "One Undo takes them all back. Changing only a row's household leaves its district alone."
         </p>
         <p>
-          <b>"Edit rows"</b>", or a paste that changes several rows, is refused if the filter hides "
+          <b>"Edit rows"</b>
+          ", or a paste that changes several rows, is refused if the filter hides "
           "someone who would have to move. So is a paste that gives one household two districts."
         </p>
       </div>
