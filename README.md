@@ -56,7 +56,7 @@ Both rows of an undecided pair count, so settling it can only lower a figure. "C
 
 ## The rules that it keeps
 
-These are proved, in site/src/rules and site/src/island:
+The rules in this table are proved, in site/src/rules and site/src/island. Each proof starts once the page has turned your keys and clicks into a change. So none says that the page picks the row that you clicked, reads the value that you typed, passes on the rows that match the filter, or acts once for one key press. REVIEWS.md has cases where it gets the row, the value or the key wrong.
 
 | Rule | Where the proof stops | Where |
 |-|-|-|
@@ -64,26 +64,26 @@ These are proved, in site/src/rules and site/src/island:
 | Picking a row makes every row of both people count there. Reopening a pair, or calling it two people, moves only its visitor and the rows that came with that. Nobody else moves, and verdicts about other people stand. Giving a pair the verdict that it has changes nothing. | Which rows came with a visitor is proved only as far as the next rule says. | people.stet |
 | If you settle an undecided pair, and then change the verdict or take it back, the first one leaves no trace in who is who, however many forms the two are on. | With other verdicts in between, it's compared with a plain model on five rows. | people.stet |
 | A split is reported just when a verdict parts someone who was on three or more forms. The report has all of their rows and no others, each with the row where it now counts. | Putting that into words, and showing it, are tested. | split.stet |
-| The desk gives each verdict that it's passed, in order, and changes no form. *Send back* marks its two rows as visited, and changes no other cell and no verdict. | | desk.stet |
-| An undecided pair that's sent back, or a pair that's reopened, is then on the list of undecided pairs. It's kept just if it wasn't suggested. No verdict, correction or bulk edit changes what's kept, and a kept pair is on that list, once, for as long as its two people have no verdict. | Saving it, and which pairs the page passes on as suggested, are tested. | desk.stet, people.stet, review.stet |
-| A correction or a paste that isn't refused gives each of its rows the new form. Apart from the district of those who come along, it changes nothing else, and no verdict. That form is what was typed, with the spaces tidied in a typed name or household. | What tidying does, and merging with another tab's change to the same form, are tested. | desk.stet, forms.stet |
-| A bulk edit that isn't refused sets the chosen column in each row that it's given. It never changes another column, row or verdict. | Reading the value from what was typed is tested. | desk.stet, changes.stet |
+| Verdicts take effect in the order that they're given, and change no form. *Send back* marks its two rows as visited, and changes no other cell and no verdict. | | desk.stet |
+| An undecided pair that's sent back, or a pair that's reopened, is then on the list of undecided pairs. If the matcher didn't suggest it, it's also kept: no correction or bulk edit removes it, and it's on that list, once, whenever its two people have no verdict. A suggested pair isn't kept, so a correction can remove it. | Saving it, and which pairs the page passes on as suggested, are tested. | desk.stet, people.stet, review.stet |
+| A correction or a paste that isn't refused puts the new values in its cells, with the spaces tidied in a name or household. It changes no verdict, and no other cell but the District of those who come along. | A row that's pasted with the district it already has can still come along with a housemate. Tidying, and merging with another tab's change to the same form, are tested. | desk.stet, forms.stet |
+| *Edit rows*, unless it's refused, sets the chosen column in each matching row. It never changes another column, another row or a verdict. | | desk.stet, changes.stet |
 | After a correction, a paste or a bulk edit changes a row's district, its whole household is in that district. A row comes along only if one of its household was given a different district from the one it had, and the number that's reported is how many came. | Showing that number is tested. | households.stet, desk.stet |
-| A paste is refused just if it changes rows of one household to different districts, or changes several rows and would bring a hidden one along. A bulk edit is refused just if it would bring a hidden row along. A refusal leaves the census, Undo and Redo as they were. | That the page passes on the rows that match the filter, saves nothing, and names the right household, is tested. | households.stet, desk.stet |
-| If any of those changed something, one undo restores the whole census. Redo reverses an undo. | Going back further, to 100 steps, is tested. | desk.stet |
-| The matcher suggests only likely pairs. It misses one only if both of its rows are beyond the limit of 100, and then it reports a date that's beyond the limit. | The clues that make a pair likely, which dates are a slip apart, and showing the warning, are tested. | matching.stet |
-| *Settle clear pairs* picks only undecided pairs with both rows among those that it's given. Each gets the verdict that its forms point to and its card advises, and none overrules another. | That it picks any, and the residence rules themselves, are tested. | residence.stet, review.stet, desk.stet |
-| Of the undecided pairs that a plan is given, each that needs a visit and has a matching row is either answered or left over, and never both. It's left over only if each enumerator who could answer it is full. | The residence rules, which say what needs a visit, are tested. | visits.stet |
+| Households cause a refusal in just two cases: a paste changes rows of one household to different districts, or a bulk edit would bring a hidden row along. A paste that changes several rows is a bulk edit. A refusal leaves the census, Undo and Redo as they were. | That the page saves nothing, and names the right household, is tested. It also refuses a value that a cell can't hold, a paste that doesn't fit, and a change in a tab that has missed another's work. | households.stet, desk.stet |
+| A verdict, *Send back*, a correction, a paste or a bulk edit is one step to undo, and undoing it restores the whole census. Redo reverses an undo. | Going back further, to 100 steps, is tested. | desk.stet |
+| The matcher suggests only likely pairs. It misses one only if each of its rows has a birthday like those of over 100 others, and then it reports a date that's so crowded. | A real double may not be a likely pair: two rows of one household never are, nor is a row with no birthday. The clues, which dates are alike, and showing the warning, are tested. | matching.stet |
+| *Settle clear pairs* picks only undecided pairs whose rows both match the filter. Each gets the verdict that its forms point to and its card advises, and none overrules another. | That it picks any, and the residence rules themselves, are tested. | residence.stet, review.stet, desk.stet |
+| Each undecided pair that needs a visit and has a matching row is either answered by the plan or left over, and never both. It's left over only if each enumerator who could answer it is full. | The residence rules, which say what needs a visit, are tested. | visits.stet |
 | No enumerator gets more doors than the limit, and no door is listed twice. Each door has a pair to answer that no other door was chosen for, and asks about just its own matching rows in those pairs. | Which door is chosen next, and the order of doors and rows, are compared with a plain model. Reading the limit is tested. | visits.stet |
 | Each door on a call sheet has the names and birthdays of just the rows that are planned there. | That no door is missing from the sheets, their reasons and the CSV are tested. | call_sheets.stet |
 | The rows to send out are just those that are planned. | *Send them out* is a bulk edit of their Visit, with the rules above. That the page makes that edit is tested. | visits.stet |
-| *Settle answered pairs* leaves no answered pair among the rows that it's given. It never joins people who were ruled different, or parts rows that were confirmed. It moves nobody from or to a row outside those, changes no form and keeps no pair, and one undo restores the whole census. | Which pairs it takes, in what order, their verdicts and how many it reports are compared with a plain model. | answers.stet, desk.stet |
+| *Settle answered pairs* leaves no answered pair among the matching rows. It never joins people who were ruled different, or parts rows that were confirmed. Nobody starts or stops counting at a hidden row. It changes no form and keeps no pair, and one undo restores the whole census. | Which pairs it takes, in what order, their verdicts and how many it reports are compared with a plain model. | answers.stet, desk.stet |
 | However rows are grouped, the groups' counts add up to the count of all those rows. | | tally.stet |
 | However the undecided pairs are settled, a group's count doesn't rise, and falls by no more than its "could fall by". | It covers the pairs that were found or kept. That the figure is no larger than it need be is tested. | tally.stet, review.stet |
 | The table is given every form, in order, and a row is a visitor just when it isn't counted. | | rows.stet, review.stet |
 | For any two forms, there's always a place on the map for both markers, clear of each other and of the room that's kept for every district's name and figures. A marker stays at its household if that's clear. | Tests check that a marker that moves stays in its district, that the widest labels fit their room, and that the drawn markers cover none. | geography.stet |
 
-The map's proof rules out a panic. The others are about calls that return: that a row's number is in the census is checked at run time, and so is a save as it's loaded.
+Placing the map's markers is also proved never to crash. The other proofs say what a change does if it finishes. That a row exists is checked as the page runs, and a save is checked as it's loaded.
 
 No proof covers state/ or views/. These are only tested:
 
