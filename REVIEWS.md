@@ -48,3 +48,41 @@ These look deliberate, or README.md names them. I saw each, and each could hurt 
 - One birthday down the whole column, and then a plan and 24,432 verdicts. No step took over 6 seconds.
 
 I didn't try another browser, a touch screen, or a save from an older version.
+
+## 2027-01-08, a second review, at 5f62581
+
+The code is as it was for the review above, so its four bugs stand, and I've numbered on from them. I read the code, and drove the built page in Chromium where that review hadn't been. Each input starts afresh on the first island.
+
+### Bugs, worst first
+
+**5. When a correction takes its row out of the filter, Tab goes on in another person's row.**
+- Input: search "Peat Road". Click Rory Mainland's Household (the second row), type `1 Kirk Wynd`, and press Tab. Type `K` for his District, and press Enter.
+- Right answer: Rory is at 1 Kirk Wynd in Kirkton, and nobody else changes, as happens with no search. Tab goes to the next cell of the same form, even when its row is regrouped. At the least, what she types for Rory mustn't change someone else.
+- What it did: Rory left the table with no message, and the `K` went to **Finlay's** District. So the five Mainlands who still live at 1 Peat Road moved to Kirkton, and Rory, now out of sight, stayed in Fellside. It said only "4 rows came along".
+- In other columns there's no message at all. Search "Mainland", type `Sigurd Manson` in Sigurd's Name, press Tab and Right, type `1986-01-18`, and press Enter: **Rory's** birthday changes. Or click Fellside on the map, type `K` in Martha Heddle's District, and then Tab, `L` and Enter: **Edward Tulloch** becomes a Lodger.
+
+**6. Under a filter, Enter skips a row after a household has moved out.**
+- Input: click Fellside on the map. Click Sigurd Mainland's District, type `K`, and press Enter. Type `K` and press Enter again, for the next house.
+- Right answer: the six Mainlands move, and then Martha Heddle of 2 Peat Road, who's the next row that's left. Enter goes down the column a row at a time.
+- What it did: the cursor passed over Martha. The second `K` moved **the three rows of 3 Peat Road**, and she stayed in Fellside.
+
+### For the owner to decide
+
+I saw each of these. They could be meant, but could hurt a user.
+
+- **No search or filter picks out one household.** "1 Peat Road" matches 72 rows in all 24 houses of that street, and with quotes round it, none. *Edit rows* then gives all 72 the new enumerator. Its dialog does say 72.
+- **A birthday with slashes is read by the browser's language.** `04/08/2007` is saved as 8 April in American English and as 4 August in British, with no warning. The page itself writes "18 October 2026".
+- **Down doesn't leave a cell that's being typed in,** though the help says that the arrows move. In Sigurd Mainland's District, `K`, Down and a click elsewhere send his household to Lanthorn. In his Name, `Al`, Down, `Bo` and Enter save "AlBo".
+- ***Count new returns* doesn't ask first,** as *Start on new returns* does. One click in *Check my count* replaces a perfect count. Undo brings it back, but Undo is cleared by a reload.
+- **An older save splits three forms differently,** as README.md says. Count Eilidh Umphray at 8 Mill Burn over Fulmar Hall, and then at 9 Shore Street. Reopening that leaves the hall's row a visitor of 9 Shore Street, where a new save gives it back to 8 Mill Burn. The message does say so.
+
+### Tried, and found sound
+
+- 4,350 random keys, clicks, scrolls and resizes, with dialogs and the clipboard among them. Nothing threw an error, and after each run of 150 the figures matched the save and outlasted a reload.
+- Whether a card's button moves from under a second click, for 45 pairs on a desk and a phone. A double click on the buttons that close the plan, *Edit rows* and the help, at seven window sizes.
+- Fourteen of the palette's commands, and where each leaves the focus. Next and Previous keep their row in view, in four groupings at three sizes.
+- Typing at 50 keys a second, typing with the processor slowed, AltGr, Caps Lock, and the keys of French, German and Russian layouts.
+- Twenty ways to write a date. Copying and pasting blank cells, whole rows, and notes that start with a quote or a sign. Pasting values that aren't among a column's choices.
+- Sorting both ways by Name, Born and Nights, checked in the download. Storage that's blocked, which is warned of. Settling a pair and opening a cell by touch.
+
+Touch and the keyboard layouts were emulated, and I made the older saves by taking the newer fields out of a save. I didn't try another browser, an input method or a screen reader.
