@@ -1,7 +1,6 @@
 // A change of district takes the household along. The figures on the first island are the owner's.
-import json
 import test_tabs { BrowserTab, css, in_row, open_tab }
-import ./island/island
+import ./corrections { first_island, messages, saved }
 import ./rules/census { Census }
 import ./rules/forms { District, Form }
 import ./small_island { headings, masthead, open_small_island }
@@ -11,10 +10,6 @@ with test_tabs
 const grid = css("[role=grid]")
 const household_cell = css("td:nth-child(5)")
 const district_cell = css("td:nth-child(6)")
-
-fn first_island() -> Census { island.returns(island.first_seed) }
-
-fn saved(tab: BrowserTab) -> Census { json.decode<Census>(tab.stored(:local, "census") else "") }
 
 fn row_of(census: Census, name: Str, household: Str) -> Size {
   row = census.forms.find_where(form => form.name == name and form.household == household)
@@ -38,10 +33,6 @@ fn type_district(tab: BrowserTab, district: Str) {
   tab.press("enter")
   tab.type(css(".data-grid select"), district)
   tab.press("enter")
-}
-
-fn messages(tab: BrowserTab) -> List<Text> {
-  tab.texts(css(".toast")).map(text => text.replace(" ×", ""))
 }
 
 fn came_along(rows: Str) -> Text { "{rows} came along, to keep each household in one district." }

@@ -1,0 +1,53 @@
+// One press of a shortcut acts once, and a key that's neither text nor a command changes nothing.
+import test_tabs { BrowserTab, css, open_tab }
+import ./corrections { cell_of, changes, type_keys }
+import ./small_island { masthead }
+
+with test_tabs
+
+const sigurds_nights = "Sigurd Mainland, Nights: 5"
+
+fn correct_nights(tab: BrowserTab, name: Str, nights: Str) {
+  tab.click(cell_of(name, "Nights"))
+  type_keys(tab, nights, then: ["enter"])
+}
+
+fn grouping(tab: BrowserTab) -> List<Text> { tab.texts(css(".segmented [aria-pressed=true]")) }
+
+test "after a click on Settle clear pairs, the Undo key takes back just the verdicts" {
+  set_time_limit(120s)
+  tab = open_tab("/")
+  correct_nights(tab, "Sigurd Mainland", "5")
+  tab.click("Settle 76 clear pairs")
+  expect masthead(tab)[2] == "2,866"
+  tab.press("ctrl+z")
+  expect masthead(tab)[2] == "2,942" and changes(tab) == [sigurds_nights]
+}
+
+test "after a click on Send back, the Undo key takes back just the two visits" {
+  set_time_limit(120s)
+  tab = open_tab("/")
+  correct_nights(tab, "Sigurd Mainland", "5")
+  tab.click("Send back")
+  expect changes(tab).count(change => change.ends_with("Visit: Sent back")) == 2
+  tab.press("ctrl+z")
+  expect changes(tab) == [sigurds_nights]
+}
+
+test "after a click on Settle clear pairs, the grouping key goes to the next grouping" {
+  set_time_limit(120s)
+  tab = open_tab("/")
+  tab.click("Settle 76 clear pairs")
+  tab.press("alt+g")
+  expect grouping(tab) == ["Household"]
+}
+
+test "after Undo is clicked until it's disabled, the Redo key redoes one step" {
+  set_time_limit(120s)
+  tab = open_tab("/")
+  correct_nights(tab, "Sigurd Mainland", "5")
+  correct_nights(tab, "Rory Mainland", "4")
+  for _ in 0..2 { tab.click("Undo") }
+  tab.press("ctrl+shift+z")
+  expect changes(tab) == [sigurds_nights] and tab.is_enabled("Redo")
+}
