@@ -1,7 +1,7 @@
 // One press of a shortcut acts once, and a key that's neither text nor a command changes nothing.
 import test_tabs { BrowserTab, css, open_tab }
 import ./corrections { cell_of, changes, type_keys }
-import ./small_island { masthead }
+import ./small_island { headings, masthead, names, open_small_island }
 
 with test_tabs
 
@@ -50,4 +50,40 @@ test "after Undo is clicked until it's disabled, the Redo key redoes one step" {
   for _ in 0..2 { tab.click("Undo") }
   tab.press("ctrl+shift+z")
   expect changes(tab) == [sigurds_nights] and tab.is_enabled("Redo")
+}
+
+// Between them, these leave the focus on a field, a cell or a button, and on nothing at all once
+// what had it is disabled, removed or closed.
+const last_clicks: List<List<Text>> = [
+  ["Search"],
+  [cell_of("Inga Flett", "Name")],
+  [css("h1")],
+  ["Counts at A"],
+  ["Counts at A", "Reopen"],
+  ["Send back"],
+  ["Settle 1 clear pair"],
+  ["Send back", "Settle 1 answered pair"],
+  ["Undo", "Redo"],
+  ["Show Kirkton", "Show all"],
+  ["Pair by hand", "Stop pairing"],
+  ["Edit 9 rows", "Change 9 rows"],
+  ["Plan visits", "Send them out"],
+]
+
+test "whatever was clicked last, one press of a shortcut acts once" {
+  set_time_limit(120s)
+  tab = open_small_island()
+  correct_nights(tab, "Inga Flett", "5")
+  correct_nights(tab, "Margaret Flett", "4")
+  for target in each(last_clicks) { tab.click(target) }
+  before = tab.stored(:local, "census")
+
+  tab.press("alt+g")
+  expect grouping(tab) == ["Household"]
+  tab.press("alt+c")
+  expect names(tab) == [] and headings(tab).size == 4
+  tab.press("ctrl+z")
+  expect tab.stored(:local, "census") != before
+  tab.click("Redo")
+  expect tab.stored(:local, "census") == before and tab.is_disabled("Redo")
 }
