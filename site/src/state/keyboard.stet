@@ -11,6 +11,10 @@ var listener = shortcuts.Listener(alt_in_fields: true)
 pub fn listen() { document.on_keydown(event => press(event), capture: true) }
 
 fn press(event: KeyboardEvent) {
+  // While nothing has the focus, a press comes twice, because Stet sends a copy to where it last
+  // was. The second is marked if the first was acted on.
+  if event.default_prevented { return }
+
   var key = KeyEvent {
     key: event.key,
     code: event.code,
