@@ -5,6 +5,9 @@ import ./island/island
 import ./rules/census { Census }
 import ./rules/forms { Form }
 
+// The field of the cell that's open.
+pub const editor = css(".data-grid td :is(input, select)")
+
 pub fn first_island() -> Census { island.returns(island.first_seed) }
 
 // Nothing is saved before the first change.

@@ -1,6 +1,6 @@
 // One press of a shortcut acts once, and a key that's neither text nor a command changes nothing.
 import test_tabs { BrowserTab, css, open_tab }
-import ./corrections { cell_of, changes, type_keys }
+import ./corrections { cell_of, changes, editor, type_keys }
 import ./small_island { headings, masthead, names, open_small_island }
 
 with test_tabs
@@ -86,4 +86,29 @@ test "whatever was clicked last, one press of a shortcut acts once" {
   expect tab.stored(:local, "census") != before
   tab.click("Redo")
   expect tab.stored(:local, "census") == before and tab.is_disabled("Redo")
+}
+
+test "Alt with a stray letter opens no cell, and leaves nothing to undo" {
+  set_time_limit(120s)
+  tab = open_tab("/")
+  for (column, key) in [("Name", "alt+z"), ("Name", "alt+d"), ("District", "alt+k")] {
+    tab.click(cell_of("Sigurd Mainland", column))
+    tab.press(key)
+    expect tab.count(editor) == 0
+  }
+
+  tab.click(cell_of("Rory Mainland", "Name"))
+  expect changes(tab) == [] and tab.is_disabled("Undo")
+  tab.press("alt+x")
+  expect tab.has_text(css(".ruling"), "Settled as two people")
+}
+
+// Windows reports AltGr as Ctrl and Alt.
+test "a character that's typed with AltGr starts an edit" {
+  tab = open_small_island()
+  tab.click(cell_of("Inga Flett", "Name"))
+  tab.press("ctrl+alt+Ł")
+  expect tab.value(editor) == "Ł"
+  type_keys(tab, "ucja", then: ["enter", "ctrl+alt+@", "enter"])
+  expect names(tab)[..2] == ["Łucja", "@"]
 }
