@@ -1,6 +1,7 @@
 // One press of a shortcut acts once, and a key that's neither text nor a command changes nothing.
 import test_tabs { BrowserTab, css, open_tab }
 import ./corrections { cell_of, changes, editor, type_keys }
+import ./state/commands { Command }
 import ./small_island { headings, masthead, names, open_small_island }
 
 with test_tabs
@@ -111,4 +112,26 @@ test "a character that's typed with AltGr starts an edit" {
   expect tab.value(editor) == "Ł"
   type_keys(tab, "ucja", then: ["enter", "ctrl+alt+@", "enter"])
   expect names(tab)[..2] == ["Łucja", "@"]
+}
+
+test "no key with Alt that isn't a shortcut opens a cell or changes the census" {
+  set_time_limit(120s)
+  held = each("alt", "alt+shift", "ctrl+alt", "alt+meta")
+  tab = open_small_island()
+  before = tab.stored(:local, "census")
+  var keys = "abcdefghijklmnopqrstuvwxyz059".bytes.map(key => "{Char(key)}")
+  keys += ["space", "enter", "f2", "delete", "backspace"]
+
+  // With Ctrl and Alt, these could be AltGr's.
+  if held != "ctrl+alt" { keys += [",", "/", "é", "Ω"] }
+
+  tab.click(cell_of("Inga Flett", "Nights"))
+  for key in keys.map(key => "{held}+{key}") {
+    if Command.all.any(command => command.keys == key) { continue }
+    tab.press(key)
+    expect tab.count(editor) == 0 and tab.stored(:local, "census") == before
+  }
+
+  tab.press("5")
+  expect tab.count(editor) == 1
 }
