@@ -1,13 +1,13 @@
 // Turns key presses into commands.
 import browser
 import widgets/shortcuts
+import ../rules/keys { is_text }
 import ./commands { Command }
 import ./sheet
 
 var listener = shortcuts.Listener(alt_in_fields: true)
 
-// The grid takes Alt and a letter as typing, so shortcuts have to be caught on their way down to
-// it.
+// The grid takes Alt and a letter as typing, so keys have to be caught on their way down to it.
 pub fn listen() { document.on_keydown(event => press(event), capture: true) }
 
 fn press(event: KeyboardEvent) {
@@ -15,12 +15,14 @@ fn press(event: KeyboardEvent) {
   // was. The second is marked if the first was acted on.
   if event.default_prevented { return }
 
+  // A browser that names AltGr may report it as Ctrl and Alt as well.
+  is_alt_gr = event.ctrl_key and event.alt_key and event.get_modifier_state("AltGraph")
   var key = KeyEvent {
     key: event.key,
     code: event.code,
     shift: event.shift_key,
-    ctrl: event.ctrl_key,
-    alt: event.alt_key,
+    ctrl: event.ctrl_key and not is_alt_gr,
+    alt: event.alt_key and not is_alt_gr,
     meta: event.meta_key,
     repeat: event.repeat,
     in_text_field: event.in_text_field,
@@ -34,10 +36,14 @@ fn press(event: KeyboardEvent) {
   // The listener would leave these keys to a text field, and here that's the search box.
   if is_undo_or_redo(key) { key.in_text_field = false }
 
-  command = @listener.press(key, commands.listed) else return
-  event.prevent_default()
-  event.stop_propagation()
-  commands.run(command)
+  if @listener.press(key, commands.listed) is some(command) {
+    event.prevent_default()
+    event.stop_propagation()
+    commands.run(command)
+  } else if is_in_grid() and key.alt and not is_text(key) {
+    // The browser may still have a use for it, as it does for Alt+D.
+    event.stop_propagation()
+  }
 }
 
 fn is_undo_or_redo(key: KeyEvent) -> Bool {
@@ -46,10 +52,9 @@ fn is_undo_or_redo(key: KeyEvent) -> Bool {
 }
 
 // A cell that refuses its text stays open after the focus has left it.
-fn is_typing_in_cell() -> Bool {
-  sheet.cursor.editing is not none
-    and document.query_selector(".data-grid:focus-within") is not none
-}
+fn is_typing_in_cell() -> Bool { sheet.cursor.editing is not none and is_in_grid() }
+
+fn is_in_grid() -> Bool { document.query_selector(".data-grid:focus-within") is not none }
 
 fn is_dialog_open() -> Bool { document.query_selector("dialog[open]") is not none }
 
