@@ -1,0 +1,59 @@
+// Typing in a column that has choices.
+import test_tabs { BrowserTab, css, open_tab, wait }
+import ./corrections { cell_of, changes, editor, saved, type_keys }
+import ./small_island { headings }
+import ./state/columns
+
+with test_tabs
+
+fn news(tab: BrowserTab) -> Text { tab.texts(css(".grid-news")).join(" ") }
+
+fn type_for_sigurd(tab: BrowserTab, column: Str, text: Str) {
+  tab.click(cell_of("Sigurd Mainland", column))
+  type_keys(tab, text, then: ["enter"])
+}
+
+test "what's typed in Listed as saves the first choice that starts with it" {
+  set_time_limit(120s)
+  tab = open_tab("/")
+  for (typed, choice) in [
+    ("Crew", "Crew"), ("patient", "Patient"), ("Child", "Child"), ("Cr", "Crew"), ("P", "Partner"),
+  ] {
+    type_for_sigurd(tab, "Listed as", typed)
+    expect changes(tab) == ["Sigurd Mainland, Listed as: {choice}"]
+  }
+
+  tab.click(cell_of("Sigurd Mainland", "Listed as"))
+  tab.press("C")
+  wait(2s)
+  type_keys(tab, "r", then: ["enter"])
+  expect changes(tab) == ["Sigurd Mainland, Listed as: Crew"]
+}
+
+test "each enumerator's name saves that enumerator" {
+  set_time_limit(180s)
+  tab = open_tab("/")
+  expect columns.enumerators.size == 10
+  for enumerator in columns.enumerators {
+    type_for_sigurd(tab, "Enumerator", enumerator.label)
+    expect saved(tab).forms[0].enumerator == enumerator.label
+  }
+}
+
+test "a district that isn't one is refused with a sentence, and one that is moves the household" {
+  set_time_limit(120s)
+  tab = open_tab("/")
+  type_for_sigurd(tab, "District", "Sandwick")
+  expect news(tab)
+    == "District: This isn't one of the choices. Type the start of Fellside, Kirkton, Lanthorn, "
+      + "Norwick, Quayside, Sandgarth or Westing, or press Escape."
+  tab.press("escape")
+  expect changes(tab) == [] and tab.is_disabled("Undo") and news(tab) == ""
+
+  type_for_sigurd(tab, "District", "Sandgarth")
+  expect changes(tab).size == 6
+  expect changes(tab).all(change => change.ends_with("Mainland, District: Sandgarth"))
+  tab.click("Fold all")
+  expect headings(tab).any(heading => heading.starts_with("Fellside 247 listed"))
+  expect headings(tab).any(heading => heading.starts_with("Sandgarth 350 listed"))
+}
