@@ -1,7 +1,7 @@
 // Typing in a column that has choices.
 import test_tabs { BrowserTab, css, open_tab, wait }
 import ./corrections { cell_of, changes, editor, saved, type_keys }
-import ./small_island { headings }
+import ./small_island { headings, open_small_island }
 import ./state/columns
 
 with test_tabs
@@ -56,4 +56,43 @@ test "a district that isn't one is refused with a sentence, and one that is move
   tab.click("Fold all")
   expect headings(tab).any(heading => heading.starts_with("Fellside 247 listed"))
   expect headings(tab).any(heading => heading.starts_with("Sandgarth 350 listed"))
+}
+
+// Every column that has choices. `refused` has near misses, and the names that a save uses.
+table Chooser | column: Str    | refused: List<Text> {
+  sex         | "Sex"          | ["X", "female"]
+  district    | "District"     | ["Kirktons", "irk"]
+  role        | "Listed as"    | ["Cp", "7"]
+  was_here    | "On the night" | ["true", "false"]
+  enumerator  | "Enumerator"   | ["Moar", "Ada B"]
+  visit       | "Visit"        | ["sent_back", "Sentb"]
+}
+
+test "in every column, each choice that's typed in full is saved, and other text is refused" {
+  set_time_limit(180s)
+  chooser = each(Chooser.all)
+  tab = open_small_island()
+  inga = cell_of("Inga Flett", chooser.column)
+  tab.double_click(inga)
+  choices = tab.texts(css(".data-grid option"))
+  tab.press("escape")
+  expect choices.size >= 2
+
+  // The cell is opened by the first letter, by Enter and by a double click, in turn.
+  for at, choice in choices.reversed() + choices[1..2] {
+    if at % 3 == 2 { tab.double_click(inga) } else { tab.click(inga) }
+    if at % 3 == 1 { tab.press("enter") }
+    type_keys(tab, if at % 2 == 0 { choice.lower_ascii() } else { choice.upper_ascii() })
+    tab.press("tab")
+    expect tab.count(editor) == 0 and tab.texts(inga) == [choice]
+  }
+
+  before = saved(tab)
+  for text in chooser.refused {
+    tab.click(inga)
+    type_keys(tab, text, then: ["enter"])
+    expect news(tab).starts_with("{chooser.column}: This isn't one of the choices.")
+    tab.click(cell_of("Margaret Flett", "Name"))
+    expect changes(tab, before) == []
+  }
 }
