@@ -96,3 +96,23 @@ test "in every column, each choice that's typed in full is saved, and other text
     expect changes(tab, before) == []
   }
 }
+
+test "Backspace takes back a letter, and the list still picks, after which typing starts afresh" {
+  set_time_limit(120s)
+  tab = open_small_island()
+  margaret = cell_of("Margaret Flett", "Listed as")
+  for (keys, choice) in [
+    (["C", "r", "x", "enter", "backspace"], "Crew"),
+    (["L", "backspace", "backspace"], "Crew"),
+    (["enter", "up"], "Student"),
+    (["P", "down"], "Child"),
+    (["X", "down"], "Head"),
+    (["P", "down", "L"], "Lodger"),
+    (["C", "escape", "R"], "Relative"),
+    (["P", "shift", "alt+x", "a", "t"], "Patient"),
+  ] {
+    tab.click(margaret)
+    for key in keys + ["enter"] { tab.press(key) }
+    expect tab.texts(margaret) == [choice]
+  }
+}

@@ -2,6 +2,7 @@
 import browser
 import widgets/shortcuts
 import ../rules/keys { is_text }
+import ./choosing
 import ./commands { Command }
 import ./sheet
 
@@ -30,6 +31,7 @@ fn press(event: KeyboardEvent) {
 
   if is_typing_in_cell() or is_dialog_open() {
     if is_undo_or_redo(key) { forget_typing_in_search() }
+    if has_focus(sheet.cursor.editor_id) and choosing.press(key) { take_over(event) }
     return
   }
 
@@ -37,13 +39,21 @@ fn press(event: KeyboardEvent) {
   if is_undo_or_redo(key) { key.in_text_field = false }
 
   if @listener.press(key, commands.listed) is some(command) {
-    event.prevent_default()
-    event.stop_propagation()
+    take_over(event)
     commands.run(command)
   } else if is_in_grid() and key.alt and not is_text(key) {
     // The browser may still have a use for it, as it does for Alt+D.
     event.stop_propagation()
+  } else if has_focus(sheet.cursor.id) and is_text(key) and sheet.cursor.begin(key.key) {
+    take_over(event)
+    _ = choosing.press(key)
   }
+}
+
+// Neither the grid nor the browser then acts on it.
+fn take_over(event: Event) {
+  event.prevent_default()
+  event.stop_propagation()
 }
 
 fn is_undo_or_redo(key: KeyEvent) -> Bool {
@@ -55,6 +65,8 @@ fn is_undo_or_redo(key: KeyEvent) -> Bool {
 fn is_typing_in_cell() -> Bool { sheet.cursor.editing is not none and is_in_grid() }
 
 fn is_in_grid() -> Bool { document.query_selector(".data-grid:focus-within") is not none }
+
+fn has_focus(id: Str) -> Bool { document.active_element?.id == id }
 
 fn is_dialog_open() -> Bool { document.query_selector("dialog[open]") is not none }
 

@@ -4,6 +4,7 @@ import ../rules/people { Side }
 import ../rules/rows { Row }
 import ../rules/tally { Tally }
 import ../state/bench
+import ../state/choosing
 import ../state/sheet
 import ../state/work
 import ./marked { Marked }
@@ -21,12 +22,29 @@ pub view Returns() {
       role="presentation"
       on.click={bench.take_from_cursor()}
     >
+      view editor(editing) {
+        <grid.Editor cursor={sheet.cursor} editing={grid.Editing { ..editing, options: choosing.listed }}/>
+      }
       view subtotal(group, field) {
         if field == "status" { <Figures figures={work.tally_of(group.positions)}/> }
       }
     </grid.Grid>
+    <ChoicesHint/>
     <Totals/>
   </section>
+}
+
+// The grid only says that a refused text isn't one of the choices, so this goes on from its line.
+view ChoicesHint() {
+  editing = sheet.cursor.editing else return
+  labels = editing.options.map(each => each.label)
+  last = labels.last() else return
+
+  if editing.problem is not none {
+    <p class="grid-news" role="status">
+      "Type the start of {labels[..labels.size - 1].join(", ")} or {last}, or press Escape."
+    </p>
+  }
 }
 
 view Cell(row: Row, field: Text) {
