@@ -1,7 +1,7 @@
 // Where the cursor lands after an edit moves rows, and whom the next keys reach.
 import test_tabs { BrowserTab, css, open_tab }
-import ./corrections { cell_of, changes, messages, type_keys }
-import ./small_island { totals }
+import ./corrections { cell_of, changes, messages, saved, type_keys }
+import ./small_island { filter_by, open_small_island, totals }
 
 with test_tabs
 
@@ -59,4 +59,80 @@ test "Delete changes nobody, after a new district has left the map's filter" {
   type_keys(tab, "K", then: ["tab", "L", "enter", "delete"])
   expect changes(tab) == ["Martha Heddle, District: Kirkton"]
   expect messages(tab) == [no_longer_matches("Martha Heddle")]
+}
+
+// Ways to arrange the small island, so that an edit regroups, sorts, folds away or filters out
+// rows.
+type Layout = districts | households | sorted | folded | searched | one_district | undecided
+
+// Corrections to Margaret Flett. Her new name parts her from Peggy, so both become residents, and
+// her new district takes Inga and Rory Tait along.
+table Correction | column: Str | text: Str {
+  name           | "Name"      | "Zoe"
+  household      | "Household" | "Z"
+  district       | "District"  | "Q"
+}
+
+// Whom a correction takes out of the search or filter.
+table leavers(layout: Layout, correction: Correction) -> List<Text> {
+  :searched     | :household => ["Margaret Flett"]
+  :one_district | :district  => ["Inga Flett", "Margaret Flett", "Rory Tait"]
+  :undecided    | :name      => ["Margaret Flett", "Peggy Flett"]
+  _             | _          => []
+}
+
+// Starts afresh from `save`, and leaves the correction typed in its open cell.
+fn begin_correction(tab: BrowserTab, save: Text?, layout: Layout, correction: Correction) {
+  tab.store(:local, "census", save, is_heard: false)
+  tab.reload()
+  match layout {
+    :districts => {}
+    :households => tab.click("Group by Household")
+    :sorted => for target in ["Group by None", "Name"] { tab.click(target) }
+    :folded => tab.click(css(".table-group button", text: "Quayside"))
+    :searched => tab.type("Search", "wynd")
+    :one_district => tab.click("Show Kirkton")
+    :undecided => filter_by(tab, "Status", "Undecided")
+  }
+
+  tab.click(cell_of("Margaret Flett", correction.column))
+  type_keys(tab, correction.text)
+}
+
+fn says_she_left(tab: BrowserTab, name: Str) -> Bool { messages(tab).has(no_longer_matches(name)) }
+
+test "what's typed after Tab reaches the person who was being corrected, or nobody if she left" {
+  set_time_limit(180s)
+  layout = each(Layout.all)
+  tab = open_small_island()
+  (save, before) = (tab.stored(:local, "census"), saved(tab))
+  for correction in Correction.all {
+    has_left = leavers(layout, correction).has("Margaret Flett")
+    for key in ["tab", "shift+tab"] {
+      begin_correction(tab, save, layout, correction)
+      tab.press(key)
+      made = "Margaret Flett, {correction.column}: {correction.text}"
+      expect changes(tab, before).any(change => change.starts_with(made))
+      corrected = saved(tab)
+      name = corrected.forms[1].name
+      expect says_she_left(tab, name) == has_left
+
+      for step in ["end", "x", "enter"] { tab.press(step) }
+      expect changes(tab, corrected) == if has_left { [] } else { ["{name}, Note: x"] }
+    }
+  }
+}
+
+test "nor does it reach anyone else after a click outside the table has ended the correction" {
+  set_time_limit(180s)
+  tab = open_small_island()
+  save = tab.stored(:local, "census")
+  target = each("Search", "Counts at A")
+  for (layout, correction) in [(Layout.searched, Correction.household), (:folded, :district)] {
+    begin_correction(tab, save, layout, correction)
+    tab.click(target)
+    corrected = saved(tab)
+    for step in ["alt+t", "end", "x", "enter"] { tab.press(step) }
+    expect changes(tab, corrected) == []
+  }
 }
