@@ -6,6 +6,7 @@ import widgets/tooltips
 import ./state/commands
 import ./state/dialogs
 import ./state/keyboard
+import ./state/landing
 import ./state/sheet
 import ./views/bulk_edit { BulkEdit }
 import ./views/chart { Chart }
@@ -24,8 +25,9 @@ const layout = [
 ]
 
 view Page() {
-  task hear_the_keys {
+  task hear_keys_and_clicks {
     keyboard.listen()
+    landing.listen()
     sheet.focus()
   }
 

@@ -1,12 +1,15 @@
 // Where the cursor lands after an edit moves rows, and whom the next keys reach.
 import test_tabs { BrowserTab, css, open_tab }
-import ./corrections { cell_of, changes, messages, saved, type_keys }
-import ./small_island { filter_by, open_small_island, totals }
+import ./corrections { cell_of, changes, editor, messages, saved, type_keys }
+import ./small_island { filter_by, names, open_small_island, totals }
 
 with test_tabs
 
+// The message ends with its button.
+const advice = "Click a row, or press Up or Down, to go on. OK F8"
+
 fn no_longer_matches(name: Str) -> Text {
-  "{name} no longer matches the search or filter. Click a row, or press Up or Down, to go on."
+  "{name} no longer matches the search or filter. {advice}"
 }
 
 fn move_rory_to_kirk_wynd(tab: BrowserTab) {
@@ -135,4 +138,54 @@ test "nor does it reach anyone else after a click outside the table has ended th
     for step in ["alt+t", "end", "x", "enter"] { tab.press(step) }
     expect changes(tab, corrected) == []
   }
+}
+
+// Margaret leaves from between Inga and Rory Tait.
+fn lose_margaret() -> BrowserTab {
+  tab = open_small_island()
+  begin_correction(tab, tab.stored(:local, "census"), :searched, :household)
+  tab.press("tab")
+  tab
+}
+
+test "until a row is picked, no key or paste changes anything, and the shortcuts still work" {
+  set_time_limit(120s)
+  tab = lose_margaret()
+  corrected = saved(tab)
+  for keys in [
+    ["left"], ["right"], ["end"], ["tab"], ["shift+tab", "shift+tab"], ["escape"], ["alt+t"],
+    ["ctrl+a"], ["alt+g"], ["alt+l"], ["ctrl+z", "ctrl+shift+z"],
+  ] {
+    for key in keys + ["3", "enter", "space", "f2", "delete"] { tab.press(key) }
+    tab.paste(css("[role=grid]"), "3")
+    expect saved(tab) == corrected and tab.count(editor) == 0 and names(tab).size >= 2
+  }
+
+  expect messages(tab) == ["No row is picked. {advice}"]
+  tab.press("ctrl+z")
+  expect saved(tab).forms[1].household == "1 Kirk Wynd" and tab.is_disabled("Undo")
+}
+
+test "Up and Down pick the rows beside the one that left, and a shortcut the row it goes to" {
+  set_time_limit(120s)
+  (key, name) = each(
+    ("up", "Inga Flett"),
+    ("down", "Rory Tait"),
+    ("ctrl+end", "Rory Tait"),
+    ("alt+n", "Rory Tait"),
+  )
+  tab = lose_margaret()
+  corrected = saved(tab)
+  for step in [key, "end", "x", "enter"] { tab.press(step) }
+  expect changes(tab, corrected) == ["{name}, Note: x"] and messages(tab) == []
+}
+
+test "when the only matching row leaves, the message names her, and Undo brings her back" {
+  tab = open_small_island()
+  tab.type("Search", "inga")
+  tab.click(cell_of("Inga Flett", "Name"))
+  type_keys(tab, "Ivy", then: ["tab", "x", "enter"])
+  expect names(tab) == [] and messages(tab) == [no_longer_matches("Ivy")]
+  tab.press("ctrl+z")
+  expect names(tab) == ["Inga Flett"] and tab.is_disabled("Undo")
 }

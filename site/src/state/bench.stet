@@ -5,6 +5,7 @@ import ../rules/people { Pair, Side, Verdict }
 import ../rules/queue { Direction }
 import ../rules/residence
 import ../rules/split { Split }
+import ./landing
 import ./sheet
 import ./work
 
@@ -71,7 +72,7 @@ fn stay_on(kept: Pair) {
 // button is let go.
 pub fn end_edit_and_stay() {
   shown = @pair else return
-  if sheet.cursor.editing is not none and sheet.keep_edit() { stay_on(shown) }
+  if sheet.cursor.editing is not none and landing.keep_edit() { stay_on(shown) }
 }
 
 fn clear() {

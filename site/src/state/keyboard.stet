@@ -4,6 +4,7 @@ import widgets/shortcuts
 import ../rules/keys { is_text }
 import ./choosing
 import ./commands { Command }
+import ./landing
 import ./sheet
 
 var listener = shortcuts.Listener(alt_in_fields: true)
@@ -31,7 +32,7 @@ fn press(event: KeyboardEvent) {
 
   if is_typing_in_cell() or is_dialog_open() {
     if is_undo_or_redo(key) { forget_typing_in_search() }
-    if has_focus(sheet.cursor.editor_id) and choosing.press(key) { take_over(event) }
+    if has_focus(sheet.cursor.editor_id) and press_in_editor(key) { take_over(event) }
     return
   }
 
@@ -44,10 +45,19 @@ fn press(event: KeyboardEvent) {
   } else if is_in_grid() and key.alt and not is_text(key) {
     // The browser may still have a use for it, as it does for Alt+D.
     event.stop_propagation()
-  } else if has_focus(sheet.cursor.id) and is_text(key) and sheet.cursor.begin(key.key) {
+  } else if has_focus(sheet.cursor.id) and press_in_grid(key) {
     take_over(event)
-    _ = choosing.press(key)
   }
+}
+
+// These two return false for a key that's left to the grid.
+fn press_in_editor(key: KeyEvent) -> Bool { choosing.press(key) or landing.press_in_editor(key) }
+
+fn press_in_grid(key: KeyEvent) -> Bool {
+  if sheet.gap is not none { return landing.press_in_gap(key) }
+  if not is_text(key) or not sheet.cursor.begin(key.key) { return false }
+  _ = choosing.press(key)
+  true
 }
 
 // Neither the grid nor the browser then acts on it.

@@ -10,12 +10,19 @@ import ./work
 
 pub var grouping = Grouping.district
 
+// Where a row was before an edit took it away. `order` has the rows that the table showed then.
+pub data Gap { row: Size, order: List<Size> }
+
+// While the cursor is in a gap, no row is picked. The grid always has its cursor on some row, so
+// that's hidden, and no cell can be edited.
+pub var gap: Gap? = none
+
 pub live all_rows = rows.all(work.census, work.review)
 pub live table = data_table.table(@all_rows, row => "{row.id}", columns.all, is_paged: false)
 
 pub live cursor = grid.cursor(
   @table,
-  can_edit: (_, field) => field.starts_with("form."),
+  can_edit: (_, field) => field.starts_with("form.") and @gap is none,
   group_by: @grouping.field,
   on.edit: correct(value),
 )
@@ -42,10 +49,10 @@ task follow_returns {
   restart on work.truths
 
   if @cursor.editing is not none { @cursor.cancel() }
+  @gap = none
 }
 
-// Returns false if the cell refuses what was typed.
-pub fn keep_edit() -> Bool { @cursor.keep() }
+pub fn let_go(left: Gap) { @gap = left }
 
 // The rows that match the search and the filters, in the table's order. Folding hides none.
 pub live matching = @table.positions
@@ -95,7 +102,10 @@ pub live row_order = if @grouping == :nothing {
   @cursor.groups.flat_map(group => group.positions)
 }
 
-pub live cursor_row = row_at_cursor()
+// The same, without those that are folded away.
+pub live shown_rows = @cursor.lines.filter_map(line => line.position())
+
+pub live cursor_row = if @gap is none { row_at_cursor() } else { none }
 
 fn row_at_cursor() -> Size? {
   cell = try @cursor.cell
@@ -104,6 +114,11 @@ fn row_at_cursor() -> Size? {
     :heading(group) if @grouping == :doubles => @cursor.groups[group].positions.first()
     :heading(_) => none
   }
+}
+
+pub fn go_to(cell: Cell) {
+  @gap = none
+  @cursor.go_to(cell)
 }
 
 pub fn go_to_row(row: Size) {
@@ -116,5 +131,5 @@ pub fn go_to_row(row: Size) {
 
   // Going a little past the row first brings those below it into view, where its double may be.
   @cursor.go_to(Cell { line: min(line + 4, @cursor.lines.size - 1), column })
-  @cursor.go_to(Cell { line, column })
+  go_to(Cell { line, column })
 }

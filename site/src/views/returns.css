@@ -43,6 +43,8 @@
   font-style: normal;
 }
 
+.no-row :global(.data-grid td.is-current) { outline: none }
+
 .returns :global(.grid-news) {
   min-height: 0;
   margin: 0;

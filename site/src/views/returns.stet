@@ -11,7 +11,7 @@ import ./marked { Marked }
 import ./toolbar { Toolbar }
 
 pub view Returns() {
-  <section class="returns" aria-label="Returns">
+  <section class="returns" class.no-row={sheet.gap is not none} aria-label="Returns">
     <Toolbar/>
     <grid.Grid
       table={sheet.table}

@@ -1,0 +1,114 @@
+// Where the cursor lands when an edit ends. Left to itself, the grid goes by the line that a row
+// was on, and once the edit has moved rows, someone else is there.
+import browser
+import extra/data_table/cells { Cell }
+import widgets/toasts
+import ./sheet { Gap }
+import ./work
+
+pub fn listen() {
+  document.on_mousedown(event => press_mouse(event), capture: true)
+  document.on_blur(event => if is_in_editor(event) { leave_cell() }, capture: true)
+}
+
+fn is_in_editor(event: Event) -> Bool { event.target?.as<Element>()?.id == sheet.cursor.editor_id }
+
+// The row that's being corrected, as a gap that it may be about to leave.
+fn open_row() -> Gap? {
+  sheet.cursor.editing.map(editing => Gap { row: editing.record.id, order: sheet.shown_rows })
+}
+
+fn let_go_if_gone(gap: Gap) {
+  if not sheet.shown_rows.has(gap.row) { sheet.let_go(gap) }
+}
+
+// Returns false if the cell refuses what was typed.
+pub fn keep_edit() -> Bool {
+  gap = open_row() else return true
+  if not sheet.cursor.keep() { return false }
+  let_go_if_gone(gap)
+  true
+}
+
+// The grid keeps an edit when its cell loses the focus, so this waits for that.
+action leave_cell() {
+  overlap if running
+
+  gap = open_row() else return
+  await sleep(0s)
+  if sheet.cursor.editing is none { let_go_if_gone(gap) }
+}
+
+// Returns whether the key was one that ends an edit.
+pub fn press_in_editor(key: KeyEvent) -> Bool {
+  if key.key != "Tab" { return false }
+  gap = open_row() else return false
+  sheet.cursor.press_in_editor(key)
+  if not sheet.shown_rows.has(gap.row) { land_on(gap) }
+  true
+}
+
+// A row that still matches may have gone into a folded group, which this opens.
+fn land_on(gap: Gap) {
+  if sheet.matching.has(gap.row) { sheet.go_to_row(gap.row) } else { sheet.let_go(gap) }
+}
+
+// While no row is picked, this returns whether the key should be kept from the grid.
+pub fn press_in_gap(key: KeyEvent) -> Bool {
+  gap = copy sheet.gap else return false
+  move = cells.move_for(key.key, key.ctrl or key.meta, false) else {
+    // Tab would go on to a button, which the rest of her typing could press.
+    return key.key is "Tab" | "Enter" | " "
+  }
+
+  if move is :back | :forward | :start | :end { return false }
+  if move is :up | :down and neighbor(gap, move == :up) is some(row) {
+    sheet.go_to_row(row)
+    return true
+  }
+
+  if sheet.cursor.cell is some(cell) { sheet.go_to(cell) }
+  false
+}
+
+// The nearest row that was above or below the gap, and that the table still shows.
+fn neighbor(gap: Gap, is_above: Bool) -> Size? {
+  at = try gap.order.find(gap.row)
+  shown = Set.of(sheet.shown_rows)
+  if is_above {
+    gap.order[..at].last_where(row => shown.has(row))
+  } else {
+    gap.order[at + 1..].first_where(row => shown.has(row))
+  }
+}
+
+fn press_mouse(event: MouseEvent) {
+  if sheet.gap is not none and cell_under(event) is some(cell) { sheet.go_to(cell) }
+}
+
+fn cell_under(event: MouseEvent) -> Cell? {
+  element = try (try event.target).as<Element>()
+  cell = try (try element.closest(".data-grid td")).as<HTMLTableCellElement>()
+  row_number = try (try cell.parent_element?.get_attribute("aria-rowindex")).to_int()
+  // Rows are numbered from 1, which is the header's.
+  Cell { line: row_number - 2, column: cell.cell_index }
+}
+
+// The row can come to match again, as it does after an Undo.
+live message: Text? = sheet.gap.map(gap => {
+  advice = "Click a row, or press Up or Down, to go on."
+  if work.forms.get(gap.row) is some(form) and not sheet.matching.has(gap.row) {
+    "{form.name} no longer matches the search or filter. {advice}"
+  } else {
+    "No row is picked. {advice}"
+  }
+})
+
+// Only a toast with a button can be taken away once a row is picked.
+task tell_of_gap {
+  restart on @message
+
+  if @message is some(text) {
+    _ = await toasts.show_with_button(text, "OK", kind: :warning, duration: 0s)
+  }
+}
