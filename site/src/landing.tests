@@ -189,3 +189,27 @@ test "when the only matching row leaves, the message names her, and Undo brings 
   tab.press("ctrl+z")
   expect names(tab) == ["Inga Flett"] and tab.is_disabled("Undo")
 }
+
+fn is_cursor_in_view(tab: BrowserTab) -> Bool {
+  (grid, header) = (tab.bounding_box(css(".data-grid")), tab.bounding_box(css("thead")))
+  cursor = tab.bounding_box(css("td.is-current"))
+  cursor.y + 1.0 >= header.y + header.height and cursor.y + cursor.height <= grid.y + grid.height
+}
+
+test "a click that ends a change of district is on the person who was clicked, or on nobody" {
+  set_time_limit(120s)
+  (name, is_filtered) = (each("Kasia Mouat", "Rory Mainland"), each(false, true))
+  has_left = is_filtered and name == "Rory Mainland"
+  tab = open_tab("/")
+  if is_filtered { tab.click("Show Fellside") }
+  tab.click(cell_of("Sigurd Mainland", "District"))
+  tab.press("S")
+  tab.click(cell_of(name, "Nights"))
+  expect messages(tab).has(no_longer_matches(name)) == has_left
+  expect has_left or is_cursor_in_view(tab)
+
+  type_keys(tab, "3", then: ["enter"])
+  moved = changes(tab).filter(change => change.ends_with("Mainland, District: Sandgarth"))
+  others = changes(tab).filter(change => not moved.has(change))
+  expect moved.size == 6 and others == if has_left { [] } else { ["{name}, Nights: 3"] }
+}
