@@ -15,8 +15,9 @@ pub fn saved(tab: BrowserTab) -> Census {
   json.decode<Census>(tab.stored(:local, "census") else return first_island())
 }
 
+// Without their buttons.
 pub fn messages(tab: BrowserTab) -> List<Text> {
-  tab.texts(css(".toast")).map(text => text.replace(" ×", ""))
+  tab.texts(css(".toast")).map(text => text.replace(" ×", "").replace(" F8", "").replace(" OK", ""))
 }
 
 pub fn cell_of(name: Str, column: Str) -> Text { in_row(name, css("td[data-label='{column}']")) }

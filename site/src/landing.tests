@@ -5,8 +5,7 @@ import ./small_island { filter_by, names, open_small_island, totals }
 
 with test_tabs
 
-// The message ends with its button.
-const advice = "Click a row, or press Up or Down, to go on. OK F8"
+const advice = "Click a row, or press Up or Down, to go on."
 
 fn no_longer_matches(name: Str) -> Text {
   "{name} no longer matches the search or filter. {advice}"
@@ -193,7 +192,10 @@ test "when the only matching row leaves, the message names her, and Undo brings 
 fn is_cursor_in_view(tab: BrowserTab) -> Bool {
   (grid, header) = (tab.bounding_box(css(".data-grid")), tab.bounding_box(css("thead")))
   cursor = tab.bounding_box(css("td.is-current"))
-  cursor.y + 1.0 >= header.y + header.height and cursor.y + cursor.height <= grid.y + grid.height
+
+  // The grid scrolls by whole pixels, and its rows lie between them.
+  cursor.y + 1.0 >= header.y + header.height
+    and cursor.y + cursor.height - 1.0 <= grid.y + grid.height
 }
 
 test "a click that ends a change of district is on the person who was clicked, or on nobody" {
@@ -212,4 +214,63 @@ test "a click that ends a change of district is on the person who was clicked, o
   moved = changes(tab).filter(change => change.ends_with("Mainland, District: Sandgarth"))
   others = changes(tab).filter(change => not moved.has(change))
   expect moved.size == 6 and others == if has_left { [] } else { ["{name}, Nights: 3"] }
+}
+
+test "what's typed after a click reaches the person and column clicked, or nobody if they left" {
+  set_time_limit(240s)
+  layout = each(Layout.all)
+  tab = open_small_island()
+  save = tab.stored(:local, "census")
+  for correction in Correction.all {
+    // A housemate, her double and a stranger, wherever the layout has them.
+    for name in ["Rory Tait", "Peggy Flett", "John Muir"] {
+      if layout == :searched and name != "Rory Tait" { continue }
+      if layout == :one_district and name == "Peggy Flett" { continue }
+      begin_correction(tab, save, layout, correction)
+      tab.click(cell_of(name, "Nights"))
+      corrected = saved(tab)
+      has_left = leavers(layout, correction).has(name)
+      expect says_she_left(tab, name) == has_left
+
+      type_keys(tab, "1", then: ["enter"])
+      expect changes(tab, corrected) == if has_left { [] } else { ["{name}, Nights: 1"] }
+    }
+  }
+}
+
+type Gesture = double_click | shift_click | unsteady_click | tap | heading
+
+test "however the click is made, the keys reach no row that has slid under the pointer" {
+  set_time_limit(120s)
+  gesture = each(Gesture.all)
+  tab = open_small_island()
+  begin_correction(tab, tab.stored(:local, "census"), :districts, :district)
+  john = cell_of("John Muir", "Nights")
+  match gesture {
+    :double_click => {
+      tab.double_click(john)
+      expect tab.value(editor) == "7"
+      tab.press("backspace")
+    }
+    :tap => tab.tap(john)
+    :heading => tab.click(css(".table-group[aria-rowindex='8'] td:nth-child(8)"))
+    :shift_click => {
+      tab.key_down("shift")
+      tab.click(john)
+      tab.key_up("shift")
+    }
+    :unsteady_click => {
+      tab.point_at(john, 20.0, 10.0)
+      tab.pointer_down()
+      tab.point_at(css(".data-grid tr[aria-rowindex='7'] td:nth-child(8)"), 22.0, 11.0)
+      tab.pointer_up()
+    }
+  }
+
+  corrected = saved(tab)
+  type_keys(tab, "1", then: ["enter"])
+  expect changes(tab, corrected) == match gesture {
+    :heading => []
+    else => ["John Muir, Nights: 1"]
+  }
 }
