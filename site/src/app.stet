@@ -6,7 +6,7 @@ import widgets/tooltips
 import ./state/commands
 import ./state/dialogs
 import ./state/keyboard
-import ./state/landing
+import ./state/mouse
 import ./state/sheet
 import ./views/bulk_edit { BulkEdit }
 import ./views/chart { Chart }
@@ -27,7 +27,7 @@ const layout = [
 view Page() {
   task hear_keys_and_clicks {
     keyboard.listen()
-    landing.listen()
+    mouse.listen()
     sheet.focus()
   }
 

@@ -61,7 +61,7 @@ fn press_in_grid(key: KeyEvent) -> Bool {
 }
 
 // Neither the grid nor the browser then acts on it.
-fn take_over(event: Event) {
+pub fn take_over(event: Event) {
   event.prevent_default()
   event.stop_propagation()
 }

@@ -1,17 +1,9 @@
 // Where the cursor lands when an edit ends. Left to itself, the grid goes by the line that a row
 // was on, and once the edit has moved rows, someone else is there.
-import browser
 import extra/data_table/cells { Cell }
 import widgets/toasts
 import ./sheet { Gap }
 import ./work
-
-pub fn listen() {
-  document.on_mousedown(event => press_mouse(event), capture: true)
-  document.on_blur(event => if is_in_editor(event) { leave_cell() }, capture: true)
-}
-
-fn is_in_editor(event: Event) -> Bool { event.target?.as<Element>()?.id == sheet.cursor.editor_id }
 
 // The row that's being corrected, as a gap that it may be about to leave.
 fn open_row() -> Gap? {
@@ -31,7 +23,7 @@ pub fn keep_edit() -> Bool {
 }
 
 // The grid keeps an edit when its cell loses the focus, so this waits for that.
-action leave_cell() {
+pub action leave_cell() {
   overlap if running
 
   gap = open_row() else return
@@ -49,8 +41,8 @@ pub fn press_in_editor(key: KeyEvent) -> Bool {
 }
 
 // A row that still matches may have gone into a folded group, which this opens.
-fn land_on(gap: Gap) {
-  if sheet.matching.has(gap.row) { sheet.go_to_row(gap.row) } else { sheet.let_go(gap) }
+fn land_on(gap: Gap, column: Size? = none) {
+  if sheet.matching.has(gap.row) { sheet.go_to_row(gap.row, column) } else { sheet.let_go(gap) }
 }
 
 // While no row is picked, this returns whether the key should be kept from the grid.
@@ -82,16 +74,25 @@ fn neighbor(gap: Gap, is_above: Bool) -> Size? {
   }
 }
 
-fn press_mouse(event: MouseEvent) {
-  if sheet.gap is not none and cell_under(event) is some(cell) { sheet.go_to(cell) }
-}
+// Ends any edit in another cell, and returns whether that moved rows.
+pub fn click_on(cell: Cell) -> Bool {
+  if sheet.gap is not none { sheet.go_to(cell) }
+  edited = open_row() else return false
+  lines = copy sheet.cursor.lines
+  clicked = lines[cell.line]
+  key = sheet.cursor.key_of(clicked)
+  if cell == sheet.cursor.cell or not sheet.cursor.keep() or sheet.cursor.lines == lines {
+    return false
+  }
 
-fn cell_under(event: MouseEvent) -> Cell? {
-  element = try (try event.target).as<Element>()
-  cell = try (try element.closest(".data-grid td")).as<HTMLTableCellElement>()
-  row_number = try (try cell.parent_element?.get_attribute("aria-rowindex")).to_int()
-  // Rows are numbered from 1, which is the header's.
-  Cell { line: row_number - 2, column: cell.cell_index }
+  if sheet.cursor.lines.find_where(each => sheet.cursor.key_of(each) == key) is some(line) {
+    sheet.go_to(Cell { ..cell, line })
+  } else {
+    // A heading goes only with the last of its rows, and then the edited row stands in for it.
+    land_on(Gap { ..edited, row: clicked.position() else edited.row }, cell.column)
+  }
+
+  true
 }
 
 // The row can come to match again, as it does after an Undo.

@@ -121,13 +121,14 @@ pub fn go_to(cell: Cell) {
   @cursor.go_to(cell)
 }
 
-pub fn go_to_row(row: Size) {
+// The cursor stays in its column, unless it's given another.
+pub fn go_to_row(row: Size, new_column: Size? = none) {
   if @cursor.groups.first_where(group => group.positions.has(row)) is some(group) {
     @cursor.set_folded(group, false)
   }
 
   line = @cursor.lines.find(:row(row)) else return
-  column = @cursor.cell?.column else 0
+  column = new_column else @cursor.cell?.column else 0
 
   // Going a little past the row first brings those below it into view, where its double may be.
   @cursor.go_to(Cell { line: min(line + 4, @cursor.lines.size - 1), column })

@@ -1,0 +1,42 @@
+// Hears clicks and taps before the grid does, since they can end an edit.
+import browser
+import extra/data_table/cells { Cell }
+import ./keyboard { take_over }
+import ./landing
+import ./sheet
+
+pub fn listen() {
+  document.on_mousedown(event => press(event), capture: true)
+  document.on_click(event => if is_stray_click(event) { take_over(event) }, capture: true)
+
+  // A click outside the table ends an edit by taking the focus from it.
+  document.on_blur(event => if is_in_editor(event) { landing.leave_cell() }, capture: true)
+}
+
+// Whether the latest click moved rows from under the pointer.
+var has_moved_rows = false
+
+// The second half of a double click would then be on someone else.
+fn is_stray_click(event: MouseEvent) -> Bool { @has_moved_rows and event.detail > 1 }
+
+// If the rows move, the grid doesn't hear of the press, or it would begin a drag over them.
+fn press(event: MouseEvent) {
+  if not is_stray_click(event) {
+    @has_moved_rows = cell_under(event) is some(cell) and landing.click_on(cell)
+  }
+
+  if @has_moved_rows {
+    take_over(event)
+    sheet.focus()
+  }
+}
+
+fn cell_under(event: MouseEvent) -> Cell? {
+  element = try (try event.target).as<Element>()
+  cell = try (try element.closest(".data-grid td")).as<HTMLTableCellElement>()
+  row_number = try (try cell.parent_element?.get_attribute("aria-rowindex")).to_int()
+  // Rows are numbered from 1, which is the header's.
+  Cell { line: row_number - 2, column: cell.cell_index }
+}
+
+fn is_in_editor(event: Event) -> Bool { event.target?.as<Element>()?.id == sheet.cursor.editor_id }
