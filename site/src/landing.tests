@@ -274,3 +274,15 @@ test "however the click is made, the keys reach no row that has slid under the p
     else => ["John Muir, Nights: 1"]
   }
 }
+
+test "after a household has left the filter, Enter goes on to the next house" {
+  set_time_limit(120s)
+  tab = open_tab("/")
+  tab.click("Show Fellside")
+  tab.click(cell_of("Sigurd Mainland", "District"))
+  tab.press("K")
+  tab.press("enter")
+  before = saved(tab)
+  type_keys(tab, "K", then: ["enter"])
+  expect changes(tab, before) == ["Martha Heddle, District: Kirkton"]
+}
