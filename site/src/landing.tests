@@ -286,3 +286,24 @@ test "after a household has left the filter, Enter goes on to the next house" {
   type_keys(tab, "K", then: ["enter"])
   expect changes(tab, before) == ["Martha Heddle, District: Kirkton"]
 }
+
+test "Enter goes to the nearest row below that's left, and with Shift to the nearest above" {
+  set_time_limit(180s)
+  tab = open_small_island()
+  save = tab.stored(:local, "census")
+  for (name, key, next) in [
+    ("Inga Flett", "enter", "Rory Tayt"),
+    ("Margaret Flett", "enter", "Rory Tayt"),
+    ("Rory Tait", "enter", "Rory Tayt"),
+    ("Rory Tayt", "shift+enter", "Rory Tait"),
+    ("John Muir", "shift+enter", "Rory Tait"),
+  ] {
+    tab.store(:local, "census", save, is_heard: false)
+    tab.reload()
+    for target in ["Group by None", "Show Kirkton", cell_of(name, "District")] { tab.click(target) }
+    type_keys(tab, "W", then: [key])
+    corrected = saved(tab)
+    for step in ["end", "x", "enter"] { tab.press(step) }
+    expect changes(tab, corrected) == ["{next}, Note: x"]
+  }
+}
