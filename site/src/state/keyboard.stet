@@ -17,6 +17,9 @@ fn press(event: KeyboardEvent) {
   // was. The second is marked if the first was acted on.
   if event.default_prevented { return }
 
+  // An input method has its own use for Enter and Tab.
+  if event.is_composing { return }
+
   // A browser that names AltGr may report it as Ctrl and Alt as well.
   is_alt_gr = event.ctrl_key and event.alt_key and event.get_modifier_state("AltGraph")
   var key = KeyEvent {

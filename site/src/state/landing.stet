@@ -33,10 +33,18 @@ pub action leave_cell() {
 
 // Returns whether the key was one that ends an edit.
 pub fn press_in_editor(key: KeyEvent) -> Bool {
-  if key.key != "Tab" { return false }
+  if key.key is not "Tab" | "Enter" { return false }
   gap = open_row() else return false
+  line = sheet.cursor.cell?.line else return false
+  next = sheet.cursor.lines.get(if key.shift { line - 1 } else { line + 1 })?.position()
   sheet.cursor.press_in_editor(key)
-  if not sheet.shown_rows.has(gap.row) { land_on(gap) }
+
+  if key.key == "Tab" {
+    if not sheet.shown_rows.has(gap.row) { land_on(gap) }
+  } else if next is some(row) and not sheet.shown_rows.has(row) {
+    if neighbor(gap, key.shift) is some(nearest) { sheet.go_to_row(nearest) }
+  }
+
   true
 }
 
