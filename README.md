@@ -8,16 +8,16 @@ It's a page with no server, written in Stet. Stet's pages are experimental, and 
     stet test           # runs the tests
     stet release        # writes the site to site/dist
 
-## A question for the owner
-
-**Should a bulk edit of District move rows that the filter hides?** A change of district takes the household along, but SPEC.md says that a bulk edit touches only rows matching the filter. Where a bulk edit can't do both, it's refused. So *Edit rows* never brings anyone along: it either has all who must move, or names a household that it would split. I've counted a paste that changes several rows as a bulk edit too.
-
 ## Rules and limits
 
 - **A change of district takes the household along.** After a row's District changes, every row whose Household is exactly the same is in that district, visitors too. Nothing else changes in those that come along, and no verdict does, so the population is the same. A message says how many came, and one Undo takes it all back. A paste goes by the households as it leaves them. Giving a row the district that it has moves nobody.
 - **A household can still be split,** by changing only a row's Household, or in an older save. It stays so until the district of one of its rows changes.
 - **A bulk edit never changes a row that the filter hides.** So *Edit rows*, or a paste that changes several rows, is refused if a hidden row would have to come along. Typing or pasting in one row isn't a bulk edit, and brings its household whatever the filter.
 - **A refused change changes nothing,** adds no step to undo, and says why, naming a household. A paste is also refused if it would change rows of one household to two different districts.
+- **Typing a choice saves the first in its list that starts with all that you've typed,** whatever the case and however slowly you type. That goes for Sex, District, Listed as, On the night, Enumerator and Visit. Text that starts none is refused, and the choices are named. Backspace takes back a letter, and picking from the list starts the typing afresh. While the list is dropped down, the keys are the browser's.
+- **What you type after Tab or a click reaches the person whom you were correcting or clicked, or nobody.** The cursor follows that row wherever the correction moves it, and opens a folded group to do so. Enter goes to the next row, or to the nearest that's left if that one has left the table too.
+- **If the correction takes that row out of the search or filter, no row is picked,** and a message names the person. Typing, Enter, Delete and a paste then change nothing, and Tab stays in the table. A click, Up, Down, Page Up, Page Down, Ctrl+Home, Ctrl+End, or the next or previous pair picks a row. Left, Right, Undo and a change of filter don't. It's the same if you end the correction by leaving the table, and its row is then filtered out or folded away. When a paste, Delete, a verdict or Undo takes the cursor's row away, the cursor just goes to the row in its place.
+- **One press of a shortcut acts once,** whatever was clicked last. Alt with a key that isn't a shortcut changes nothing. A character that's typed with AltGr starts an edit, and so does one typed with Ctrl+Alt, which Windows treats alike, unless it's a plain letter, digit or space.
 - **A doubt is kept.** A pair whose two rows the matcher doesn't suggest is kept once you send it back or reopen its verdict, as part of the same step to undo. Just looking at two rows keeps nothing. A kept pair is saved, no correction removes it, and it's like any other undecided pair: if one of its rows becomes a visitor, it follows that person. New returns have none. Sending back or reopening a pair that the matcher does suggest doesn't keep it, so it goes if you correct its clues away.
 - **A split is never silent.** Whenever *Reopen* or *Two people* splits someone who was confirmed on three or more forms, a message says where each of the two now counts, and where they're a visitor. The page doesn't ask first. The message stays until it's dismissed, stops being true, or is replaced by the next such message.
 - **A crowded birthday is warned of.** The matcher misses no likely pair for a row whose birthday is the same as, or a slip from, those of at most 100 other rows. A slip is a day and month that are swapped, or a year out. Two rows that are both beyond that limit are compared only if they're within twelve of each other, in order of birthday and name. For as long as any comparison is skipped, the card warns that doubles may be hidden, and names the commonest crowded date. So does the hint in *Check my count*, in place of any other, unless the survey finds that the count is perfect.
@@ -39,7 +39,7 @@ It's a page with no server, written in Stet. Stet's pages are experimental, and 
 - **Plan visits** (Alt+V) to share out all such pairs in the filter. Set the most doors for each enumerator, which is 5 when the page opens, and read their call sheets. *Download* saves those as a CSV. *Send them out* marks their rows as Sent back and closes the plan. The sheets aren't saved, so download them first.
 - **Settle answered pairs** to give every pair that has had a second visit the verdict on its card. It's beside *Settle clear pairs*, and Ctrl+K finds both.
 - **Search, filter, sort and group** by district, household or enumerator. Grouping by *Likely doubles* pulls the pairs together. Each heading has people listed, people counted, and how far that could still fall.
-- **Correct a cell** by typing in it, or paste over a block. *Edit rows* changes a column in every row that matches the filter, and *Settle clear pairs* does the easy cases at once, unless a second visit has contradicted their forms.
+- **Correct a cell** by typing in it, or paste over a block. In a column with choices, the start of one is enough. *Edit rows* changes a column in every row that matches the filter, and *Settle clear pairs* does the easy cases at once, unless a second visit has contradicted their forms.
 - **Change a row's district,** and the rest of its household comes along. To move several households with *Edit rows*, filter so that all of their rows show, as a search for a street does.
 - **See where the doubt is** on the map. The card's A and B are marked at their households, or nearby in the same district if they'd cover a label or each other.
 - **Check your count** against who really lives there. A few doubles stay hidden until you type in a birthday from the form's margin, or pair their rows by hand (Alt+W).
@@ -56,7 +56,7 @@ Both rows of an undecided pair count, so settling it can only lower a figure. "C
 
 ## The rules that it keeps
 
-The rules in this table are proved, in site/src/rules and site/src/island. Each proof starts once the page has turned your keys and clicks into a change. So none says that the page picks the row that you clicked, reads the value that you typed, passes on the rows that match the filter, or acts once for one key press. REVIEWS.md has cases where it gets the row, the value or the key wrong.
+The rules in this table are proved, in site/src/rules and site/src/island. Each proof starts once the page has turned your keys and clicks into a change. So none says that the page picks the row that you clicked, reads the value that you typed, passes on the rows that match the filter, or acts once for one key press. Those are tested, as the list below the table says.
 
 | Rule | Where the proof stops | Where |
 |-|-|-|
@@ -78,6 +78,7 @@ The rules in this table are proved, in site/src/rules and site/src/island. Each 
 | Each door on a call sheet has the names and birthdays of just the rows that are planned there. | That no door is missing from the sheets, their reasons and the CSV are tested. | call_sheets.stet |
 | The rows to send out are just those that are planned. | *Send them out* is a bulk edit of their Visit, with the rules above. That the page makes that edit is tested. | visits.stet |
 | *Settle answered pairs* leaves no answered pair among the matching rows. It never joins people who were ruled different, or parts rows that were confirmed. Nobody starts or stops counting at a hidden row. It changes no form and keeps no pair, and one undo restores the whole census. | Which pairs it takes, in what order, their verdicts and how many it reports are compared with a plain model. | answers.stet, desk.stet |
+| The choice that's found for some text is the first that starts with it, and none is found only if none does. | Ignoring case, gathering the keys, and saving or refusing the answer, are tested. | choices.stet |
 | However rows are grouped, the groups' counts add up to the count of all those rows. | | tally.stet |
 | However the undecided pairs are settled, a group's count doesn't rise, and falls by no more than its "could fall by". | It covers the pairs that were found or kept. That the figure is no larger than it need be is tested. | tally.stet, review.stet |
 | The table is given every form, in order, and a row is a visitor just when it isn't counted. | | rows.stet, review.stet |
@@ -89,6 +90,7 @@ No proof covers state/ or views/. These are only tested:
 
 - That the page gives a bulk edit just the rows that match the filter. On the whole island, filters.tests tries every value of every filter, 36 mixes of filters, search words, order, grouping and folds, and three searches for numbers or dates. It compares all that's saved with a plain filter's answer, and again after one undo. It tries a paste and *Settle clear pairs* under one filter each, and households.tests tries pastes of districts under a search. *Plan visits* and *Settle answered pairs* are tried under a few filters and searches, in their own tests.
 - That the page passes on the right pair and cells, and draws the answers. Page tests read the figures back for a nine-row island that was worked out by hand, and add up every heading of each grouping on the whole island.
+- That keys and clicks reach the right cell, once. landing.tests ends three corrections by Tab, Shift+Tab and clicks in seven layouts, and reads back whom the next keys changed. typed_choices.tests types every choice of every column. one_press.tests tries three shortcuts after 13 kinds of click, and Alt with every letter. AltGr is only emulated.
 - That "could fall by" is no larger than it need be. It's compared with trying every way to settle small cases, including every case of three rows.
 - The marks on differences, the final check, saving and the keys. No command saves over work that its tab hasn't seen, though two saves within a few milliseconds can still lose one.
 
@@ -96,4 +98,4 @@ No proof covers state/ or views/. These are only tested:
 
 In site/src, rules/ has plain functions and their claims, island/ makes up the returns and lays out the map, state/ has the page's vars, and views/ draws them.
 
-The table is extra/data_table's grid. The page also uses the starter's look, extra/panes, extra/undo, icons, and the dialog, toasts, menus, tooltips and shortcuts widgets. The call sheets are lists and not data tables, since their order is fixed and each is handed out whole. It leaves extra/diff_view, which shows a before and an after, since neither of two forms is the older and the marks have to sit inside cells. It leaves widgets/tabs because the groupings rearrange one table, and aren't separate panels.
+The table is extra/data_table's grid. The page also uses the starter's look, extra/panes, extra/undo, icons, and the dialog, toasts, menus, tooltips and shortcuts widgets. The page hears keys and clicks before the grid does, to type choices and to keep the cursor with its row. A choice is typed in the grid's own list and not in widgets/combobox, so that picking from it is as in any select. The call sheets are lists and not data tables, since their order is fixed and each is handed out whole. It leaves extra/diff_view, which shows a before and an after, since neither of two forms is the older and the marks have to sit inside cells. It leaves widgets/tabs because the groupings rearrange one table, and aren't separate panels.

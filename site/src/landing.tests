@@ -307,3 +307,11 @@ test "Enter goes to the nearest row below that's left, and with Shift to the nea
     expect changes(tab, corrected) == ["{next}, Note: x"]
   }
 }
+
+test "the help says how to type a choice, and how to go on when a row has left" {
+  tab = open_small_island()
+  tab.press("f1")
+  for words in ["type the start of one", "until you pick a row", "isn't a shortcut"] {
+    expect tab.has_text(css(".help"), words)
+  }
+}

@@ -37,6 +37,15 @@ pub view Help(on.close) {
           "The arrows move, and Shift selects a block. Type or press Enter to correct a cell, and "
           "Escape to leave it. Enter on a heading folds it. Click a column's name to sort by it."
         </p>
+        <p>
+          "In a column with choices, type the start of one, or pick it from the list. Alt with a "
+          "key that isn't a shortcut changes nothing."
+        </p>
+        <p>
+          "Tab goes on in the same row, and a click in the row that you clicked. If your "
+          "correction takes that row out of the search or filter, a message says so. No cell can "
+          "then be changed until you pick a row, by a click, Up or Down."
+        </p>
         <p>"A row with no birthday can't be matched, so look in its note for one."</p>
         <h3>"Changing a district"</h3>
         <p>
