@@ -8,7 +8,8 @@ fn starts_with(label: Str, typed: Str) -> Bool {
 // Returns the place of the first label that starts with all that's been typed, whatever the case.
 pub fn first_match(labels: [Text], typed: Str) -> Size? {
   claim if result is some(at) {
-    at < labels.size and starts_with(labels[at], typed)
+    at < labels.size
+      and starts_with(labels[at], typed)
       and (every earlier in 0..at { not starts_with(labels[earlier], typed) })
   } else {
     every label in labels { not starts_with(label, typed) }

@@ -10,16 +10,19 @@ var typed = ""
 
 live options: List<FilterOption> = sheet.cursor.editing?.options else []
 
-// What that comes to. If it's no choice, the dots keep the grid from taking it for a choice's value,
-// such as "true", so the grid refuses it.
+// What that comes to. If it's no choice, the dots keep the grid from taking it for a choice's
+// value, such as "true", so the grid refuses it.
 live choice = match choices.first_match(@options.map(each => each.label), @typed) {
   some(at) => @options[at]
   none => FilterOption { value: "{@typed}…", label: @typed }
 }
 
 // Text that's no choice goes at the top of the list, so that the cell shows it.
-pub live listed =
-  if @options.is_empty() or @options.has(@choice) { @options } else { [@choice] + @options }
+pub live listed = if @options.is_empty() or @options.has(@choice) {
+  @options
+} else {
+  [@choice] + @options
+}
 
 task forget_typing {
   restart on sheet.cursor.editing?.text

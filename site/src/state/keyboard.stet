@@ -77,7 +77,9 @@ fn is_undo_or_redo(key: KeyEvent) -> Bool {
 // A cell that refuses its text stays open after the focus has left it.
 fn is_typing_in_cell() -> Bool { sheet.cursor.editing is not none and is_in_grid() }
 
-fn is_in_grid() -> Bool { document.query_selector(".data-grid:focus-within") is not none }
+fn is_in_grid() -> Bool {
+  document.query_selector(".data-grid:focus-within") is not none
+}
 
 fn has_focus(id: Str) -> Bool { document.active_element?.id == id }
 

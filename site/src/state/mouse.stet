@@ -35,6 +35,7 @@ fn cell_under(event: MouseEvent) -> Cell? {
   element = try (try event.target).as<Element>()
   cell = try (try element.closest(".data-grid td")).as<HTMLTableCellElement>()
   row_number = try (try cell.parent_element?.get_attribute("aria-rowindex")).to_int()
+
   // Rows are numbered from 1, which is the header's.
   Cell { line: row_number - 2, column: cell.cell_index }
 }

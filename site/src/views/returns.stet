@@ -23,7 +23,10 @@ pub view Returns() {
       on.click={bench.take_from_cursor()}
     >
       view editor(editing) {
-        <grid.Editor cursor={sheet.cursor} editing={grid.Editing { ..editing, options: choosing.listed }}/>
+        <grid.Editor
+          cursor={sheet.cursor}
+          editing={grid.Editing { ..editing, options: choosing.listed }}
+        />
       }
       view subtotal(group, field) {
         if field == "status" { <Figures figures={work.tally_of(group.positions)}/> }
