@@ -30,6 +30,11 @@ It's a page with no server, written in Stet. Stet's pages are experimental, and 
 - **Send back isn't a bulk edit.** It and the verdicts act on both of the card's rows, whatever the filter.
 - **"Could fall by" is only an upper bound** where four or more rows are linked, and two of them have been ruled to be different people.
 - **Work is kept only in the browser's ordinary storage.** A killed browser can lose the last minute's work, and the download can't be read back in. A save that can't be read is set aside under `census.unread`, which the page can't restore.
+- **A date with slashes is read by the browser's language.** `04/08/2007` is 8 April in American English, and 4 August in British.
+- **A search matches each word anywhere in a row,** so "1 Peat Road" matches 72 rows, and not one household.
+- **Down doesn't leave an open cell.**
+- ***Count new returns* doesn't ask first.**
+- **Giving a row its double's household removes a suggested pair,** with no message.
 - **An older save's three-form verdict frees only the card's row** when it's reopened or called two people, since that save doesn't say which rows went along.
 
 ## Using it
