@@ -1,22 +1,18 @@
 // Settling the pairs that second visits have answered, from the plan to the count.
 import json
 import test_tabs { BrowserTab, css, open_tab }
-import ./rules/census { Census }
-import ./small_island { cell, filter_by, masthead, names, open_small_island }
-import ./whole_island { go_to, pair_by_hand, standing }
 import ./rules/people { Pair }
+import ./test_helpers/islands { open_small_island }
+import ./test_helpers/reading { card_households, masthead, messages, names, saved, standing }
+import ./test_helpers/steps { filter_by, pair_by_hand, search_and_pick }
 
 with test_tabs
-
-fn saved(tab: BrowserTab) -> Census { json.decode<Census>(tab.stored(:local, "census") else "") }
 
 fn counts_at(tab: BrowserTab, name: Str, household: Str) -> Text {
   census = saved(tab)
   row = census.forms.find_where(form => form.name == name and form.household == household)
   census.forms[census.people.home(row else panic("{name} isn't at {household}"))].household
 }
-
-fn doors(tab: BrowserTab) -> List<Text> { tab.texts(css(".pair-card h3")) }
 
 test "the answers to a plan are settled in one step to undo" {
   set_time_limit(120s)
@@ -27,8 +23,8 @@ test "the answers to a plan are settled in one step to undo" {
   expect tab.is_visible("Gave 29 verdicts from the second visits.")
   expect standing(tab) == (2847, 7, 5) and tab.is_disabled("Settle 0 answered pairs")
   expect counts_at(tab, "Eilidh Umphray", "8 Mill Burn") == "Fulmar Hall"
-  go_to(tab, "Eilidh Umphray", "9 Shore Street")
-  expect doors(tab) == ["A Fulmar Hall", "B 9 Shore Street"]
+  search_and_pick(tab, "Eilidh Umphray", "9 Shore Street")
+  expect card_households(tab) == ["A Fulmar Hall", "B 9 Shore Street"]
   expect tab.count(css(".ruling")) == 1 and tab.count(css(".ruling.settled")) == 0
 
   tab.click("Undo")
@@ -103,6 +99,6 @@ test "a tab that has missed another's work settles nothing, and says no verdicts
   other.decide(Pair { a: 1, b: 5 }, :two_people)
   tab.store(:local, "census", json.encode(other), is_heard: false)
   tab.click("Settle 1 answered pair")
-  expect saved(tab) == other and tab.texts(css(".toast")).size == 1
-  expect tab.has_text(css(".toast"), "Another tab has changed the census.")
+  expect saved(tab) == other and messages(tab).size == 1
+  expect messages(tab)[0].starts_with("Another tab has changed the census.")
 }

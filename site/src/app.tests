@@ -1,6 +1,8 @@
 import test_tabs { BrowserTab, css, open_tab }
-import ./small_island { cell, filter_by, headings, masthead, names, open_small_island, totals }
-import ./whole_island { half_settled, open_with }
+import ./test_helpers/cells { cell, grid }
+import ./test_helpers/islands { half_settled, open_small_island, open_with }
+import ./test_helpers/reading { headings, masthead, names, totals }
+import ./test_helpers/steps { filter_by }
 
 with test_tabs
 
@@ -92,7 +94,7 @@ test "a household with a doubled or no-break space joins the one that looks the 
   tab = open_small_island()
   tab.click(cell("Inga Flett"))
   for _ in 0..4 { tab.press("right") }
-  tab.paste(css("[role=grid]"), typed)
+  tab.paste(grid, typed)
 
   tab.type("Search", "jock")
   tab.click("Edit 1 row")
@@ -139,7 +141,7 @@ test "two tabs share their work, and a half-typed cell doesn't erase the other's
   tab.press("I")
 
   other.click(cell("1975-05-20"))
-  other.paste(css("[role=grid]"), "1976-05-20")
+  other.paste(grid, "1976-05-20")
   expect tab.is_disabled("Undo")
   tab.press("enter")
   expect names(other)[0] == "I" and other.is_visible(cell("1976-05-20"))
@@ -189,9 +191,9 @@ test "at 1440 by 900, the Visit column shows without scrolling, and leaves room 
   set_time_limit(120s)
   tab = open_tab("/")
   tab.resize(1440, 900)
-  (grid, visit) = (tab.bounding_box(css(".data-grid")), tab.bounding_box(css("th", text: "Visit")))
+  (table, visit) = (tab.bounding_box(css(".data-grid")), tab.bounding_box(css("th", text: "Visit")))
   expect tab.bounding_box("Status").x > 0.0
-  expect visit.x + visit.width + 15.0 <= grid.x + grid.width
+  expect visit.x + visit.width + 15.0 <= table.x + table.width
 }
 
 test "a heading keeps its name when the table is scrolled to its last column" {

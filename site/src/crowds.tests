@@ -4,8 +4,9 @@ import test_tabs { BrowserTab, css, open_tab, wait }
 import ./rules/census { Census, Truth }
 import ./rules/forms { Form }
 import ./rules/samples { census_of, form }
-import ./small_island { cell }
-import ./whole_island { open_with, standing }
+import ./test_helpers/cells { cell, grid }
+import ./test_helpers/islands { open_with }
+import ./test_helpers/reading { card_households, standing }
 
 with test_tabs
 
@@ -31,7 +32,7 @@ test "a double is found among 14 or 101 rows that share a birthday, with no warn
   more_noras = each(0, 87)
   tab = open_with(census_of(fletts_and_others(more_noras)))
   expect standing(tab) == (14 + more_noras, 1, 1) and warnings(tab) == []
-  expect tab.texts(css(".pair-card h3")) == ["A 1 Kirk Wynd", "B 3 Pier Road"]
+  expect card_households(tab) == ["A 1 Kirk Wynd", "B 3 Pier Road"]
 }
 
 const warning = "Doubles may be hidden. "
@@ -47,7 +48,7 @@ test "the warning lasts for just as long as a comparison is skipped" {
   expect warnings(tab) == [warning]
 
   tab.click("Stop pairing")
-  tab.paste(css("[role=grid]"), "1950-06-07")
+  tab.paste(grid, "1950-06-07")
   expect standing(tab) == (102, 1, 1) and warnings(tab) == []
   tab.click("Two people")
   expect tab.is_visible("Every likely pair is settled.")
@@ -83,7 +84,7 @@ test "a count that's perfect is praised, even in a crowd" {
 fn paste_one_date(tab: BrowserTab) {
   tab.click("Group by None")
   for key in ["alt+t", "ctrl+home", "right", "right", "ctrl+shift+down"] { tab.press(key) }
-  tab.paste(css("[role=grid]"), "1990-01-01")
+  tab.paste(grid, "1990-01-01")
 }
 
 test "one date that's pasted down the whole column is warned of, until it's undone" {

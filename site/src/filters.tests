@@ -3,11 +3,12 @@
 import json
 import random { Rng }
 import test_tabs { BrowserTab, css }
-import ./island/island
 import ./rules/census { Census }
 import ./rules/forms { Form }
 import ./rules/matching
-import ./whole_island { half_settled, open_with }
+import ./test_helpers/cells { grid }
+import ./test_helpers/islands { first_island, half_settled, open_with }
+import ./test_helpers/reading { messages, saved }
 
 with test_tabs
 
@@ -75,16 +76,14 @@ fn set_filter(tab: BrowserTab, filter: Filter) {
   if not filter.search.is_empty() { tab.type("Search", filter.search) }
 }
 
-fn saved_in(tab: BrowserTab) -> Census { json.decode<Census>(tab.stored(:local, "census") else "") }
-
 // A whole census is too long to read in a failure, so this names the rows that are wrong.
 fn expect_saved(tab: BrowserTab, expected: Census) {
-  saved = saved_in(tab)
+  found = saved(tab)
   expect List
-      .filled_by(saved.forms.size, row => row)
-      .filter(row => saved.forms[row] != expected.forms[row])
+      .filled_by(found.forms.size, row => row)
+      .filter(row => found.forms[row] != expected.forms[row])
     == []
-  is_same = saved == expected
+  is_same = found == expected
   expect is_same
 }
 
@@ -195,10 +194,10 @@ test "a bulk edit that would move children without their hidden parents is refus
   tab.type("Column", "District")
   tab.type("New value", "Westing")
   tab.click("Change {shown.size} rows")
-  expect tab.has_text(css(".toast"), "the filter hides rows of {shown[0].form.household} ")
+  expect messages(tab)[0].contains("the filter hides rows of {shown[0].form.household} ")
   tab.click("Cancel")
   expect_saved(tab, census)
-  expect tab.is_disabled("Undo") and tab.count(css(".toast")) == 1
+  expect tab.is_disabled("Undo") and messages(tab).size == 1
 }
 
 test "a paste down a whole column reaches just the matching rows, even those out of view" {
@@ -210,7 +209,7 @@ test "a paste down a whole column reaches just the matching rows, even those out
   tab.click("Group by {each("Household", "None")}")
   tab.click("Born")
   for key in ["alt+t", "ctrl+end", "ctrl+shift+up"] { tab.press(key) }
-  tab.paste(css("[role=grid]"), "?")
+  tab.paste(grid, "?")
   shown = plain_rows(census).filter(row => filter.keeps(row))
   expect shown.size > tab.count(css(".standing"))
   expect_one_step(tab, census, shown, form => Form { ..form, note: "?" })
@@ -236,12 +235,12 @@ test "a row that another tab takes out of the filter is spared, though the dialo
 
 test "settling the clear pairs under a filter moves no hidden row, and nobody to one" {
   set_time_limit(120s)
-  census = island.returns(island.first_seed)
+  census = first_island()
   tab = open_with(census)
   filter = Filter { ticked: [(:district, "Kirkton"), (:district, "Lanthorn")] }
   set_filter(tab, filter)
   tab.click(css("button", showing: "clear pairs"))
-  (rows, people) = (plain_rows(census), saved_in(tab).people)
+  (rows, people) = (plain_rows(census), saved(tab).people)
   moved = rows.filter(row => people.home(row.id) != row.id)
   expect not moved.is_empty()
   expect moved.all(row => filter.keeps(row) and filter.keeps(rows[people.home(row.id)]))

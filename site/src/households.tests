@@ -1,13 +1,13 @@
 // A change of district takes the household along. The figures on the first island are the owner's.
 import test_tabs { BrowserTab, css, in_row, open_tab }
-import ./corrections { first_island, messages, saved }
 import ./rules/census { Census }
 import ./rules/forms { District, Form }
-import ./small_island { headings, masthead, open_small_island }
+import ./test_helpers/cells { grid }
+import ./test_helpers/islands { first_island, open_small_island }
+import ./test_helpers/reading { headings, masthead, messages, saved }
 
 with test_tabs
 
-const grid = css("[role=grid]")
 const household_cell = css("td:nth-child(5)")
 const district_cell = css("td:nth-child(6)")
 
@@ -18,7 +18,7 @@ fn row_of(census: Census, name: Str, household: Str) -> Size {
 
 // Scrolls to a row of the first island, with no search, and puts the cursor in one of its cells.
 // The grid guesses the height of the rows that it hasn't drawn, so that takes a few tries.
-fn go_to(tab: BrowserTab, name: Str, household: Str, column: Str) {
+fn scroll_and_pick(tab: BrowserTab, name: Str, household: Str, column: Str) {
   row = row_of(first_island(), name, household)
   for _ in 0..6 {
     drawn = tab.attribute(css("tr:nth-child(1 of :has(.standing))"), "aria-rowindex")
@@ -67,7 +67,7 @@ test "a typed district takes the household along, in one step that outlasts a re
   tab = open_tab("/")
   expect listed(tab, ["Westing", "Sandgarth", "Kirkton", "Fellside"])
     == ["356", "344", "677", "253"]
-  go_to(tab, "Callum Tait", "37 Kelp Green", district_cell)
+  scroll_and_pick(tab, "Callum Tait", "37 Kelp Green", district_cell)
   type_district(tab, "Sandgarth")
   expect messages(tab) == [came_along("4 rows")]
   taits = saved(tab).forms.filter(form => form.household == "37 Kelp Green")
@@ -85,7 +85,7 @@ test "a typed district takes the household along, in one step that outlasts a re
 test "a paste takes each row's household to that row's district" {
   set_time_limit(180s)
   tab = open_tab("/")
-  go_to(tab, "Ivor Nicolson", "3 Kelp Green", district_cell)
+  scroll_and_pick(tab, "Ivor Nicolson", "3 Kelp Green", district_cell)
   tab.paste(grid, "Sandgarth\nKirkton")
   expect messages(tab) == [came_along("2 rows")]
   expect moved(tab, first_island()) == [
@@ -102,7 +102,7 @@ test "a paste takes each row's household to that row's district" {
 test "a paste that gives one household two districts is refused, and isn't said to be made" {
   set_time_limit(180s)
   tab = open_tab("/")
-  go_to(tab, "Daniel Nicolson", "3 Kelp Green", district_cell)
+  scroll_and_pick(tab, "Daniel Nicolson", "3 Kelp Green", district_cell)
   tab.paste(grid, "Kirkton\nSandgarth")
   expect messages(tab) == [
     "Nothing was changed, because 3 Kelp Green can't be in both Kirkton and Sandgarth. "
@@ -121,7 +121,7 @@ test "a visitor comes along, and still counts at a row that stays" {
   tab = open_tab("/")
   tab.click("Settle 76 clear pairs")
   before = saved(tab)
-  go_to(tab, "Edward Tulloch", "3 Peat Road", district_cell)
+  scroll_and_pick(tab, "Edward Tulloch", "3 Peat Road", district_cell)
   type_district(tab, "Kirkton")
   expect moved(tab, before)
     == ["Edward Tulloch to Kirkton", "Eilidh Tulloch to Kirkton", "Nadia Groat to Kirkton"]
@@ -140,7 +140,7 @@ test "a visitor comes along, and still counts at a row that stays" {
 test "a row that's pasted into another household and its district leaves its old one behind" {
   set_time_limit(180s)
   tab = open_tab("/")
-  go_to(tab, "Callum Tait", "37 Kelp Green", household_cell)
+  scroll_and_pick(tab, "Callum Tait", "37 Kelp Green", household_cell)
   tab.paste(grid, "1 Peat Road\tFellside")
   var expected = first_island()
   callum = row_of(expected, "Callum Tait", "37 Kelp Green")
@@ -152,16 +152,16 @@ test "a row that's pasted into another household and its district leaves its old
 test "a household that's split stays so until the district of one of its rows changes" {
   set_time_limit(180s)
   tab = open_tab("/")
-  go_to(tab, "Marek Tait", "37 Kelp Green", household_cell)
+  scroll_and_pick(tab, "Marek Tait", "37 Kelp Green", household_cell)
   tab.paste(grid, "1 Kelp Green")
   split = saved(tab)
   expect split.forms.map(form => form.district) == first_island().forms.map(form => form.district)
 
-  go_to(tab, "Freya Aith", "1 Kelp Green", district_cell)
+  scroll_and_pick(tab, "Freya Aith", "1 Kelp Green", district_cell)
   type_district(tab, "Sandgarth")
   expect moved(tab, split) == [] and messages(tab) == []
 
-  go_to(tab, "Freya Aith", "1 Kelp Green", district_cell)
+  scroll_and_pick(tab, "Freya Aith", "1 Kelp Green", district_cell)
   type_district(tab, "Kirkton")
   expect moved(tab, split)
     == ["Freya Aith to Kirkton", "Martha Aith to Kirkton", "Marek Tait to Kirkton"]

@@ -1,9 +1,9 @@
 // A pair that the matcher doesn't suggest, from the time that it's sent back or reopened.
-import json
 import test_tabs { BrowserTab, css, open_tab }
-import ./rules/census { Census }
-import ./small_island { cell, filter_by, headings, masthead, names, open_small_island }
-import ./whole_island { go_to, pair_by_hand, standing }
+import ./test_helpers/cells { cell }
+import ./test_helpers/islands { open_small_island }
+import ./test_helpers/reading { card_households, headings, masthead, names, saved, standing }
+import ./test_helpers/steps { filter_by, pair_by_hand, search_and_pick }
 
 with test_tabs
 
@@ -12,8 +12,6 @@ fn pair_the_freyas(tab: BrowserTab) {
 }
 
 fn statuses(tab: BrowserTab) -> List<Text> { tab.texts(css(".standing")) }
-
-fn doors(tab: BrowserTab) -> List<Text> { tab.texts(css(".pair-card h3")) }
 
 fn type_birthday(tab: BrowserTab, born: Str) {
   for key in ["home", "right", "right", "enter"] { tab.press(key) }
@@ -62,7 +60,7 @@ test "a kept pair is listed once while the matcher suggests it too, and stays wh
   pair_the_freyas(tab)
   tab.click("Send back")
   for (born, clue) in [("2007-04-08", "Same birthday"), ("", "Birthday missing")] {
-    go_to(tab, "Freya Manson", "Petrel Hall")
+    search_and_pick(tab, "Freya Manson", "Petrel Hall")
     type_birthday(tab, born)
     expect tab.is_visible(clue) and standing(tab) == (2942, 114, 111)
   }
@@ -79,8 +77,9 @@ test "a kept pair follows someone whose row becomes a visitor" {
   expect standing(tab) == (2942, 115, 112)
   tab.click("Counts at B")
   expect standing(tab) == (2941, 114, 111)
-  go_to(tab, "Yusuf Sinclair", "15 Peat Road")
-  expect doors(tab) == ["A 15 Peat Road", "B 17 Noust Road"] and tab.is_disabled("Send back")
+  search_and_pick(tab, "Yusuf Sinclair", "15 Peat Road")
+  expect card_households(tab) == ["A 15 Peat Road", "B 17 Noust Road"]
+    and tab.is_disabled("Send back")
   tab.click("Two people")
   expect standing(tab) == (2941, 113, 110)
 }
@@ -133,7 +132,7 @@ fn expect_the_leasks_everywhere(tab: BrowserTab) {
   for (from, step) in [("John Muir", "Next pair"), ("Margaret Flett", "Previous pair")] {
     tab.click(cell(from))
     tab.click(step)
-    expect doors(tab) == ["A Skua Hall", "B 3 Pier Road"]
+    expect card_households(tab) == ["A Skua Hall", "B 3 Pier Road"]
   }
 
   filter_by(tab, "Status", "Resident")
@@ -187,7 +186,7 @@ test "new returns have no kept pairs, and Undo brings back the old ones" {
   set_time_limit(120s)
   tab = open_before(:sent_back)
   for step in ["Send back", "More", "Start on new returns", "Replace"] { tab.click(step) }
-  expect json.decode<Census>(tab.stored(:local, "census") else "").people.kept == []
+  expect saved(tab).people.kept == []
   tab.click("Undo")
   expect masthead(tab) == ["9", "0", "9", "4"]
 }

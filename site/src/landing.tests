@@ -1,7 +1,9 @@
 // Where the cursor lands after an edit moves rows, and whom the next keys reach.
 import test_tabs { BrowserTab, css, open_tab }
-import ./corrections { cell_of, changes, editor, messages, saved, type_keys }
-import ./small_island { filter_by, names, open_small_island, totals }
+import ./test_helpers/cells { cell_of, editor, grid }
+import ./test_helpers/islands { open_small_island }
+import ./test_helpers/reading { changes, messages, names, saved, totals }
+import ./test_helpers/steps { filter_by, type_keys }
 
 with test_tabs
 
@@ -156,7 +158,7 @@ test "until a row is picked, no key or paste changes anything, and the shortcuts
     ["ctrl+a"], ["alt+g"], ["alt+l"], ["ctrl+z", "ctrl+shift+z"],
   ] {
     for key in keys + ["3", "enter", "space", "f2", "delete"] { tab.press(key) }
-    tab.paste(css("[role=grid]"), "3")
+    tab.paste(grid, "3")
     expect saved(tab) == corrected and tab.count(editor) == 0 and names(tab).size >= 2
   }
 
@@ -190,12 +192,12 @@ test "when the only matching row leaves, the message names her, and Undo brings 
 }
 
 fn is_cursor_in_view(tab: BrowserTab) -> Bool {
-  (grid, header) = (tab.bounding_box(css(".data-grid")), tab.bounding_box(css("thead")))
+  (table, header) = (tab.bounding_box(css(".data-grid")), tab.bounding_box(css("thead")))
   cursor = tab.bounding_box(css("td.is-current"))
 
   // The grid scrolls by whole pixels, and its rows lie between them.
   cursor.y + 1.0 >= header.y + header.height
-    and cursor.y + cursor.height - 1.0 <= grid.y + grid.height
+    and cursor.y + cursor.height - 1.0 <= table.y + table.height
 }
 
 test "a click that ends a change of district is on the person who was clicked, or on nobody" {

@@ -1,8 +1,10 @@
 // One press of a shortcut acts once, and a key that's neither text nor a command changes nothing.
 import test_tabs { BrowserTab, css, open_tab }
-import ./corrections { cell_of, changes, editor, type_keys }
 import ./state/commands { Command }
-import ./small_island { headings, masthead, names, open_small_island }
+import ./test_helpers/cells { cell_of, editor }
+import ./test_helpers/islands { open_small_island }
+import ./test_helpers/reading { changes, headings, masthead, names }
+import ./test_helpers/steps { type_keys }
 
 with test_tabs
 

@@ -1,24 +1,23 @@
 // What she's told when a verdict splits someone who was confirmed on several forms.
-import json
-import test_tabs { BrowserTab, css, open_tab, wait }
+import test_tabs { open_tab, wait }
 import ./rules/census { Census }
 import ./rules/people { Pair, Side }
 import ./rules/samples
-import ./small_island { cell }
-import ./whole_island { go_to, open_with, standing }
+import ./test_helpers/cells { cell }
+import ./test_helpers/islands { open_with }
+import ./test_helpers/reading { messages, saved, standing }
+import ./test_helpers/steps { search_and_pick }
 
 with test_tabs
-
-fn messages(tab: BrowserTab) -> List<Text> { tab.texts(css("[data-kind] > :first-child")) }
 
 test "splitting someone who is on three forms says how each row now stands" {
   set_time_limit(120s)
   tab = open_tab("/")
-  go_to(tab, "Alice Marwick", "23 Mill Burn")
+  search_and_pick(tab, "Alice Marwick", "23 Mill Burn")
   for step in ["Counts at B", "Next pair", "Counts at B"] { tab.click(step) }
   expect standing(tab).0 == 2940 and messages(tab) == []
 
-  go_to(tab, "Alice Marwick", "23 Mill Burn")
+  search_and_pick(tab, "Alice Marwick", "23 Mill Burn")
   tab.click(each("Two people", "Reopen"))
   expect messages(tab) == [
     "Alice Marwick's 3 forms now count as two people. One counts at 23 Mill Burn. "
@@ -64,7 +63,7 @@ test "any verdict that splits three or more forms says where each counts, and no
     for key in ["alt+x", "alt+o", if row < census.people.home(row) { "alt+a" } else { "alt+b" }] {
       tab.click(cell("House {row}"))
       tab.press(key)
-      now = json.decode<Census>(tab.stored(:local, "census") else "").people
+      now = saved(tab).people
       is_split = now.persons.leaders[..count].any(home => home != now.home(0))
       if is_split and count >= 3 {
         expect messages(tab).map(homes_told)

@@ -1,8 +1,10 @@
 // Typing in a column that has choices.
 import test_tabs { BrowserTab, css, open_tab, wait }
-import ./corrections { cell_of, changes, editor, saved, type_keys }
-import ./small_island { headings, open_small_island }
 import ./state/columns
+import ./test_helpers/cells { cell_of, editor }
+import ./test_helpers/islands { open_small_island }
+import ./test_helpers/reading { changes, headings, saved }
+import ./test_helpers/steps { type_keys }
 
 with test_tabs
 

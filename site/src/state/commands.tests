@@ -1,5 +1,7 @@
 import test_tabs { css, role }
-import ../small_island { cell, headings, masthead, names, open_small_island }
+import ../test_helpers/cells { cell, grid }
+import ../test_helpers/islands { open_small_island }
+import ../test_helpers/reading { headings, masthead, names }
 
 with test_tabs
 
@@ -23,7 +25,7 @@ test "keys reach the search, the grouping, the palette and the help" {
   tab.press("alt+s")
   expect tab.is_focused("Search")
   tab.press("alt+t")
-  expect tab.is_focused(css("[role=grid]"))
+  expect tab.is_focused(grid)
   tab.press("alt+g")
   expect headings(tab)[0].starts_with("1 Kirk Wynd")
   tab.press("ctrl+k")

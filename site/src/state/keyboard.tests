@@ -1,5 +1,8 @@
 import test_tabs { BrowserTab, css, open_tab }
-import ../small_island { cell, filter_by, masthead, names, open_small_island }
+import ../test_helpers/cells { cell }
+import ../test_helpers/islands { open_small_island }
+import ../test_helpers/reading { masthead, names }
+import ../test_helpers/steps { filter_by }
 
 with test_tabs
 

@@ -1,8 +1,9 @@
 import json
 import test_tabs { BrowserTab, css, wait }
-import ../rules/census { Census }
 import ../rules/samples
-import ../small_island { cell, names, open_small_island }
+import ../test_helpers/cells { cell, grid }
+import ../test_helpers/islands { open_small_island }
+import ../test_helpers/reading { names, saved }
 import ./commands { Command }
 
 with test_tabs
@@ -48,11 +49,11 @@ test "no command saves over work that its tab hasn't seen" {
 test "a tab that's behind catches up and says so, and the change can then be made" {
   tab = open_partway()
   theirs = save_unheard(tab)
-  tab.paste(css("[role=grid]"), "Ruairi Tait")
+  tab.paste(grid, "Ruairi Tait")
   expect tab.stored(:local, "census") == theirs and tab.is_visible(cell("Ingrid Flett"))
   expect tab.screen().contains("Another tab") and tab.is_disabled("Undo")
 
-  tab.paste(css("[role=grid]"), "Ruairi Tait")
+  tab.paste(grid, "Ruairi Tait")
   tab.click("Settle 1 clear pair")
   tab.press("alt+m")
   tab.click("Change 9 rows")
@@ -114,7 +115,7 @@ test "the page lets go of a row when other returns take its place, and not befor
   tab = open_small_island()
   for key in grip.keys { tab.press(key) }
 
-  var same_returns = json.decode<Census>(tab.stored(:local, "census") else "")
+  var same_returns = saved(tab)
   same_returns.set_form(8, samples.form("Ole Leask", "", "3 Pier Road"))
   tab.store(:local, "census", json.encode(same_returns))
   expect tab.count(css(grip.shown_by)) == 1

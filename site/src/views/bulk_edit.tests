@@ -1,5 +1,8 @@
 import test_tabs { css }
-import ../small_island { cell, filter_by, headings, masthead, names, open_small_island }
+import ../test_helpers/cells { cell, grid }
+import ../test_helpers/islands { open_small_island }
+import ../test_helpers/reading { headings, masthead, messages, names }
+import ../test_helpers/steps { filter_by }
 
 with test_tabs
 
@@ -16,7 +19,7 @@ test "a bulk edit reaches just the matching rows, sorted or folded, and one undo
   tab.click("Change 2 rows")
 
   // Each Muir shares a house with someone who's hidden, so their districts can't change.
-  expect tab.has_text(css(".toast"), "the filter hides rows of 2 Market Street")
+  expect messages(tab)[0].contains("the filter hides rows of 2 Market Street")
   expect tab.stored(:local, "census") == before
   tab.type("Column", "Enumerator")
   tab.type("New value", "Jo Matches")
@@ -69,7 +72,7 @@ test "a paste over a block skips the rows that the filter hides" {
   tab.type("Search", "flett")
   tab.click(cell("7"))
   tab.press("ctrl+shift+down")
-  tab.paste(css("[role=grid]"), "6")
+  tab.paste(grid, "6")
   tab.click("Show all")
   expect tab.texts(css("tr:has(.standing) td:nth-child(8)"))
     == ["6", "6", "4", "5", "7", "6", "5", "7", "2"]
@@ -84,7 +87,7 @@ test "a paste can fill every column of a form" {
     "Moved",
   ]
   tab.click(cell("1975-05-20"))
-  tab.paste(css("[role=grid]"), form.join("\t"))
+  tab.paste(grid, form.join("\t"))
   tab.type("Search", "inga")
   expect tab.texts(css("tr:has(.standing) td"))[2..] == form
 }
@@ -109,7 +112,7 @@ test "each column of the dialog changes that column" {
 test "settling the clear pairs leaves one whose forms disagree with what was said at the door" {
   tab = open_small_island()
   tab.click(cell("4"))
-  tab.paste(css("[role=grid]"), "2")
+  tab.paste(grid, "2")
   expect tab.is_visible("This points to B.") and tab.is_enabled("Settle 2 clear pairs")
   tab.click("Send back")
   expect tab.is_visible("This points to A.")

@@ -1,7 +1,9 @@
 import test_tabs { BoundingBox, BrowserTab, css, open_tab }
 import ../island/geography { Point }
 import ../rules/forms { District }
-import ../small_island { cell, names, open_small_island }
+import ../test_helpers/cells { cell }
+import ../test_helpers/islands { open_small_island }
+import ../test_helpers/reading { card_households, names }
 
 with test_tabs
 
@@ -88,6 +90,6 @@ test "two rows of one household have a pin each" {
   tab = open_small_island()
   tab.click(cell("Inga Flett"))
   for key in ["alt+w", "down"] { tab.press(key) }
-  expect tab.texts(css(".pair-card h3")) == ["A 1 Kirk Wynd", "B 1 Kirk Wynd"]
+  expect card_households(tab) == ["A 1 Kirk Wynd", "B 1 Kirk Wynd"]
   expect_nothing_covered(tab)
 }

@@ -1,5 +1,7 @@
 import test_tabs { css, open_tab }
-import ../small_island { cell, masthead, open_small_island }
+import ../test_helpers/cells { cell, grid }
+import ../test_helpers/islands { open_small_island }
+import ../test_helpers/reading { masthead }
 
 with test_tabs
 
@@ -13,7 +15,7 @@ test "the survey finds the hidden double, and then agrees with the count" {
 
   tab.click(cell("Olaf Leask"))
   for key in ["right", "right"] { tab.press(key) }
-  tab.paste(css("[role=grid]"), "25 Dec 2005")
+  tab.paste(grid, "25 Dec 2005")
   tab.click("Counts at A")
   tab.click("Check my count")
   expect tab.is_visible("Everyone counts, once")

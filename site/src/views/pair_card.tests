@@ -1,12 +1,10 @@
-import json
 import test_tabs { BrowserTab, css }
-import ../rules/census { Census }
 import ../rules/people { People }
-import ../small_island { cell, headings, masthead, names, open_small_island }
+import ../test_helpers/cells { cell, grid }
+import ../test_helpers/islands { open_small_island }
+import ../test_helpers/reading { card_households, headings, masthead, names, saved }
 
 with test_tabs
-
-fn doors(tab: BrowserTab) -> List<Text> { tab.texts(css(".pair-card h3")) }
 
 fn ruling(tab: BrowserTab) -> Text { tab.texts(css(".ruling p")).join("") }
 
@@ -44,7 +42,7 @@ test "a verdict can be changed, reopened and undone" {
 test "the card follows the cursor, and a second visit tells the cousins apart" {
   tab = open_small_island()
   tab.click(cell("Jock Muir"))
-  expect doors(tab) == ["A 2 Market Street", "B 3 Pier Road"]
+  expect card_households(tab) == ["A 2 Market Street", "B 3 Pier Road"]
   expect ruling(tab).starts_with("Worth a second visit.") and tab.count(css("blockquote")) == 0
   tab.click("Send back")
   expect ruling(tab).starts_with("This points to two people.") and tab.count(css("blockquote")) == 2
@@ -55,7 +53,7 @@ test "Next unfolds a group to reach its pair" {
   tab = open_small_island()
   tab.click("Fold all")
   tab.click("Next pair")
-  expect doors(tab) == ["A 1 Kirk Wynd", "B 2 Market Street"]
+  expect card_households(tab) == ["A 1 Kirk Wynd", "B 2 Market Street"]
   expect tab.texts(css("td.is-current")) == ["Rory Tait"]
 }
 
@@ -67,18 +65,18 @@ test "a second click doesn't settle the next pair when the first is filtered awa
   tab.click("Counts at B")
   expect masthead(tab) == ["9", "1", "8", "2"]
   tab.click("Next pair")
-  expect doors(tab) == ["A 1 Kirk Wynd", "B 2 Market Street"]
+  expect card_households(tab) == ["A 1 Kirk Wynd", "B 2 Market Street"]
 }
 
 test "a double that the clues missed can be paired by hand, across a search" {
   tab = open_small_island()
   tab.click(cell("Olaf Leask"))
   tab.click("Pair by hand")
-  expect doors(tab) == []
+  expect card_households(tab) == []
   tab.press("alt+a")
   tab.type("Search", "olav")
   tab.click(cell("Olav Leask"))
-  expect doors(tab) == ["A Skua Hall", "B 3 Pier Road"] and tab.is_disabled("Undo")
+  expect card_households(tab) == ["A Skua Hall", "B 3 Pier Road"] and tab.is_disabled("Undo")
   tab.click("Counts at A")
   expect names(tab, having: ".is-visitor") == ["Olav Leask"]
   expect masthead(tab) == ["9", "1", "8", "3"] and not tab.is_visible("Stop pairing")
@@ -90,30 +88,30 @@ test "pairing that's given up leaves the card as it was" {
   tab.press("alt+w")
   tab.click(cell("Olav Leask"))
   tab.click("Stop pairing")
-  expect doors(tab) == ["A 1 Kirk Wynd", "B Skua Hall"] and tab.is_disabled("Undo")
+  expect card_households(tab) == ["A 1 Kirk Wynd", "B Skua Hall"] and tab.is_disabled("Undo")
 }
 
 test "a filter puts away a pair that it hides" {
   tab = open_small_island()
   tab.click(cell("Peggy Flett"))
   tab.type("Search", "jock")
-  expect doors(tab) == ["A 2 Market Street", "B 3 Pier Road"]
+  expect card_households(tab) == ["A 2 Market Street", "B 3 Pier Road"]
   expect tab.texts(css(".pair-card h2")) == ["1 undecided pair in this filter"]
   tab.type("Search", "inga")
   tab.press("alt+a")
-  expect doors(tab) == [] and tab.is_disabled("Undo")
+  expect card_households(tab) == [] and tab.is_disabled("Undo")
 }
 
 test "someone on three forms counts once, and the card says that there's a third" {
   tab = open_small_island()
   tab.click(cell("Olav Leask"))
-  tab.paste(css("[role=grid]"), "Margaret Flett")
+  tab.paste(grid, "Margaret Flett")
   tab.click(cell("2005-12-25"))
-  tab.paste(css("[role=grid]"), "2006-03-11")
+  tab.paste(grid, "2006-03-11")
   expect masthead(tab) == ["9", "0", "9", "4"] and tab.is_visible("On another form too")
   tab.click("Counts at B")
   tab.click(cell("Peggy Flett"))
-  expect doors(tab) == ["A Skua Hall", "B 3 Pier Road"]
+  expect card_households(tab) == ["A Skua Hall", "B 3 Pier Road"]
   tab.click("Counts at A")
   tab.click("Group by Likely doubles")
   expect headings(tab)[0] == "1. Margaret Flett 3 listed 1 counted can't move"
@@ -141,7 +139,7 @@ test "the note on the cursor's row shows beside the table" {
   tab.click(cell("Olaf Leask"))
   expect tab.texts(css(".cursor-note")) == []
   tab.press("end")
-  tab.paste(css("[role=grid]"), "Born at Christmas")
+  tab.paste(grid, "Born at Christmas")
   tab.press("home")
   expect tab.texts(css(".cursor-note")) == ["Note on Olaf Leask. Born at Christmas"]
 }
@@ -161,7 +159,7 @@ test "a click that also ends an edit settles the pair that was on the card" {
   tab.click(cell("Olaf Leask"))
   for key in ["right", "right", "enter"] { tab.press(key) }
   tab.type(css(".data-grid input"), "2005-12-25")
-  expect doors(tab) == ["A 1 Kirk Wynd", "B Skua Hall"]
+  expect card_households(tab) == ["A 1 Kirk Wynd", "B Skua Hall"]
   tab.click("Counts at B")
   expect names(tab, having: ".is-visitor") == ["Margaret Flett"]
 }
@@ -201,9 +199,8 @@ test "each button acts on the pair that was showing, whatever a half-typed cell 
   })
 
   text = tab.stored(:local, "census") else ""
-  saved = json.decode<Census>(text)
-  expect text.contains(upset.typed) and saved.people == expected
-  for row, form in saved.forms {
+  expect text.contains(upset.typed) and saved(tab).people == expected
+  for row, form in saved(tab).forms {
     expect (form.visit == :sent_back) == (button == "Send back" and [margaret, peggy].has(row))
   }
 }

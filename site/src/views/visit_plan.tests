@@ -1,10 +1,11 @@
 import csv
 import json
 import test_tabs { BrowserTab, css, open_tab }
-import ../rules/census { Census }
 import ../rules/forms { Form }
-import ../small_island { cell, filter_by, open_small_island }
-import ../whole_island { go_to, pair_by_hand, standing }
+import ../test_helpers/cells { cell, grid }
+import ../test_helpers/islands { open_small_island }
+import ../test_helpers/reading { saved, standing }
+import ../test_helpers/steps { filter_by, search_and_pick }
 
 with test_tabs
 
@@ -114,9 +115,9 @@ test "under a filter, only the matching rows are asked about" {
 test "a household that has two enumerators is two doors" {
   set_time_limit(120s)
   tab = open_cleared()
-  go_to(tab, "Rory Craigie", "Quarry Bunkhouse")
+  search_and_pick(tab, "Rory Craigie", "Quarry Bunkhouse")
   for _ in 0..5 { tab.press("right") }
-  tab.paste(css("[role=grid]"), "Effie Gunn")
+  tab.paste(grid, "Effie Gunn")
   tab.type("Search", "Quarry Bunkhouse")
   tab.press("alt+v")
   expect said(tab)
@@ -133,8 +134,6 @@ test "the plan says so when nobody in the filter needs a visit" {
   expect said(tab) == "Nobody in this filter needs a visit." and sheets(tab) == []
   expect tab.is_disabled("Download") and tab.is_disabled("Send them out")
 }
-
-fn saved(tab: BrowserTab) -> Census { json.decode<Census>(tab.stored(:local, "census") else "") }
 
 test "sending out changes only the planned rows' Visit, in one step to undo" {
   set_time_limit(120s)
@@ -206,7 +205,7 @@ test "the plan is made, downloaded and sent out by keyboard" {
   for key in ["ctrl+a", "1", "enter", "tab", "tab", "tab", "enter"] { tab.press(key) }
   expect tab.value(limit) == "1" and tab.downloads().size == 1
   for key in ["tab", "enter"] { tab.press(key) }
-  expect tab.count(cell("Sent back")) == 2 and tab.is_focused(css("[role=grid]"))
+  expect tab.count(cell("Sent back")) == 2 and tab.is_focused(grid)
   tab.press("ctrl+z")
   expect tab.count(cell("Sent back")) == 0
 }
