@@ -3,7 +3,9 @@ import json
 import test_tabs { BrowserTab, css, open_tab }
 import ./rules/people { Pair }
 import ./test_helpers/islands { open_small_island }
-import ./test_helpers/reading { card_households, masthead, messages, names, saved, standing }
+import ./test_helpers/reading {
+  card_households, column, masthead, messages, names, saved, standing,
+}
 import ./test_helpers/steps { filter_by, pair_by_hand, search_and_pick }
 
 with test_tabs
@@ -59,8 +61,8 @@ test "a kept pair is planned for, and its answer is settled after a reload" {
   tab.click("Plan visits")
   expect tab.texts(css(".call-sheet :is(h3, h4)")) == ["Ben Learmonth 1 door", "27 School Brae"]
   tab.click("Send them out")
-  expect tab.texts(css(".data-grid tr:has(.standing) td:is(:nth-child(5), :nth-child(11))"))
-    == ["27 School Brae", "Sent back", "Petrel Hall", "Once"]
+  expect column(tab, "Household") == ["27 School Brae", "Petrel Hall"]
+  expect column(tab, "Visit") == ["Sent back", "Once"]
 
   tab.reload()
   tab.click("Settle 1 answered pair")

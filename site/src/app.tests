@@ -1,8 +1,8 @@
 import test_tabs { BrowserTab, css, open_tab }
-import ./test_helpers/cells { cell, grid }
+import ./test_helpers/cells { cell, editor, grid }
 import ./test_helpers/islands { half_settled, open_small_island, open_with }
-import ./test_helpers/reading { headings, masthead, names, totals }
-import ./test_helpers/steps { filter_by }
+import ./test_helpers/reading { column, headings, masthead, names, totals }
+import ./test_helpers/steps { fill_in, filter_by }
 
 with test_tabs
 
@@ -54,10 +54,7 @@ test "a visitor who matches the search is listed in its totals, but not counted"
 
 test "a birthday that's typed in uncovers a double, and can be undone" {
   tab = open_small_island()
-  tab.click(cell("Olaf Leask"))
-  for key in ["right", "right", "enter"] { tab.press(key) }
-  tab.type(css(".data-grid input"), "2005-12-25")
-  tab.press("enter")
+  fill_in(tab, "Olaf Leask", "Born", "2005-12-25")
   expect masthead(tab) == ["9", "0", "9", "4"]
   tab.click("Undo")
   expect masthead(tab) == ["9", "0", "9", "3"]
@@ -68,8 +65,8 @@ test "a birthday that's typed in uncovers a double, and can be undone" {
 
 test "a cell refuses what it can't hold" {
   tab = open_small_island()
-  tab.double_click(cell("4"))
-  tab.type(css(".data-grid input"), "8")
+  tab.double_click(cell("Rory Tait", "Nights"))
+  tab.type(editor, "8")
   tab.press("enter")
   expect tab.screen().contains("from 0 to 7")
   tab.press("escape")
@@ -80,10 +77,7 @@ test "a cell refuses what it can't hold" {
 
 test "a household that's typed with a stray space joins the one of that name" {
   tab = open_small_island()
-  tab.click(cell("Inga Flett"))
-  for key in ["right", "right", "right", "right", "enter"] { tab.press(key) }
-  tab.type(css(".data-grid input"), "Skua Hall ")
-  tab.press("enter")
+  fill_in(tab, "Inga Flett", "Household", "Skua Hall ")
   tab.click("Group by Household")
   expect headings(tab)[3..] == ["Skua Hall 3 listed 3 counted could fall by 1"]
 }
@@ -92,8 +86,7 @@ test "a household with a doubled or no-break space joins the one that looks the 
   set_time_limit(120s)
   typed = each("Skua  Hall", "Skua\u{a0}Hall\u{a0}")
   tab = open_small_island()
-  tab.click(cell("Inga Flett"))
-  for _ in 0..4 { tab.press("right") }
+  tab.click(cell("Inga Flett", "Household"))
   tab.paste(grid, typed)
 
   tab.type("Search", "jock")
@@ -140,11 +133,11 @@ test "two tabs share their work, and a half-typed cell doesn't erase the other's
   tab.click(cell("Inga Flett"))
   tab.press("I")
 
-  other.click(cell("1975-05-20"))
+  other.click(cell("Inga Flett", "Born"))
   other.paste(grid, "1976-05-20")
   expect tab.is_disabled("Undo")
   tab.press("enter")
-  expect names(other)[0] == "I" and other.is_visible(cell("1976-05-20"))
+  expect names(other)[0] == "I" and column(other, "Born")[0] == "1976-05-20"
   expect masthead(other) == ["9", "1", "8", "2"]
 }
 
@@ -214,6 +207,8 @@ test "no part of any heading moves when the table scrolls sideways, on a desk or
     tab.press("end")
     expect tab.bounding_box("Born").x < 0.0
     expect before.size >= 6 and tab.bounding_boxes(parts).map(box => box.x) == before
+
+    // The first column is always in view, so it takes the second to scroll back.
     for key in ["home", "right"] { tab.press(key) }
   }
 }

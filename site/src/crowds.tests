@@ -44,7 +44,7 @@ test "the warning lasts for just as long as a comparison is skipped" {
   expect warnings(tab) == [warning] and not tab.is_visible("Every likely pair is settled.")
   wait(5m)
   tab.type("Search", "Mary Aith")
-  for step in [cell("1990-01-01"), "Pair by hand"] { tab.click(step) }
+  for step in [cell("Mary Aith", "Born"), "Pair by hand"] { tab.click(step) }
   expect warnings(tab) == [warning]
 
   tab.click("Stop pairing")
@@ -83,7 +83,8 @@ test "a count that's perfect is praised, even in a crowd" {
 
 fn paste_one_date(tab: BrowserTab) {
   tab.click("Group by None")
-  for key in ["alt+t", "ctrl+home", "right", "right", "ctrl+shift+down"] { tab.press(key) }
+  tab.click(cell("Sigurd Mainland", "Born"))
+  tab.press("ctrl+shift+down")
   tab.paste(grid, "1990-01-01")
 }
 

@@ -1,38 +1,28 @@
 // A change of district takes the household along. The figures on the first island are the owner's.
-import test_tabs { BrowserTab, css, in_row, open_tab }
+import test_tabs { BrowserTab, css, open_tab }
 import ./rules/census { Census }
 import ./rules/forms { District, Form }
-import ./test_helpers/cells { grid }
+import ./test_helpers/cells { cell, editor, grid }
 import ./test_helpers/islands { first_island, open_small_island }
 import ./test_helpers/reading { headings, masthead, messages, saved }
+import ./test_helpers/steps { fill_in }
 
 with test_tabs
-
-const household_cell = css("td:nth-child(5)")
-const district_cell = css("td:nth-child(6)")
 
 fn row_of(census: Census, name: Str, household: Str) -> Size {
   row = census.forms.find_where(form => form.name == name and form.household == household)
   row else panic("{name} isn't at {household}")
 }
 
-// Scrolls to a row of the first island, with no search, and puts the cursor in one of its cells.
-// The grid guesses the height of the rows that it hasn't drawn, so that takes a few tries.
-fn scroll_and_pick(tab: BrowserTab, name: Str, household: Str, column: Str) {
+// Scrolls to a row of the first island, with no search. The grid guesses the height of the rows
+// that it hasn't drawn, so that takes a few tries.
+fn scroll_to(tab: BrowserTab, name: Str, household: Str) {
   row = row_of(first_island(), name, household)
   for _ in 0..6 {
     drawn = tab.attribute(css("tr:nth-child(1 of :has(.standing))"), "aria-rowindex")
     top = drawn?.to_int() else panic("no row is drawn")
     tab.scroll_by(css(".data-grid"), 0.0, 27.0 * F64(row - top - 10))
   }
-
-  tab.click(in_row(name, column))
-}
-
-fn type_district(tab: BrowserTab, district: Str) {
-  tab.press("enter")
-  tab.type(css(".data-grid select"), district)
-  tab.press("enter")
 }
 
 fn came_along(rows: Str) -> Text { "{rows} came along, to keep each household in one district." }
@@ -67,8 +57,8 @@ test "a typed district takes the household along, in one step that outlasts a re
   tab = open_tab("/")
   expect listed(tab, ["Westing", "Sandgarth", "Kirkton", "Fellside"])
     == ["356", "344", "677", "253"]
-  scroll_and_pick(tab, "Callum Tait", "37 Kelp Green", district_cell)
-  type_district(tab, "Sandgarth")
+  scroll_to(tab, "Callum Tait", "37 Kelp Green")
+  fill_in(tab, "Callum Tait", "District", "Sandgarth")
   expect messages(tab) == [came_along("4 rows")]
   taits = saved(tab).forms.filter(form => form.household == "37 Kelp Green")
   expect taits.map(form => form.district) == List.filled(5, District.sandgarth)
@@ -85,7 +75,8 @@ test "a typed district takes the household along, in one step that outlasts a re
 test "a paste takes each row's household to that row's district" {
   set_time_limit(180s)
   tab = open_tab("/")
-  scroll_and_pick(tab, "Ivor Nicolson", "3 Kelp Green", district_cell)
+  scroll_to(tab, "Ivor Nicolson", "3 Kelp Green")
+  tab.click(cell("Ivor Nicolson", "District"))
   tab.paste(grid, "Sandgarth\nKirkton")
   expect messages(tab) == [came_along("2 rows")]
   expect moved(tab, first_island()) == [
@@ -102,7 +93,8 @@ test "a paste takes each row's household to that row's district" {
 test "a paste that gives one household two districts is refused, and isn't said to be made" {
   set_time_limit(180s)
   tab = open_tab("/")
-  scroll_and_pick(tab, "Daniel Nicolson", "3 Kelp Green", district_cell)
+  scroll_to(tab, "Daniel Nicolson", "3 Kelp Green")
+  tab.click(cell("Daniel Nicolson", "District"))
   tab.paste(grid, "Kirkton\nSandgarth")
   expect messages(tab) == [
     "Nothing was changed, because 3 Kelp Green can't be in both Kirkton and Sandgarth. "
@@ -110,7 +102,7 @@ test "a paste that gives one household two districts is refused, and isn't said 
   ]
   expect tab.texts(css(".grid-news")) == [""] and tab.is_focused(grid)
   for name in ["Daniel Nicolson", "Ivor Nicolson"] {
-    expect tab.texts(in_row(name, district_cell)) == ["Westing"]
+    expect tab.texts(cell(name, "District")) == ["Westing"]
   }
 
   expect tab.is_disabled("Undo") and tab.stored(:local, "census") is none
@@ -121,8 +113,8 @@ test "a visitor comes along, and still counts at a row that stays" {
   tab = open_tab("/")
   tab.click("Settle 76 clear pairs")
   before = saved(tab)
-  scroll_and_pick(tab, "Edward Tulloch", "3 Peat Road", district_cell)
-  type_district(tab, "Kirkton")
+  scroll_to(tab, "Edward Tulloch", "3 Peat Road")
+  fill_in(tab, "Edward Tulloch", "District", "Kirkton")
   expect moved(tab, before)
     == ["Edward Tulloch to Kirkton", "Eilidh Tulloch to Kirkton", "Nadia Groat to Kirkton"]
   after = saved(tab)
@@ -140,7 +132,8 @@ test "a visitor comes along, and still counts at a row that stays" {
 test "a row that's pasted into another household and its district leaves its old one behind" {
   set_time_limit(180s)
   tab = open_tab("/")
-  scroll_and_pick(tab, "Callum Tait", "37 Kelp Green", household_cell)
+  scroll_to(tab, "Callum Tait", "37 Kelp Green")
+  tab.click(cell("Callum Tait", "Household"))
   tab.paste(grid, "1 Peat Road\tFellside")
   var expected = first_island()
   callum = row_of(expected, "Callum Tait", "37 Kelp Green")
@@ -152,17 +145,18 @@ test "a row that's pasted into another household and its district leaves its old
 test "a household that's split stays so until the district of one of its rows changes" {
   set_time_limit(180s)
   tab = open_tab("/")
-  scroll_and_pick(tab, "Marek Tait", "37 Kelp Green", household_cell)
+  scroll_to(tab, "Marek Tait", "37 Kelp Green")
+  tab.click(cell("Marek Tait", "Household"))
   tab.paste(grid, "1 Kelp Green")
   split = saved(tab)
   expect split.forms.map(form => form.district) == first_island().forms.map(form => form.district)
 
-  scroll_and_pick(tab, "Freya Aith", "1 Kelp Green", district_cell)
-  type_district(tab, "Sandgarth")
+  scroll_to(tab, "Freya Aith", "1 Kelp Green")
+  fill_in(tab, "Freya Aith", "District", "Sandgarth")
   expect moved(tab, split) == [] and messages(tab) == []
 
-  scroll_and_pick(tab, "Freya Aith", "1 Kelp Green", district_cell)
-  type_district(tab, "Kirkton")
+  scroll_to(tab, "Freya Aith", "1 Kelp Green")
+  fill_in(tab, "Freya Aith", "District", "Kirkton")
   expect moved(tab, split)
     == ["Freya Aith to Kirkton", "Martha Aith to Kirkton", "Marek Tait to Kirkton"]
   expect listed(tab, ["Westing", "Sandgarth", "Kirkton"]) == ["355", "342", "680"]
@@ -175,8 +169,13 @@ test "a change to one row brings its household, though the search hides them" {
   tab = open_small_island()
   before = saved(tab)
   tab.type("Search", "peggy")
-  tab.click(in_row("Peggy Flett", district_cell))
-  if each(true, false) { type_district(tab, "Westing") } else { tab.paste(grid, "Westing") }
+  if each(true, false) {
+    fill_in(tab, "Peggy Flett", "District", "Westing")
+  } else {
+    tab.click(cell("Peggy Flett", "District"))
+    tab.paste(grid, "Westing")
+  }
+
   expect moved(tab, before) == ["Peggy Flett to Westing", "Olaf Leask to Westing"]
   expect messages(tab) == [came_along("1 row")]
 }
@@ -188,7 +187,7 @@ test "a paste over several rows is refused if a hidden row would have to come al
   tab.click("Counts at B")
   tab.click("Undo")
   tab.type("Search", "flett")
-  tab.click(in_row("Inga Flett", district_cell))
+  tab.click(cell("Inga Flett", "District"))
   tab.paste(grid, "Westing\nWesting")
   expect messages(tab) == [
     "Nothing was changed, because the filter hides rows of 1 Kirk Wynd that would have to move "
@@ -197,7 +196,7 @@ test "a paste over several rows is refused if a hidden row would have to come al
   expect moved(tab, before) == [] and tab.is_disabled("Undo") and tab.is_enabled("Redo")
 
   tab.type("Search", "wynd")
-  tab.click(in_row("Inga Flett", district_cell))
+  tab.click(cell("Inga Flett", "District"))
   tab.paste(grid, "Westing\nWesting")
   expect moved(tab, before)
     == ["Inga Flett to Westing", "Margaret Flett to Westing", "Rory Tait to Westing"]
@@ -228,9 +227,9 @@ test "a district that's being typed goes by the household that another tab has j
   set_time_limit(120s)
   tab = open_small_island()
   other = open_tab("/")
-  tab.double_click(in_row("Inga Flett", district_cell))
-  tab.type(css(".data-grid select"), "Westing")
-  other.click(in_row("Inga Flett", household_cell))
+  tab.double_click(cell("Inga Flett", "District"))
+  tab.type(editor, "Westing")
+  other.click(cell("Inga Flett", "Household"))
   other.paste(grid, "Skua Hall")
   before = saved(other)
   tab.press("enter")

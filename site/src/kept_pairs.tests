@@ -2,8 +2,10 @@
 import test_tabs { BrowserTab, css, open_tab }
 import ./test_helpers/cells { cell }
 import ./test_helpers/islands { open_small_island }
-import ./test_helpers/reading { card_households, headings, masthead, names, saved, standing }
-import ./test_helpers/steps { filter_by, pair_by_hand, search_and_pick }
+import ./test_helpers/reading {
+  card_households, headings, masthead, names, rows_with, saved, standing,
+}
+import ./test_helpers/steps { fill_in, filter_by, pair_by_hand, search_and_pick }
 
 with test_tabs
 
@@ -12,12 +14,6 @@ fn pair_the_freyas(tab: BrowserTab) {
 }
 
 fn statuses(tab: BrowserTab) -> List<Text> { tab.texts(css(".standing")) }
-
-fn type_birthday(tab: BrowserTab, born: Str) {
-  for key in ["home", "right", "right", "enter"] { tab.press(key) }
-  tab.type(css(".data-grid input"), born)
-  tab.press("enter")
-}
 
 test "a pair that's made by hand and sent back is kept, in one step to undo" {
   set_time_limit(120s)
@@ -34,7 +30,7 @@ test "a pair that's made by hand and sent back is kept, in one step to undo" {
   expect standing(tab) == (2942, 113, 110)
   tab.type("Search", "Freya Manson")
   expect statuses(tab) == ["Resident", "Resident"]
-  expect tab.count(css(".data-grid td", text: "Once")) == 2
+  expect rows_with(tab, "Visit", "Once") == 2
 
   for step in ["Show all", "Redo", "Next pair"] { tab.click(step) }
   tab.reload()
@@ -60,8 +56,8 @@ test "a kept pair is listed once while the matcher suggests it too, and stays wh
   pair_the_freyas(tab)
   tab.click("Send back")
   for (born, clue) in [("2007-04-08", "Same birthday"), ("", "Birthday missing")] {
-    search_and_pick(tab, "Freya Manson", "Petrel Hall")
-    type_birthday(tab, born)
+    tab.type("Search", "Freya Manson")
+    fill_in(tab, "Petrel Hall", "Born", born)
     expect tab.is_visible(clue) and standing(tab) == (2942, 114, 111)
   }
 }
@@ -96,22 +92,17 @@ table Doubt                    | keys: List<Text>   | button: Str {
   reopened_once_clues_had_gone | ["alt+a"]          | "Reopen"
 }
 
-fn type_olafs_birthday(tab: BrowserTab, born: Str) {
-  tab.click(cell("Olaf Leask"))
-  type_birthday(tab, born)
-}
-
 fn open_before(doubt: Doubt) -> BrowserTab {
   tab = open_small_island()
   if doubt == :sent_back_to_visited_doors {
     for step in ["Edit 9 rows", "Change 9 rows"] { tab.click(step) }
   }
 
-  if doubt == :reopened_once_clues_had_gone { type_olafs_birthday(tab, "2005-12-25") }
+  if doubt == :reopened_once_clues_had_gone { fill_in(tab, "Olaf Leask", "Born", "2005-12-25") }
   for step in [cell("Olaf Leask"), "Pair by hand", cell("Olav Leask")] { tab.click(step) }
   for key in doubt.keys { tab.press(key) }
   if doubt == :reopened_once_clues_had_gone {
-    type_olafs_birthday(tab, "")
+    fill_in(tab, "Olaf Leask", "Born", "")
     tab.click(cell("Olav Leask"))
   }
 
@@ -151,7 +142,7 @@ test "however a doubt is raised, it's one step, and then shows wherever an undec
   expect tab.stored(:local, "census") == before
   tab.click("Redo")
 
-  for born in ["2005-12-25", "1950-01-01"] { type_olafs_birthday(tab, born) }
+  for born in ["2005-12-25", "1950-01-01"] { fill_in(tab, "Olaf Leask", "Born", born) }
   tab.reload()
   expect_the_leasks_everywhere(tab)
 }
@@ -177,8 +168,7 @@ test "the key for Reopen doesn't keep a pair that has no verdict" {
 test "a pair that the matcher suggests isn't kept, and goes when its clues are corrected" {
   tab = open_small_island()
   for key in ["alt+r", "alt+x", "alt+o"] { tab.press(key) }
-  tab.click(cell("Peggy Flett"))
-  type_birthday(tab, "1950-01-01")
+  fill_in(tab, "Peggy Flett", "Born", "1950-01-01")
   expect masthead(tab) == ["9", "0", "9", "2"]
 }
 

@@ -1,9 +1,9 @@
 // Where the cursor lands after an edit moves rows, and whom the next keys reach.
 import test_tabs { BrowserTab, css, open_tab }
-import ./test_helpers/cells { cell_of, editor, grid }
+import ./test_helpers/cells { cell, cursor_cell, editor, grid, heading_cell }
 import ./test_helpers/islands { open_small_island }
 import ./test_helpers/reading { changes, messages, names, saved, totals }
-import ./test_helpers/steps { filter_by, type_keys }
+import ./test_helpers/steps { correct, filter_by, type_keys }
 
 with test_tabs
 
@@ -14,7 +14,7 @@ fn no_longer_matches(name: Str) -> Text {
 }
 
 fn move_rory_to_kirk_wynd(tab: BrowserTab) {
-  tab.click(cell_of("Rory Mainland", "Household"))
+  tab.click(cell("Rory Mainland", "Household"))
   type_keys(tab, "1 Kirk Wynd", then: ["tab", "K", "enter"])
 }
 
@@ -28,8 +28,7 @@ test "after Tab takes a row out of the search, typing changes nobody until a row
   expect messages(tab) == [no_longer_matches("Rory Mainland")]
   expect totals(tab).starts_with("Matching rows 77 listed") and tab.value("Search") == "Peat Road"
 
-  tab.click(cell_of("Finlay Mainland", "Nights"))
-  type_keys(tab, "3", then: ["enter"])
+  correct(tab, "Finlay Mainland", "Nights", "3")
   expect changes(tab) == ["Rory Mainland, Household: 1 Kirk Wynd", "Finlay Mainland, Nights: 3"]
   expect messages(tab) == []
   for _ in 0..2 { tab.press("ctrl+z") }
@@ -48,7 +47,9 @@ test "Right doesn't pick a row, after a new name has left the search" {
   set_time_limit(120s)
   tab = open_tab("/")
   tab.type("Search", "Mainland")
-  tab.click(css(".data-grid tr[aria-rowindex='3'] td:first-child"))
+
+  // Of the four Sigurd Mainlands, he's the first.
+  tab.click(cell("1986-01-17", "Name"))
   type_keys(tab, "Sigurd Manson", then: ["tab", "right"])
   type_keys(tab, "1986-01-18", then: ["enter"])
   expect changes(tab) == ["Sigurd Mainland, Name: Sigurd Manson"]
@@ -59,7 +60,7 @@ test "Delete changes nobody, after a new district has left the map's filter" {
   set_time_limit(120s)
   tab = open_tab("/")
   tab.click("Show Fellside")
-  tab.click(cell_of("Martha Heddle", "District"))
+  tab.click(cell("Martha Heddle", "District"))
   type_keys(tab, "K", then: ["tab", "L", "enter", "delete"])
   expect changes(tab) == ["Martha Heddle, District: Kirkton"]
   expect messages(tab) == [no_longer_matches("Martha Heddle")]
@@ -99,7 +100,7 @@ fn begin_correction(tab: BrowserTab, save: Text?, layout: Layout, correction: Co
     :undecided => filter_by(tab, "Status", "Undecided")
   }
 
-  tab.click(cell_of("Margaret Flett", correction.column))
+  tab.click(cell("Margaret Flett", correction.column))
   type_keys(tab, correction.text)
 }
 
@@ -184,7 +185,7 @@ test "Up and Down pick the rows beside the one that left, and a shortcut the row
 test "when the only matching row leaves, the message names her, and Undo brings her back" {
   tab = open_small_island()
   tab.type("Search", "inga")
-  tab.click(cell_of("Inga Flett", "Name"))
+  tab.click(cell("Inga Flett"))
   type_keys(tab, "Ivy", then: ["tab", "x", "enter"])
   expect names(tab) == [] and messages(tab) == [no_longer_matches("Ivy")]
   tab.press("ctrl+z")
@@ -193,7 +194,7 @@ test "when the only matching row leaves, the message names her, and Undo brings 
 
 fn is_cursor_in_view(tab: BrowserTab) -> Bool {
   (table, header) = (tab.bounding_box(css(".data-grid")), tab.bounding_box(css("thead")))
-  cursor = tab.bounding_box(css("td.is-current"))
+  cursor = tab.bounding_box(cursor_cell)
 
   // The grid scrolls by whole pixels, and its rows lie between them.
   cursor.y + 1.0 >= header.y + header.height
@@ -206,9 +207,9 @@ test "a click that ends a change of district is on the person who was clicked, o
   has_left = is_filtered and name == "Rory Mainland"
   tab = open_tab("/")
   if is_filtered { tab.click("Show Fellside") }
-  tab.click(cell_of("Sigurd Mainland", "District"))
+  tab.click(cell("Sigurd Mainland", "District"))
   tab.press("S")
-  tab.click(cell_of(name, "Nights"))
+  tab.click(cell(name, "Nights"))
   expect messages(tab).has(no_longer_matches(name)) == has_left
   expect has_left or is_cursor_in_view(tab)
 
@@ -229,7 +230,7 @@ test "what's typed after a click reaches the person and column clicked, or nobod
       if layout == :searched and name != "Rory Tait" { continue }
       if layout == :one_district and name == "Peggy Flett" { continue }
       begin_correction(tab, save, layout, correction)
-      tab.click(cell_of(name, "Nights"))
+      tab.click(cell(name, "Nights"))
       corrected = saved(tab)
       has_left = leavers(layout, correction).has(name)
       expect says_she_left(tab, name) == has_left
@@ -247,7 +248,7 @@ test "however the click is made, the keys reach no row that has slid under the p
   gesture = each(Gesture.all)
   tab = open_small_island()
   begin_correction(tab, tab.stored(:local, "census"), :districts, :district)
-  john = cell_of("John Muir", "Nights")
+  john = cell("John Muir", "Nights")
   match gesture {
     :double_click => {
       tab.double_click(john)
@@ -255,7 +256,7 @@ test "however the click is made, the keys reach no row that has slid under the p
       tab.press("backspace")
     }
     :tap => tab.tap(john)
-    :heading => tab.click(css(".table-group[aria-rowindex='8'] td:nth-child(8)"))
+    :heading => tab.click(heading_cell("Lanthorn", "Nights"))
     :shift_click => {
       tab.key_down("shift")
       tab.click(john)
@@ -264,7 +265,9 @@ test "however the click is made, the keys reach no row that has slid under the p
     :unsteady_click => {
       tab.point_at(john, 20.0, 10.0)
       tab.pointer_down()
-      tab.point_at(css(".data-grid tr[aria-rowindex='7'] td:nth-child(8)"), 22.0, 11.0)
+
+      // Olaf is now on the line where John was.
+      tab.point_at(cell("Olaf Leask", "Nights"), 22.0, 11.0)
       tab.pointer_up()
     }
   }
@@ -281,7 +284,7 @@ test "after a household has left the filter, Enter goes on to the next house" {
   set_time_limit(120s)
   tab = open_tab("/")
   tab.click("Show Fellside")
-  tab.click(cell_of("Sigurd Mainland", "District"))
+  tab.click(cell("Sigurd Mainland", "District"))
   tab.press("K")
   tab.press("enter")
   before = saved(tab)
@@ -302,7 +305,7 @@ test "Enter goes to the nearest row below that's left, and with Shift to the nea
   ] {
     tab.store(:local, "census", save, is_heard: false)
     tab.reload()
-    for target in ["Group by None", "Show Kirkton", cell_of(name, "District")] { tab.click(target) }
+    for target in ["Group by None", "Show Kirkton", cell(name, "District")] { tab.click(target) }
     type_keys(tab, "W", then: [key])
     corrected = saved(tab)
     for step in ["end", "x", "enter"] { tab.press(step) }

@@ -1,26 +1,21 @@
 // One press of a shortcut acts once, and a key that's neither text nor a command changes nothing.
 import test_tabs { BrowserTab, css, open_tab }
 import ./state/commands { Command }
-import ./test_helpers/cells { cell_of, editor }
+import ./test_helpers/cells { cell, editor }
 import ./test_helpers/islands { open_small_island }
 import ./test_helpers/reading { changes, headings, masthead, names }
-import ./test_helpers/steps { type_keys }
+import ./test_helpers/steps { correct, type_keys }
 
 with test_tabs
 
 const sigurds_nights = "Sigurd Mainland, Nights: 5"
-
-fn correct_nights(tab: BrowserTab, name: Str, nights: Str) {
-  tab.click(cell_of(name, "Nights"))
-  type_keys(tab, nights, then: ["enter"])
-}
 
 fn grouping(tab: BrowserTab) -> List<Text> { tab.texts(css(".segmented [aria-pressed=true]")) }
 
 test "after a click on Settle clear pairs, the Undo key takes back just the verdicts" {
   set_time_limit(120s)
   tab = open_tab("/")
-  correct_nights(tab, "Sigurd Mainland", "5")
+  correct(tab, "Sigurd Mainland", "Nights", "5")
   tab.click("Settle 76 clear pairs")
   expect masthead(tab)[2] == "2,866"
   tab.press("ctrl+z")
@@ -30,7 +25,7 @@ test "after a click on Settle clear pairs, the Undo key takes back just the verd
 test "after a click on Send back, the Undo key takes back just the two visits" {
   set_time_limit(120s)
   tab = open_tab("/")
-  correct_nights(tab, "Sigurd Mainland", "5")
+  correct(tab, "Sigurd Mainland", "Nights", "5")
   tab.click("Send back")
   expect changes(tab).count(change => change.ends_with("Visit: Sent back")) == 2
   tab.press("ctrl+z")
@@ -48,8 +43,8 @@ test "after a click on Settle clear pairs, the grouping key goes to the next gro
 test "after Undo is clicked until it's disabled, the Redo key redoes one step" {
   set_time_limit(120s)
   tab = open_tab("/")
-  correct_nights(tab, "Sigurd Mainland", "5")
-  correct_nights(tab, "Rory Mainland", "4")
+  correct(tab, "Sigurd Mainland", "Nights", "5")
+  correct(tab, "Rory Mainland", "Nights", "4")
   for _ in 0..2 { tab.click("Undo") }
   tab.press("ctrl+shift+z")
   expect changes(tab) == [sigurds_nights] and tab.is_enabled("Redo")
@@ -59,7 +54,7 @@ test "after Undo is clicked until it's disabled, the Redo key redoes one step" {
 // what had it is disabled, removed or closed.
 const last_clicks: List<List<Text>> = [
   ["Search"],
-  [cell_of("Inga Flett", "Name")],
+  [cell("Inga Flett")],
   [css("h1")],
   ["Counts at A"],
   ["Counts at A", "Reopen"],
@@ -76,8 +71,8 @@ const last_clicks: List<List<Text>> = [
 test "whatever was clicked last, one press of a shortcut acts once" {
   set_time_limit(120s)
   tab = open_small_island()
-  correct_nights(tab, "Inga Flett", "5")
-  correct_nights(tab, "Margaret Flett", "4")
+  correct(tab, "Inga Flett", "Nights", "5")
+  correct(tab, "Margaret Flett", "Nights", "4")
   for target in each(last_clicks) { tab.click(target) }
   before = tab.stored(:local, "census")
 
@@ -95,12 +90,12 @@ test "Alt with a stray letter opens no cell, and leaves nothing to undo" {
   set_time_limit(120s)
   tab = open_tab("/")
   for (column, key) in [("Name", "alt+z"), ("Name", "alt+d"), ("District", "alt+k")] {
-    tab.click(cell_of("Sigurd Mainland", column))
+    tab.click(cell("Sigurd Mainland", column))
     tab.press(key)
     expect tab.count(editor) == 0
   }
 
-  tab.click(cell_of("Rory Mainland", "Name"))
+  tab.click(cell("Rory Mainland"))
   expect changes(tab) == [] and tab.is_disabled("Undo")
   tab.press("alt+x")
   expect tab.has_text(css(".ruling"), "Settled as two people")
@@ -109,7 +104,7 @@ test "Alt with a stray letter opens no cell, and leaves nothing to undo" {
 // Windows reports AltGr as Ctrl and Alt.
 test "a character that's typed with AltGr starts an edit" {
   tab = open_small_island()
-  tab.click(cell_of("Inga Flett", "Name"))
+  tab.click(cell("Inga Flett"))
   tab.press("ctrl+alt+Ł")
   expect tab.value(editor) == "Ł"
   type_keys(tab, "ucja", then: ["enter", "ctrl+alt+@", "enter"])
@@ -127,7 +122,7 @@ test "no key with Alt that isn't a shortcut opens a cell or changes the census" 
   // With Ctrl and Alt, these could be AltGr's.
   if held != "ctrl+alt" { keys += [",", "/", "é", "Ω"] }
 
-  tab.click(cell_of("Inga Flett", "Nights"))
+  tab.click(cell("Inga Flett", "Nights"))
   for key in keys.map(key => "{held}+{key}") {
     if Command.all.any(command => command.keys == key) { continue }
     tab.press(key)

@@ -61,7 +61,7 @@ test "any verdict that splits three or more forms says where each counts, and no
   for row in 0..count {
     if census.people.counts(row) { continue }
     for key in ["alt+x", "alt+o", if row < census.people.home(row) { "alt+a" } else { "alt+b" }] {
-      tab.click(cell("House {row}"))
+      tab.click(cell("House {row}", "Household"))
       tab.press(key)
       now = saved(tab).people
       is_split = now.persons.leaders[..count].any(home => home != now.home(0))
@@ -85,7 +85,10 @@ test "the message outlasts other work, until it's dismissed" {
     samples.census_of(List.filled_by(6, row => samples.form("Anna Flett", "", "House {row}")))
   for b in 1..=3 { census.decide(Pair { a: 0, b }, :counts_at(:a)) }
   tab = open_with(census)
-  for step in [cell("House 1"), "Reopen", cell("House 4"), "Pair by hand", cell("House 5")] {
+  for step in [
+    cell("House 1", "Household"), "Reopen", cell("House 4", "Household"), "Pair by hand",
+    cell("House 5", "Household"),
+  ] {
     tab.click(step)
   }
 

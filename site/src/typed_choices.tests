@@ -1,19 +1,14 @@
 // Typing in a column that has choices.
 import test_tabs { BrowserTab, css, open_tab, wait }
 import ./state/columns
-import ./test_helpers/cells { cell_of, editor }
+import ./test_helpers/cells { cell, editor }
 import ./test_helpers/islands { open_small_island }
 import ./test_helpers/reading { changes, headings, saved }
-import ./test_helpers/steps { type_keys }
+import ./test_helpers/steps { correct, type_keys }
 
 with test_tabs
 
 fn news(tab: BrowserTab) -> Text { tab.texts(css(".grid-news")).join(" ") }
-
-fn type_for_sigurd(tab: BrowserTab, column: Str, text: Str) {
-  tab.click(cell_of("Sigurd Mainland", column))
-  type_keys(tab, text, then: ["enter"])
-}
 
 test "what's typed in Listed as saves the first choice that starts with it" {
   set_time_limit(120s)
@@ -21,11 +16,11 @@ test "what's typed in Listed as saves the first choice that starts with it" {
   for (typed, choice) in [
     ("Crew", "Crew"), ("patient", "Patient"), ("Child", "Child"), ("Cr", "Crew"), ("P", "Partner"),
   ] {
-    type_for_sigurd(tab, "Listed as", typed)
+    correct(tab, "Sigurd Mainland", "Listed as", typed)
     expect changes(tab) == ["Sigurd Mainland, Listed as: {choice}"]
   }
 
-  tab.click(cell_of("Sigurd Mainland", "Listed as"))
+  tab.click(cell("Sigurd Mainland", "Listed as"))
   tab.press("C")
   wait(2s)
   type_keys(tab, "r", then: ["enter"])
@@ -37,7 +32,7 @@ test "each enumerator's name saves that enumerator" {
   tab = open_tab("/")
   expect columns.enumerators.size == 10
   for enumerator in columns.enumerators {
-    type_for_sigurd(tab, "Enumerator", enumerator.label)
+    correct(tab, "Sigurd Mainland", "Enumerator", enumerator.label)
     expect saved(tab).forms[0].enumerator == enumerator.label
   }
 }
@@ -45,14 +40,14 @@ test "each enumerator's name saves that enumerator" {
 test "a district that isn't one is refused with a sentence, and one that is moves the household" {
   set_time_limit(120s)
   tab = open_tab("/")
-  type_for_sigurd(tab, "District", "Sandwick")
+  correct(tab, "Sigurd Mainland", "District", "Sandwick")
   expect news(tab)
     == "District: This isn't one of the choices. Type the start of Fellside, Kirkton, Lanthorn, "
       + "Norwick, Quayside, Sandgarth or Westing, or press Escape."
   tab.press("escape")
   expect changes(tab) == [] and tab.is_disabled("Undo") and news(tab) == ""
 
-  type_for_sigurd(tab, "District", "Sandgarth")
+  correct(tab, "Sigurd Mainland", "District", "Sandgarth")
   expect changes(tab).size == 6
   expect changes(tab).all(change => change.ends_with("Mainland, District: Sandgarth"))
   tab.click("Fold all")
@@ -74,7 +69,7 @@ test "in every column, each choice that's typed in full is saved, and other text
   set_time_limit(180s)
   chooser = each(Chooser.all)
   tab = open_small_island()
-  inga = cell_of("Inga Flett", chooser.column)
+  inga = cell("Inga Flett", chooser.column)
   tab.double_click(inga)
   choices = tab.texts(css(".data-grid option"))
   tab.press("escape")
@@ -94,7 +89,7 @@ test "in every column, each choice that's typed in full is saved, and other text
     tab.click(inga)
     type_keys(tab, text, then: ["enter"])
     expect news(tab).starts_with("{chooser.column}: This isn't one of the choices.")
-    tab.click(cell_of("Margaret Flett", "Name"))
+    tab.click(cell("Margaret Flett"))
     expect changes(tab, before) == []
   }
 }
@@ -102,7 +97,7 @@ test "in every column, each choice that's typed in full is saved, and other text
 test "Backspace takes back a letter, and the list still picks, after which typing starts afresh" {
   set_time_limit(120s)
   tab = open_small_island()
-  margaret = cell_of("Margaret Flett", "Listed as")
+  margaret = cell("Margaret Flett", "Listed as")
   for (keys, choice) in [
     (["C", "r", "x", "enter", "backspace"], "Crew"),
     (["L", "backspace", "backspace"], "Crew"),

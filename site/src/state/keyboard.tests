@@ -1,7 +1,7 @@
 import test_tabs { BrowserTab, css, open_tab }
-import ../test_helpers/cells { cell }
+import ../test_helpers/cells { cell, editor }
 import ../test_helpers/islands { open_small_island }
-import ../test_helpers/reading { masthead, names }
+import ../test_helpers/reading { masthead, names, rows_with }
 import ../test_helpers/steps { filter_by }
 
 with test_tabs
@@ -18,10 +18,10 @@ test "a bulk edit that follows a search is undone and redone by key" {
   tab.press("alt+m")
   tab.click("Change 7 rows")
   tab.press("ctrl+z")
-  expect tab.count(cell("Once")) == 7 and tab.value("Search") == "margin"
+  expect rows_with(tab, "Visit", "Once") == 7 and tab.value("Search") == "margin"
   expect tab.is_disabled("Undo")
   tab.press("ctrl+shift+z")
-  expect tab.count(cell("Sent back")) == 7 and tab.value("Search") == "margin"
+  expect rows_with(tab, "Visit", "Sent back") == 7 and tab.value("Search") == "margin"
 }
 
 test "a verdict that follows a search is undone by key" {
@@ -88,7 +88,7 @@ fn is_still_filtered(tab: BrowserTab) -> Bool {
 
 // The cell stays open when the focus leaves it.
 fn type_what_a_cell_refuses(tab: BrowserTab) {
-  tab.click(cell("7"))
+  tab.click(cell("Inga Flett", "Nights"))
   for key in ["8", "enter"] { tab.press(key) }
 }
 
@@ -128,7 +128,7 @@ test "in a cell or a dialog, the keys change neither the census, the search nor 
   (from, opening): (Text, List<Text>) = match busy {
     :new_cell => (cell("Inga Flett"), ["I"])
     :changed_cell => (cell("Inga Flett"), ["enter", "x"])
-    :cell_menu => (cell("Head"), ["enter"])
+    :cell_menu => (cell("Inga Flett", "Listed as"), ["enter"])
     :bulk_edit => ("Search", ["alt+m"])
     :palette => ("Search", ["ctrl+k", "x"])
     :help => ("Search", ["f1"])
@@ -162,7 +162,7 @@ test "one press of the Undo key takes back a bulk edit, however it was opened" {
     }
 
     tab.click("Change 3 rows")
-    expect tab.count(cell("Sent back")) == 3
+    expect rows_with(tab, "Visit", "Sent back") == 3
     tab.press("ctrl+z")
     expect tab.stored(:local, "census") == before and tab.value("Search") == "flett"
   }
@@ -172,7 +172,7 @@ test "a cell and a dialog's field can still undo and redo their own typing" {
   tab = open_small_island()
   search(tab, "flett")
   tab.click(cell("Inga Flett"))
-  for (key, field) in [("enter", css(".data-grid input")), ("ctrl+k", css("dialog input"))] {
+  for (key, field) in [("enter", editor), ("ctrl+k", css("dialog input"))] {
     tab.press(key)
     before = tab.value(field)
     for step in ["end", "x", "ctrl+z"] { tab.press(step) }
@@ -222,5 +222,5 @@ test "however the focus left an open cell, the shortcuts work, and lead back to 
   tab.press("alt+b")
   expect masthead(tab) == ["9", "1", "8", "2"]
   tab.press("alt+t")
-  expect tab.is_focused(css(".data-grid input")) and tab.value(css(".data-grid input")) == "8"
+  expect tab.is_focused(editor) and tab.value(editor) == "8"
 }

@@ -3,6 +3,7 @@ import json
 import test_tabs { BrowserTab, css }
 import ../rules/census { Census }
 import ../rules/forms { Form }
+import ./cells { column_cells }
 import ./islands { first_island }
 
 // Listed, visitors, population, and how far that could fall.
@@ -14,7 +15,14 @@ pub fn totals(tab: BrowserTab) -> Text { tab.texts(css(".totals")).join("") }
 
 // The names in the rows that have a match for `having`.
 pub fn names(tab: BrowserTab, having: Str = ".standing") -> List<Text> {
-  tab.texts(css(".data-grid tr:has({having}) td:first-child"))
+  tab.texts(column_cells("Name", having: having))
+}
+
+pub fn column(tab: BrowserTab, label: Str) -> List<Text> { tab.texts(column_cells(label)) }
+
+// How many of the rows that are drawn have `text` in a column.
+pub fn rows_with(tab: BrowserTab, label: Str, text: Str) -> Int {
+  column(tab, label).count(each => each == text)
 }
 
 // The households of the pair on the card, as in "A Skua Hall".

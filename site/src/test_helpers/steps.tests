@@ -1,5 +1,6 @@
 // Things that a supervisor does, which take several clicks or keys.
 import test_tabs { BrowserTab, css }
+import ./cells { cell, editor }
 
 // Types wherever the focus is, and then presses the keys in `then`.
 pub fn type_keys(tab: BrowserTab, text: Str, then: [Str] = []) {
@@ -8,6 +9,20 @@ pub fn type_keys(tab: BrowserTab, text: Str, then: [Str] = []) {
   }
 
   for key in then { tab.press(key) }
+}
+
+// Clicks a cell, types in it a key at a time, and presses Enter.
+pub fn correct(tab: BrowserTab, row: Str, column: Str, text: Str) {
+  tab.click(cell(row, column))
+  type_keys(tab, text, then: ["enter"])
+}
+
+// Opens a cell with Enter, sets its whole text or picks from its list, and presses Enter again.
+pub fn fill_in(tab: BrowserTab, row: Str, column: Str, text: Str) {
+  tab.click(cell(row, column))
+  tab.press("enter")
+  tab.type(editor, text)
+  tab.press("enter")
 }
 
 pub fn filter_by(tab: BrowserTab, column: Str, value: Str) {
@@ -19,7 +34,7 @@ pub fn filter_by(tab: BrowserTab, column: Str, value: Str) {
 // Puts the cursor on a row, and leaves the search for its name in the box.
 pub fn search_and_pick(tab: BrowserTab, name: Str, household: Str) {
   tab.type("Search", name)
-  tab.click(css(".data-grid td", text: household))
+  tab.click(cell(household, "Household"))
 }
 
 pub fn pair_by_hand(tab: BrowserTab, name: Str, one_household: Str, other_household: Str) {

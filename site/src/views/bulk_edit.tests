@@ -1,7 +1,7 @@
 import test_tabs { css }
 import ../test_helpers/cells { cell, grid }
 import ../test_helpers/islands { open_small_island }
-import ../test_helpers/reading { headings, masthead, messages, names }
+import ../test_helpers/reading { column, headings, masthead, messages, names, rows_with }
 import ../test_helpers/steps { filter_by }
 
 with test_tabs
@@ -47,7 +47,7 @@ test "a bad value can't be applied, and a half-filled dialog changes nothing" {
   tab.type("New value", "7")
   expect tab.is_enabled("Change 6 rows")
   tab.press("escape")
-  expect tab.is_disabled("Undo") and tab.count(cell("7")) == 3
+  expect tab.is_disabled("Undo") and rows_with(tab, "Nights", "7") == 3
 }
 
 test "with no matching rows, there's nothing to edit" {
@@ -70,14 +70,13 @@ test "settling the clear pairs leaves the doubtful ones, and any with a hidden r
 test "a paste over a block skips the rows that the filter hides" {
   tab = open_small_island()
   tab.type("Search", "flett")
-  tab.click(cell("7"))
+  tab.click(cell("Inga Flett", "Nights"))
   tab.press("ctrl+shift+down")
   tab.paste(grid, "6")
   tab.click("Show all")
-  expect tab.texts(css("tr:has(.standing) td:nth-child(8)"))
-    == ["6", "6", "4", "5", "7", "6", "5", "7", "2"]
+  expect column(tab, "Nights") == ["6", "6", "4", "5", "7", "6", "5", "7", "2"]
   tab.click("Undo")
-  expect tab.count(cell("6")) == 0
+  expect rows_with(tab, "Nights", "6") == 0
 }
 
 test "a paste can fill every column of a form" {
@@ -86,7 +85,7 @@ test "a paste can fill every column of a form" {
     "1980-01-31", "M", "9 Dune End", "Sandgarth", "Lodger", "1", "No", "Isa Kelday", "Sent back",
     "Moved",
   ]
-  tab.click(cell("1975-05-20"))
+  tab.click(cell("Inga Flett", "Born"))
   tab.paste(grid, form.join("\t"))
   tab.type("Search", "inga")
   expect tab.texts(css("tr:has(.standing) td"))[2..] == form
@@ -111,7 +110,7 @@ test "each column of the dialog changes that column" {
 
 test "settling the clear pairs leaves one whose forms disagree with what was said at the door" {
   tab = open_small_island()
-  tab.click(cell("4"))
+  tab.click(cell("Rory Tait", "Nights"))
   tab.paste(grid, "2")
   expect tab.is_visible("This points to B.") and tab.is_enabled("Settle 2 clear pairs")
   tab.click("Send back")

@@ -13,8 +13,7 @@ test "the survey finds the hidden double, and then agrees with the count" {
     and tab.texts(css("dialog dd")) == ["1", "0", "0"]
   tab.click("Back to the table")
 
-  tab.click(cell("Olaf Leask"))
-  for key in ["right", "right"] { tab.press(key) }
+  tab.click(cell("Olaf Leask", "Born"))
   tab.paste(grid, "25 Dec 2005")
   tab.click("Counts at A")
   tab.click("Check my count")

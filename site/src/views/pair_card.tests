@@ -1,8 +1,8 @@
 import test_tabs { BrowserTab, css }
 import ../rules/people { People }
-import ../test_helpers/cells { cell, grid }
+import ../test_helpers/cells { cell, cursor_cell, editor, grid }
 import ../test_helpers/islands { open_small_island }
-import ../test_helpers/reading { card_households, headings, masthead, names, saved }
+import ../test_helpers/reading { card_households, headings, masthead, names, rows_with, saved }
 
 with test_tabs
 
@@ -46,7 +46,7 @@ test "the card follows the cursor, and a second visit tells the cousins apart" {
   expect ruling(tab).starts_with("Worth a second visit.") and tab.count(css("blockquote")) == 0
   tab.click("Send back")
   expect ruling(tab).starts_with("This points to two people.") and tab.count(css("blockquote")) == 2
-  expect tab.count(cell("Sent back")) == 2
+  expect rows_with(tab, "Visit", "Sent back") == 2
 }
 
 test "Next unfolds a group to reach its pair" {
@@ -54,7 +54,7 @@ test "Next unfolds a group to reach its pair" {
   tab.click("Fold all")
   tab.click("Next pair")
   expect card_households(tab) == ["A 1 Kirk Wynd", "B 2 Market Street"]
-  expect tab.texts(css("td.is-current")) == ["Rory Tait"]
+  expect tab.texts(cursor_cell) == ["Rory Tait"]
 }
 
 test "a second click doesn't settle the next pair when the first is filtered away" {
@@ -106,7 +106,7 @@ test "someone on three forms counts once, and the card says that there's a third
   tab = open_small_island()
   tab.click(cell("Olav Leask"))
   tab.paste(grid, "Margaret Flett")
-  tab.click(cell("2005-12-25"))
+  tab.click(cell("2005-12-25", "Born"))
   tab.paste(grid, "2006-03-11")
   expect masthead(tab) == ["9", "0", "9", "4"] and tab.is_visible("On another form too")
   tab.click("Counts at B")
@@ -156,26 +156,25 @@ test "calling a pair two people for a second time isn't a step to undo" {
 
 test "a click that also ends an edit settles the pair that was on the card" {
   tab = open_small_island()
-  tab.click(cell("Olaf Leask"))
-  for key in ["right", "right", "enter"] { tab.press(key) }
-  tab.type(css(".data-grid input"), "2005-12-25")
+  tab.click(cell("Olaf Leask", "Born"))
+  tab.press("enter")
+  tab.type(editor, "2005-12-25")
   expect card_households(tab) == ["A 1 Kirk Wynd", "B Skua Hall"]
   tab.click("Counts at B")
   expect names(tab, having: ".is-visitor") == ["Margaret Flett"]
 }
 
-// Each of these edits would put another pair on the card. `steps` go right from the name.
-table Upset       | search: Str | name: Str        | steps: Int | typed: Str {
-  uncovers_a_pair | ""          | "Olaf Leask"     | 2          | "2005-12-25"
-  hides_the_row   | "wynd"      | "Margaret Flett" | 4          | "9 Dune End"
+// Each of these edits would put another pair on the card.
+table Upset       | search: Str | name: Str        | column: Str | typed: Str {
+  uncovers_a_pair | ""          | "Olaf Leask"     | "Born"      | "2005-12-25"
+  hides_the_row   | "wynd"      | "Margaret Flett" | "Household" | "9 Dune End"
 }
 
 // Opens a tab whose card has Margaret and Peggy, and whose cursor is on the upset's cell.
 fn open_at(upset: Upset) -> BrowserTab {
   tab = open_small_island()
   tab.type("Search", upset.search)
-  tab.click(cell(upset.name))
-  for _ in 0..upset.steps { tab.press("right") }
+  tab.click(cell(upset.name, upset.column))
   tab
 }
 
@@ -186,7 +185,7 @@ test "each button acts on the pair that was showing, whatever a half-typed cell 
   tab = open_at(upset)
   if button == "Reopen" { tab.press("alt+x") }
   tab.press("enter")
-  tab.type(css(".data-grid input"), upset.typed)
+  tab.type(editor, upset.typed)
   tab.click(button)
 
   (margaret, peggy) = (1, 5)

@@ -4,8 +4,8 @@ import test_tabs { BrowserTab, css, open_tab }
 import ../rules/forms { Form }
 import ../test_helpers/cells { cell, grid }
 import ../test_helpers/islands { open_small_island }
-import ../test_helpers/reading { saved, standing }
-import ../test_helpers/steps { filter_by, search_and_pick }
+import ../test_helpers/reading { rows_with, saved, standing }
+import ../test_helpers/steps { filter_by }
 
 with test_tabs
 
@@ -115,8 +115,8 @@ test "under a filter, only the matching rows are asked about" {
 test "a household that has two enumerators is two doors" {
   set_time_limit(120s)
   tab = open_cleared()
-  search_and_pick(tab, "Rory Craigie", "Quarry Bunkhouse")
-  for _ in 0..5 { tab.press("right") }
+  tab.type("Search", "Rory Craigie")
+  tab.click(cell("Quarry Bunkhouse", "Enumerator"))
   tab.paste(grid, "Effie Gunn")
   tab.type("Search", "Quarry Bunkhouse")
   tab.press("alt+v")
@@ -205,9 +205,9 @@ test "the plan is made, downloaded and sent out by keyboard" {
   for key in ["ctrl+a", "1", "enter", "tab", "tab", "tab", "enter"] { tab.press(key) }
   expect tab.value(limit) == "1" and tab.downloads().size == 1
   for key in ["tab", "enter"] { tab.press(key) }
-  expect tab.count(cell("Sent back")) == 2 and tab.is_focused(grid)
+  expect rows_with(tab, "Visit", "Sent back") == 2 and tab.is_focused(grid)
   tab.press("ctrl+z")
-  expect tab.count(cell("Sent back")) == 0
+  expect rows_with(tab, "Visit", "Sent back") == 0
 }
 
 test "on a phone, the plan can be read and sent out" {
