@@ -1,9 +1,10 @@
+// Saving the work, and sharing it with another tab.
 import json
-import test_tabs { BrowserTab, css, wait }
+import test_tabs { BrowserTab, css, open_tab, wait }
 import ../rules/samples
 import ../test_helpers/cells { cell, grid }
 import ../test_helpers/islands { open_small_island }
-import ../test_helpers/reading { names, saved }
+import ../test_helpers/reading { column, masthead, names, saved }
 import ./commands { Command }
 
 with test_tabs
@@ -126,4 +127,36 @@ test "the page lets go of a row when other returns take its place, and not befor
   expect tab.count(css(grip.shown_by)) == 0
   for key in ["alt+a", "enter"] { tab.press(key) }
   expect tab.stored(:local, "census") == other_returns
+}
+
+test "two tabs share their work, and a half-typed cell doesn't erase the other's change" {
+  set_time_limit(120s)
+  tab = open_small_island()
+  other = open_tab("/")
+  tab.click("Counts at B")
+  tab.click(cell("Inga Flett"))
+  tab.press("I")
+
+  other.click(cell("Inga Flett", "Born"))
+  other.paste(grid, "1976-05-20")
+  expect tab.is_disabled("Undo")
+  tab.press("enter")
+  expect names(other)[0] == "I" and column(other, "Born")[0] == "1976-05-20"
+  expect masthead(other) == ["9", "1", "8", "2"]
+}
+
+test "a damaged save gives way to the first island" {
+  tab = open_small_island()
+  tab.store(:local, "census", `{"forms":[]}`)
+  tab.reload()
+  expect masthead(tab)[0] == "2,942"
+}
+
+test "work goes on when it can't be saved" {
+  tab = open_small_island()
+  tab.set_storage_full(true)
+  tab.click("Two people")
+  tab.click("Next pair")
+  tab.click("Two people")
+  expect masthead(tab) == ["9", "0", "9", "1"] and tab.screen().contains("save")
 }
