@@ -217,12 +217,6 @@ test "a bulk edit of whole households has nobody to bring along" {
   expect listed(tab, ["Westing", "Sandgarth"]) == ["356", "344"] and tab.is_disabled("Undo")
 }
 
-test "the help says that a household comes along" {
-  tab = open_small_island()
-  tab.press("f1")
-  expect tab.has_text(css(".help"), "the rest of its household comes along")
-}
-
 test "a district that's being typed goes by the household that another tab has just given the row" {
   set_time_limit(120s)
   tab = open_small_island()

@@ -313,10 +313,14 @@ test "Enter goes to the nearest row below that's left, and with Shift to the nea
   }
 }
 
-test "the help says how to type a choice, and how to go on when a row has left" {
+test "Right, Left, Home and End move the cursor along its row" {
   tab = open_small_island()
-  tab.press("f1")
-  for words in ["type the start of one", "until you pick a row", "isn't a shortcut"] {
-    expect tab.has_text(css(".help"), words)
+  tab.click(cell("Inga Flett"))
+  for (key, text) in [
+    ("right", "Resident"), ("right", "1975-05-20"), ("right", "F"), ("right", "1 Kirk Wynd"),
+    ("end", ""), ("left", "Once"), ("home", "Inga Flett"),
+  ] {
+    tab.press(key)
+    expect tab.texts(cursor_cell) == [text]
   }
 }

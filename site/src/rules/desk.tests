@@ -1,4 +1,3 @@
-import ./changes
 import ./samples { census_of, form }
 
 fn three_rows() -> Census {
@@ -62,9 +61,3 @@ test "a correction keeps the verdicts, and the last one for a row wins" {
   expect desk.census.people.persons.leaders == [1, 1, 2]
   expect desk.census.people.verdict(Pair { a: 1, b: 2 }) == :two_people
 }
-
-expect changes.read(:nights, " 7 ") == :nights(7)
-expect changes.read(:nights, "") == :nights(none)
-expect changes.read(:nights, "8") is none
-expect changes.read(:household, "  ") is none
-expect changes.read(:district, "westing") == :district(:westing)

@@ -1,5 +1,5 @@
 import test_tabs { css, role }
-import ../test_helpers/cells { cell, cursor_cell, grid }
+import ../test_helpers/cells { cell, grid }
 import ../test_helpers/islands { open_small_island }
 import ../test_helpers/reading { headings, masthead, names }
 
@@ -18,18 +18,6 @@ test "the table has the keys as soon as the page opens" {
   tab = open_small_island()
   for key in ["down", "I", "v", "y", "enter"] { tab.press(key) }
   expect names(tab)[0] == "Ivy"
-}
-
-test "Right, Left, Home and End move the cursor along its row" {
-  tab = open_small_island()
-  tab.click(cell("Inga Flett"))
-  for (key, text) in [
-    ("right", "Resident"), ("right", "1975-05-20"), ("right", "F"), ("right", "1 Kirk Wynd"),
-    ("end", ""), ("left", "Once"), ("home", "Inga Flett"),
-  ] {
-    tab.press(key)
-    expect tab.texts(cursor_cell) == [text]
-  }
 }
 
 test "keys reach the search, the grouping, the palette and the help" {

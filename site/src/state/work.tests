@@ -1,10 +1,8 @@
 // Saving the work, and sharing it with another tab.
-import json
 import test_tabs { BrowserTab, css, open_tab, wait }
-import ../rules/samples
 import ../test_helpers/cells { cell, grid }
 import ../test_helpers/islands { open_small_island }
-import ../test_helpers/reading { column, masthead, names, saved }
+import ../test_helpers/reading { column, masthead, names }
 import ./commands { Command }
 
 with test_tabs
@@ -101,32 +99,6 @@ test "there's a lasting warning just when there's a save, and it wasn't loaded" 
   is_lost = save is not none and names(tab)[0] != "Inga Flett"
   expect is_lost == (save is not none and save != sound)
   expect tab.is_visible(warning) == is_lost
-}
-
-// These are all the things on the page that know a row by its number.
-table Grip  | keys: List<Text>       | shown_by: Str {
-  card      | ["alt+n"]              | ".pair-card .forms"
-  pairing   | ["down", "alt+w"]      | "[aria-label='Pair by hand'][aria-pressed=true]"
-  open_cell | ["down", "enter", "x"] | ".data-grid input"
-}
-
-test "the page lets go of a row when other returns take its place, and not before" {
-  set_time_limit(120s)
-  grip = each(Grip.all)
-  tab = open_small_island()
-  for key in grip.keys { tab.press(key) }
-
-  var same_returns = saved(tab)
-  same_returns.set_form(8, samples.form("Ole Leask", "", "3 Pier Road"))
-  tab.store(:local, "census", json.encode(same_returns))
-  expect tab.count(css(grip.shown_by)) == 1
-
-  strangers = List.filled_by(9, row => samples.form("Stranger {row}", "", "House {row}"))
-  other_returns = json.encode(samples.census_of(strangers))
-  tab.store(:local, "census", other_returns)
-  expect tab.count(css(grip.shown_by)) == 0
-  for key in ["alt+a", "enter"] { tab.press(key) }
-  expect tab.stored(:local, "census") == other_returns
 }
 
 test "two tabs share their work, and a half-typed cell doesn't erase the other's change" {

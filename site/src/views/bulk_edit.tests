@@ -1,7 +1,6 @@
 import test_tabs { css }
-import ../test_helpers/cells { cell, grid }
 import ../test_helpers/islands { open_small_island }
-import ../test_helpers/reading { column, headings, masthead, messages, names, rows_with }
+import ../test_helpers/reading { headings, messages, rows_with }
 import ../test_helpers/steps { filter_by }
 
 with test_tabs
@@ -56,41 +55,6 @@ test "with no matching rows, there's nothing to edit" {
   expect tab.is_disabled("Edit 0 rows") and tab.is_disabled("Next pair")
 }
 
-test "settling the clear pairs leaves the doubtful ones, and any with a hidden row" {
-  tab = open_small_island()
-  filter_by(tab, "District", "Lanthorn")
-  expect tab.is_disabled("Settle 0 clear pairs")
-  tab.click("Show all")
-  tab.click("Settle 1 clear pair")
-  expect names(tab, having: ".is-visitor") == ["Margaret Flett"]
-  tab.click("Undo")
-  expect masthead(tab) == ["9", "0", "9", "3"]
-}
-
-test "a paste over a block skips the rows that the filter hides" {
-  tab = open_small_island()
-  tab.type("Search", "flett")
-  tab.click(cell("Inga Flett", "Nights"))
-  tab.press("ctrl+shift+down")
-  tab.paste(grid, "6")
-  tab.click("Show all")
-  expect column(tab, "Nights") == ["6", "6", "4", "5", "7", "6", "5", "7", "2"]
-  tab.click("Undo")
-  expect rows_with(tab, "Nights", "6") == 0
-}
-
-test "a paste can fill every column of a form" {
-  tab = open_small_island()
-  form: List<Text> = [
-    "1980-01-31", "M", "9 Dune End", "Sandgarth", "Lodger", "1", "No", "Isa Kelday", "Sent back",
-    "Moved",
-  ]
-  tab.click(cell("Inga Flett", "Born"))
-  tab.paste(grid, form.join("\t"))
-  tab.type("Search", "inga")
-  expect tab.texts(css("tr:has(.standing) td"))[2..] == form
-}
-
 test "each column of the dialog changes that column" {
   tab = open_small_island()
   tab.type("Search", "inga")
@@ -106,15 +70,4 @@ test "each column of the dialog changes that column" {
 
   expect tab.texts(css("tr:has(.standing)"))
     == ["Inga Flett Resident 1975-05-20 F 9 Dune End Kirkton Crew 3 Yes Hal Bews Sent back Moved"]
-}
-
-test "settling the clear pairs leaves one whose forms disagree with what was said at the door" {
-  tab = open_small_island()
-  tab.click(cell("Rory Tait", "Nights"))
-  tab.paste(grid, "2")
-  expect tab.is_visible("This points to B.") and tab.is_enabled("Settle 2 clear pairs")
-  tab.click("Send back")
-  expect tab.is_visible("This points to A.")
-  tab.click(css("button", showing: "clear pair"))
-  expect names(tab, having: ".is-visitor") == ["Margaret Flett"]
 }

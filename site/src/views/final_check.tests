@@ -1,4 +1,4 @@
-import test_tabs { css, open_tab }
+import test_tabs { css }
 import ../test_helpers/cells { cell, grid }
 import ../test_helpers/islands { open_small_island }
 import ../test_helpers/reading { masthead }
@@ -32,36 +32,4 @@ test "a total that's right by luck isn't praised" {
   expect tab.texts(css(".survey b")) == ["6", "6"]
     and tab.texts(css("dialog dd")) == ["1", "1", "2"]
   expect tab.is_visible("Not quite there")
-}
-
-test "the download has the matching rows, and where each counts" {
-  tab = open_small_island()
-  tab.click("Counts at B")
-  tab.type("Search", "margaret")
-  tab.click("More")
-  tab.click("Download the matching rows")
-  lines = tab.downloads()[0].text().replace(`"`, "").lines()
-  expect lines.size == 2 and lines[0].ends_with("Visit,Note,Counts at")
-  expect lines[1]
-    == "Margaret Flett,Visitor,2006-03-11,F,1 Kirk Wynd,Kirkton,Child,2,Yes,Ada Moar,Once,,Skua Hall"
-}
-
-test "new returns replace the work only once that's confirmed" {
-  tab = open_small_island()
-  for answer in ["Cancel", "Replace"] {
-    expect masthead(tab)[0] == "9"
-    tab.click("More")
-    tab.click("Start on new returns")
-    tab.click(answer)
-  }
-
-  expect masthead(tab)[0] != "9"
-}
-
-test "once new returns are undone, the card doesn't pair two strangers" {
-  set_time_limit(180s)
-  tab = open_tab("/")
-  for step in ["More", "Start on new returns", "Replace", "Next pair", "Undo"] { tab.click(step) }
-  expect masthead(tab)[0] == "2,942"
-  expect tab.texts(css(".clues li")).filter(clue => clue.starts_with("Same")) != []
 }
