@@ -1,4 +1,5 @@
-// A change of district takes the household along. The figures on the first island are the owner's.
+// A change of district takes the household along. The first island starts with 356 rows in Westing,
+// 344 in Sandgarth, 677 in Kirkton and 253 in Fellside, as its headings show.
 import test_tabs { BrowserTab, css, open_tab }
 import ./rules/census { Census }
 import ./rules/forms { District, Form }

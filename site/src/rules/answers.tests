@@ -4,7 +4,9 @@ import ./forms { Form }
 import ./people { Verdict }
 import ./samples { form }
 
-// The ticket's words, a pair at a time.
+// A plain model of `settle`, which it mustn't call. The earliest undecided pair that has both rows
+// in the filter, and a row sent back, gets its advised verdict. Then all the pairs are looked at
+// again.
 fn settle_plainly(edit census: Census, suggested: [Pair], shown: [Size]) -> Int {
   var count = 0
   loop {
@@ -20,7 +22,7 @@ fn settle_plainly(edit census: Census, suggested: [Pair], shown: [Size]) -> Int 
 }
 
 // Three islanders share nine rows, and some of the earlier verdicts about them are wrong.
-test "answered pairs are settled as the ticket's words say, and no earlier verdict is overruled" {
+test "answered pairs are settled as a plain model does it, and no earlier verdict is overruled" {
   for seed in 0..1000 {
     var rng = random.new(seed)
     var before = Census(

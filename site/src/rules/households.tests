@@ -3,7 +3,9 @@ import ./desk { Desk }
 import ./people { Pair }
 import ./samples { census_of, form }
 
-// The ticket's words, a row at a time. It returns none for a change that's refused.
+// A plain model of `bring_along`, which it mustn't call. Each row takes the district that one of
+// its household was changed to. It returns none for a change that's refused, as there are two such
+// districts, or the row may not move.
 fn plainly(before: [Form], edited: [Form], may_move: fn(Size) -> Bool) -> List<Form>? {
   var after = List<Form>()
   for row, typed in edited {
@@ -46,7 +48,7 @@ fn expect_outcome(take desk: Desk, before: Census, expected: List<Form>?) {
   expect desk.census == before
 }
 
-test "a paste moves households as the ticket's words say, or is refused" {
+test "a paste moves households as a plain model does, or is refused" {
   var refused = 0, came = 0
   for seed in 0..2000 {
     var rng = random.new(seed)

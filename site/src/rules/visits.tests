@@ -17,7 +17,9 @@ test read_limit {
 const enumerators = ["Ada Moar", "Ben Learmonth", "Col Scarth"]
 const households = ["9 Mill Burn", "10 mill burn", "Skua Hall", "2 Ward Hill"]
 
-// The ticket's words, a door at a time. Returns each door's rows, and the pairs that are left over.
+// A plain model of `Plan.new`, which it mustn't call. Among enumerators with room, it takes the
+// door that answers the most open pairs, again and again. Ties go to whoever has the fewest doors,
+// and then to the first door. Returns each door's rows, and the pairs that are left over.
 fn plain_plan(
   forms: [Form],
   needed: [Pair],
@@ -52,7 +54,7 @@ fn plain_plan(
 }
 
 // There are few doors, so ties, full enumerators and pairs at one door are all common.
-test "the plan is the one that the ticket's words give" {
+test "the plan is the one that a plain model gives" {
   for seed in 0..500 {
     var rng = random.new(seed)
     forms = List.filled_by(rng.below(14), _ => Form {
