@@ -1,9 +1,9 @@
 // What a cell accepts, and what a correction changes.
-import test_tabs
+import test_tabs { open_blank_tab, open_tab }
 import ./test_helpers/cells { cell, editor, grid }
 import ./test_helpers/islands { open_small_island }
-import ./test_helpers/reading { headings, masthead, names }
-import ./test_helpers/steps { fill_in }
+import ./test_helpers/reading { changes, headings, masthead, messages, names, news, standing }
+import ./test_helpers/steps { correct, fill_in, type_keys }
 
 with test_tabs
 
@@ -50,4 +50,44 @@ test "a household with a doubled or no-break space joins the one that looks the 
   tab.type("New value", typed)
   for step in ["Change 1 row", "Show all", "Group by Household"] { tab.click(step) }
   expect headings(tab)[3..] == ["Skua Hall 4 listed 4 counted could fall by 2"]
+}
+
+test "a birthday has to be between 1900 and census night" {
+  set_time_limit(120s)
+  tab = open_tab("/")
+  for born in ["2026-10-19", "1899-12-31"] {
+    correct(tab, "Sigurd Mainland", "Born", born)
+    expect news(tab) == "Born: must be between 1900 and census night" and changes(tab) == []
+    tab.press("escape")
+  }
+
+  correct(tab, "Sigurd Mainland", "Born", "2026-10-18")
+  expect changes(tab) == ["Sigurd Mainland, Born: 2026-10-18"]
+}
+
+test "a date with slashes is read by the browser's language" {
+  set_time_limit(120s)
+  (language, born) = each(("en-US", "2007-04-08"), ("en-GB", "2007-08-04"))
+  tab = open_blank_tab()
+  tab.set_language(language)
+  tab.visit("/")
+  correct(tab, "Sigurd Mainland", "Born", "04/08/2007")
+  expect changes(tab) == ["Sigurd Mainland, Born: {born}"]
+}
+
+test "giving a row its double's household removes their pair, with no message, until it's undone" {
+  set_time_limit(120s)
+  tab = open_tab("/")
+  correct(tab, "Rognvald Mainland", "Household", "31 Cliff Road")
+  expect messages(tab) == [] and standing(tab) == (2942, 112, 109)
+  tab.press("ctrl+z")
+  expect standing(tab) == (2942, 113, 110)
+}
+
+test "Down doesn't leave an open cell" {
+  tab = open_small_island()
+  tab.click(cell("Inga Flett"))
+  type_keys(tab, "Al", then: ["down"])
+  type_keys(tab, "Bo", then: ["enter"])
+  expect names(tab)[..2] == ["AlBo", "Margaret Flett"]
 }

@@ -6,7 +6,8 @@ import ./rules/forms { Form }
 import ./rules/samples { census_of, form }
 import ./test_helpers/cells { cell, grid }
 import ./test_helpers/islands { open_with }
-import ./test_helpers/reading { card_households, standing }
+import ./test_helpers/reading { card_households, standing, survey }
+import ./test_helpers/steps { check_my_count }
 
 with test_tabs
 
@@ -55,10 +56,10 @@ test "the warning lasts for just as long as a comparison is skipped" {
 }
 
 fn hint(tab: BrowserTab) -> Text {
-  for step in ["More", css("[role=menuitem]", text: "Check my count")] { tab.click(step) }
-  shown = tab.texts(css("dialog p.muted")).join("")
+  check_my_count(tab)
+  text = survey(tab).hint
   tab.click("Back to the table")
-  shown
+  text
 }
 
 const crowd_hint =

@@ -2,6 +2,7 @@
 import test_tabs { BrowserTab, css, open_tab }
 import ./test_helpers/islands { half_settled, open_small_island, open_with }
 import ./test_helpers/reading { headings, masthead, names, totals }
+import ./test_helpers/steps { search }
 
 with test_tabs
 
@@ -41,6 +42,13 @@ test "a search narrows the headings, and the totals account for the rest" {
   expect names(tab) == ["Margaret Flett", "Peggy Flett", "Inga Flett"]
   tab.click("Show all")
   expect names(tab).size == 9
+}
+
+test "a search matches each word anywhere in a row, so an address finds more than its household" {
+  set_time_limit(120s)
+  tab = open_tab("/")
+  search(tab, "1 Peat Road")
+  expect totals(tab).starts_with("Matching rows 72 listed")
 }
 
 test "a visitor who matches the search is listed in its totals, but not counted" {

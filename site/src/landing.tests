@@ -1,9 +1,9 @@
 // Where the cursor lands after an edit moves rows, and whom the next keys reach.
-import test_tabs { BrowserTab, css, open_tab }
+import test_tabs { BrowserTab, css, in_row, open_tab }
 import ./test_helpers/cells { cell, cursor_cell, editor, grid, heading_cell }
 import ./test_helpers/islands { open_small_island }
 import ./test_helpers/reading { changes, messages, names, saved, totals }
-import ./test_helpers/steps { correct, filter_by, type_keys }
+import ./test_helpers/steps { correct, filter_by, search, type_keys }
 
 with test_tabs
 
@@ -180,6 +180,40 @@ test "Up and Down pick the rows beside the one that left, and a shortcut the row
   corrected = saved(tab)
   for step in [key, "end", "x", "enter"] { tab.press(step) }
   expect changes(tab, corrected) == ["{name}, Note: x"] and messages(tab) == []
+}
+
+fn lose_rory_mainland() -> BrowserTab {
+  tab = open_tab("/")
+  search(tab, "Peat Road")
+  tab.click(cell("Rory Mainland", "Household"))
+  type_keys(tab, "1 Kirk Wynd", then: ["tab"])
+  expect messages(tab) == [no_longer_matches("Rory Mainland")] and tab.is_disabled("Pair by hand")
+  tab
+}
+
+test "Ctrl+Home leaves the gap for the top of the table" {
+  set_time_limit(120s)
+  tab = lose_rory_mainland()
+  corrected = saved(tab)
+  for key in ["ctrl+home", "down", "end", "x", "enter"] { tab.press(key) }
+  expect changes(tab, corrected) == ["Sigurd Mainland, Note: x"] and messages(tab) == []
+}
+
+test "Page Down picks a row, after one has left" {
+  set_time_limit(120s)
+  tab = lose_rory_mainland()
+  tab.press("pagedown")
+  expect messages(tab) == [] and tab.is_enabled("Pair by hand")
+}
+
+test "when a paste takes the cursor's row out of the search, it goes to the row in its place" {
+  set_time_limit(120s)
+  tab = open_tab("/")
+  search(tab, "Peat Road")
+  tab.click(cell("Rory Mainland", "Household"))
+  tab.paste(grid, "1 Kirk Wynd")
+  expect totals(tab).starts_with("Matching rows 77 listed") and messages(tab) == []
+  expect tab.texts(in_row("Finlay Mainland", cursor_cell)) == ["1 Peat Road"]
 }
 
 test "when the only matching row leaves, the message names her, and Undo brings her back" {

@@ -1,14 +1,12 @@
 // Typing in a column that has choices.
-import test_tabs { BrowserTab, css, open_tab, wait }
+import test_tabs { css, open_tab, wait }
 import ./state/columns
 import ./test_helpers/cells { cell, editor }
 import ./test_helpers/islands { open_small_island }
-import ./test_helpers/reading { changes, headings, saved }
+import ./test_helpers/reading { changes, headings, news, saved }
 import ./test_helpers/steps { correct, type_keys }
 
 with test_tabs
-
-fn news(tab: BrowserTab) -> Text { tab.texts(css(".grid-news")).join(" ") }
 
 test "what's typed in Listed as saves the first choice that starts with it" {
   set_time_limit(120s)

@@ -2,14 +2,9 @@ import test_tabs { BrowserTab, css, open_tab }
 import ../test_helpers/cells { cell, editor }
 import ../test_helpers/islands { open_small_island }
 import ../test_helpers/reading { masthead, names, rows_with }
-import ../test_helpers/steps { filter_by }
+import ../test_helpers/steps { filter_by, search }
 
 with test_tabs
-
-fn search(tab: BrowserTab, words: Str) {
-  tab.press("alt+s")
-  tab.type("Search", words)
-}
 
 test "a bulk edit that follows a search is undone and redone by key" {
   set_time_limit(120s)

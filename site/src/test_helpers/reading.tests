@@ -31,6 +31,22 @@ pub fn card_households(tab: BrowserTab) -> List<Text> { tab.texts(css(".pair-car
 // Without their buttons.
 pub fn messages(tab: BrowserTab) -> List<Text> { tab.texts(css(".toast > :first-child")) }
 
+// What the grid says of the latest edit, on the line below it.
+pub fn news(tab: BrowserTab) -> Text { tab.texts(css(".grid-news")).join(" ") }
+
+// What Check my count says. `counts` are hers and the survey's. `errors` are how many are counted
+// again, left out, and in the wrong bed.
+pub data Survey { title: Text, counts: List<Text>, errors: List<Text>, hint: Text }
+
+pub fn survey(tab: BrowserTab) -> Survey {
+  Survey {
+    title: tab.texts(css("dialog h2")).join(""),
+    counts: tab.texts(css(".survey b")),
+    errors: tab.texts(css("dialog dd")),
+    hint: tab.texts(css("dialog p.muted")).join(""),
+  }
+}
+
 // How many are counted, how many pairs are undecided, and how far the count could fall. It clears
 // the filter first, or the card would leave some pairs out.
 pub fn standing(tab: BrowserTab) -> (Int, Int, Int) {

@@ -25,6 +25,16 @@ pub fn fill_in(tab: BrowserTab, row: Str, column: Str, text: Str) {
   tab.press("enter")
 }
 
+// Types over what's in the search box, a key at a time.
+pub fn search(tab: BrowserTab, words: Str) {
+  for key in ["alt+s", "ctrl+a"] { tab.press(key) }
+  type_keys(tab, words)
+}
+
+pub fn check_my_count(tab: BrowserTab) {
+  for step in ["More", css("[role=menuitem]", text: "Check my count")] { tab.click(step) }
+}
+
 pub fn filter_by(tab: BrowserTab, column: Str, value: Str) {
   tab.click("Filter by {column}")
   tab.click(css("label", showing: value))
@@ -41,4 +51,15 @@ pub fn pair_by_hand(tab: BrowserTab, name: Str, one_household: Str, other_househ
   search_and_pick(tab, name, one_household)
   tab.click("Pair by hand")
   search_and_pick(tab, name, other_household)
+}
+
+// Uncovers the first island's four hidden doubles, and leaves the search in the box.
+pub fn type_in_the_margins(tab: BrowserTab) {
+  search(tab, "margin")
+  for (name, born) in [
+    ("Freya Manson", "2007-04-08"), ("Fiona Spence", "2007-06-26"),
+    ("Yusuf Sinclair", "2005-03-24"), ("Sofia Cheyne", "2006-07-02"),
+  ] {
+    correct(tab, name, "Born", born)
+  }
 }

@@ -1,7 +1,7 @@
-import test_tabs { css }
+import test_tabs { css, open_tab }
 import ../test_helpers/islands { open_small_island }
-import ../test_helpers/reading { headings, messages, rows_with }
-import ../test_helpers/steps { filter_by }
+import ../test_helpers/reading { changes, headings, messages, rows_with }
+import ../test_helpers/steps { filter_by, search }
 
 with test_tabs
 
@@ -47,6 +47,25 @@ test "a bad value can't be applied, and a half-filled dialog changes nothing" {
   expect tab.is_enabled("Change 6 rows")
   tab.press("escape")
   expect tab.is_disabled("Undo") and rows_with(tab, "Nights", "7") == 3
+}
+
+test "the dialog says why it refuses a value, and Nights can be left blank" {
+  set_time_limit(120s)
+  tab = open_tab("/")
+  search(tab, "Sigurd Mainland Peat")
+  tab.click("Edit 1 row")
+  problem = css("dialog .danger")
+  tab.type("Column", "Household")
+  expect tab.texts(problem) == ["This can't be blank."] and tab.is_disabled("Change 0 rows")
+
+  tab.type("Column", "Nights")
+  tab.click("New value")
+  tab.press("8")
+  expect tab.texts(problem) == ["Give a number from 0 to 7, or leave it blank."]
+  tab.press("backspace")
+  expect tab.texts(problem) == []
+  tab.click("Change 1 row")
+  expect changes(tab) == ["Sigurd Mainland, Nights: "]
 }
 
 test "with no matching rows, there's nothing to edit" {

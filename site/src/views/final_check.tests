@@ -1,7 +1,8 @@
-import test_tabs { css }
+import test_tabs { open_tab }
 import ../test_helpers/cells { cell, grid }
 import ../test_helpers/islands { open_small_island }
-import ../test_helpers/reading { masthead }
+import ../test_helpers/reading { masthead, messages, survey }
+import ../test_helpers/steps { check_my_count, type_in_the_margins }
 
 with test_tabs
 
@@ -9,8 +10,7 @@ test "the survey finds the hidden double, and then agrees with the count" {
   tab = open_small_island()
   for key in ["alt+b", "alt+n", "alt+a", "alt+n", "alt+x"] { tab.press(key) }
   tab.click("Check my count")
-  expect tab.texts(css(".survey b")) == ["7", "6"]
-    and tab.texts(css("dialog dd")) == ["1", "0", "0"]
+  expect survey(tab).counts == ["7", "6"] and survey(tab).errors == ["1", "0", "0"]
   tab.click("Back to the table")
 
   tab.click(cell("Olaf Leask", "Born"))
@@ -29,7 +29,37 @@ test "a total that's right by luck isn't praised" {
   tab = open_small_island()
   for key in ["alt+a", "alt+n", "alt+b", "alt+n", "alt+a"] { tab.press(key) }
   tab.click("Check my count")
-  expect tab.texts(css(".survey b")) == ["6", "6"]
-    and tab.texts(css("dialog dd")) == ["1", "1", "2"]
+  expect survey(tab).counts == ["6", "6"] and survey(tab).errors == ["1", "1", "2"]
   expect tab.is_visible("Not quite there")
+}
+
+test "before any work, the survey finds 104 counted again, and blames the undecided pairs" {
+  set_time_limit(120s)
+  tab = open_tab("/")
+  check_my_count(tab)
+  found = survey(tab)
+  expect found.title == "Not quite there" and found.counts == ["2,942", "2,838"]
+  expect found.errors == ["104", "0", "0"]
+  expect found.hint == "Both rows of an undecided pair still count."
+}
+
+test "with every row sent back and the margins typed in, everyone counts once" {
+  set_time_limit(240s)
+  tab = open_tab("/")
+  for step in ["Edit 2,942 rows", "Change 2,942 rows", "Settle 113 answered pairs"] {
+    tab.click(step)
+  }
+
+  expect messages(tab).has("Gave 110 verdicts from the second visits.")
+  check_my_count(tab)
+  expect survey(tab).counts == ["2,842", "2,838"] and survey(tab).errors == ["4", "0", "0"]
+  expect survey(tab).hint
+    == "A row with no birthday can't be matched. Search for “margin”, and type in the dates."
+  tab.click("Back to the table")
+
+  type_in_the_margins(tab)
+  for step in ["Show all", "Settle 4 answered pairs"] { tab.click(step) }
+  expect masthead(tab)[2] == "2,838"
+  check_my_count(tab)
+  expect survey(tab).title == "Everyone counts, once"
 }

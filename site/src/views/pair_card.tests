@@ -1,4 +1,4 @@
-import test_tabs { BrowserTab, css }
+import test_tabs { BrowserTab, css, open_tab }
 import ../rules/people { People }
 import ../test_helpers/cells { cell, cursor_cell, editor, grid }
 import ../test_helpers/islands { open_small_island }
@@ -55,6 +55,17 @@ test "Next unfolds a group to reach its pair" {
   tab.click("Next pair")
   expect card_households(tab) == ["A 1 Kirk Wynd", "B 2 Market Street"]
   expect tab.texts(cursor_cell) == ["Rory Tait"]
+}
+
+test "Previous goes round to the last pair, and Next to the first" {
+  set_time_limit(120s)
+  tab = open_tab("/")
+  tab.press("alt+p")
+  expect tab.texts(css(".side-a dd"))[0] == "Hazel Kirkness"
+  expect card_households(tab) == ["A 23 Cliff Road", "B 14 West Crofts"]
+  tab.press("alt+n")
+  expect tab.texts(css(".side-a dd"))[0] == "Rognvald Mainland"
+  expect card_households(tab) == ["A 1 Peat Road", "B 31 Cliff Road"]
 }
 
 test "a second click doesn't settle the next pair when the first is filtered away" {
