@@ -87,19 +87,24 @@ fn expect_saved(tab: BrowserTab, expected: Census) {
   expect is_same
 }
 
-fn expect_edit_reaches(tab: BrowserTab, census: Census, shown: [PlainRow]) {
-  rows = shown.size.with_noun("row", "rows")
+fn expect_edit_reaches(tab: BrowserTab, census: Census, matching_rows: [PlainRow]) {
+  rows = matching_rows.size.with_noun("row", "rows")
   tab.click("Edit {rows}")
   tab.type("Column", "Note")
   tab.type("New value", "?")
   tab.click("Change {rows}")
-  expect_one_step(tab, census, shown, form => Form { ..form, note: "?" })
+  expect_one_step(tab, census, matching_rows, form => Form { ..form, note: "?" })
 }
 
-// Just the rows that were `shown` have changed, and one Undo restores them all.
-fn expect_one_step(tab: BrowserTab, census: Census, shown: [PlainRow], change: fn(Form) -> Form) {
+// Just the `matching_rows` have changed, and one Undo restores them all.
+fn expect_one_step(
+  tab: BrowserTab,
+  census: Census,
+  matching_rows: [PlainRow],
+  change: fn(Form) -> Form,
+) {
   var edited = copy census
-  for row in shown { edited.set_form(row.id, change(row.form)) }
+  for row in matching_rows { edited.set_form(row.id, change(row.form)) }
   expect_saved(tab, edited)
   tab.click("Undo")
   expect_saved(tab, census)
@@ -122,8 +127,8 @@ test "a bulk edit reaches just the matching rows, for each value of each filter"
 fn filter_around(row: PlainRow, rows: [PlainRow], edit rng: Rng) -> Filter {
   var ticked = Set<(Column, Text)>()
   for column in rng.sample(Column.all, rng.between(0, 4)) {
-    for kept in rng.sample(rows, rng.between(0, 2)) + [row] {
-      ticked.add((column, kept.cell(column)))
+    for wanted in rng.sample(rows, rng.between(0, 2)) + [row] {
+      ticked.add((column, wanted.cell(column)))
     }
   }
 
@@ -173,14 +178,14 @@ test "an edit of the filter's own column reaches every row that matched before i
   census = half_settled()
   tab = open_with(census)
   filter = Filter { ticked: [(:district, "Norwick"), (:enumerator, "Effie Gunn")] }
-  shown = plain_rows(census).filter(row => filter.keeps(row))
+  matching_rows = plain_rows(census).filter(row => filter.keeps(row))
   set_filter(tab, filter)
   tab.press("alt+m")
   tab.type("Column", "District")
   tab.type("New value", "Westing")
-  tab.click("Change {shown.size} rows")
+  tab.click("Change {matching_rows.size} rows")
   expect tab.is_disabled("Edit 0 rows")
-  expect_one_step(tab, census, shown, form => Form { ..form, district: :westing })
+  expect_one_step(tab, census, matching_rows, form => Form { ..form, district: :westing })
 }
 
 test "a bulk edit that would move children without their hidden parents is refused" {
@@ -188,13 +193,13 @@ test "a bulk edit that would move children without their hidden parents is refus
   census = half_settled()
   tab = open_with(census)
   filter = Filter { ticked: [(:district, "Norwick"), (:role, "Child")] }
-  shown = plain_rows(census).filter(row => filter.keeps(row))
+  matching_rows = plain_rows(census).filter(row => filter.keeps(row))
   set_filter(tab, filter)
   tab.press("alt+m")
   tab.type("Column", "District")
   tab.type("New value", "Westing")
-  tab.click("Change {shown.size} rows")
-  expect messages(tab)[0].contains("the filter hides rows of {shown[0].form.household} ")
+  tab.click("Change {matching_rows.size} rows")
+  expect messages(tab)[0].contains("the filter hides rows of {matching_rows[0].form.household} ")
   tab.click("Cancel")
   expect_saved(tab, census)
   expect tab.is_disabled("Undo") and messages(tab).size == 1
@@ -210,9 +215,9 @@ test "a paste down a whole column reaches just the matching rows, even those out
   tab.click("Born")
   for key in ["alt+t", "ctrl+end", "ctrl+shift+up"] { tab.press(key) }
   tab.paste(grid, "?")
-  shown = plain_rows(census).filter(row => filter.keeps(row))
-  expect shown.size > tab.count(css(".standing"))
-  expect_one_step(tab, census, shown, form => Form { ..form, note: "?" })
+  matching_rows = plain_rows(census).filter(row => filter.keeps(row))
+  expect matching_rows.size > tab.count(css(".standing"))
+  expect_one_step(tab, census, matching_rows, form => Form { ..form, note: "?" })
 }
 
 test "a row that another tab takes out of the filter is spared, though the dialog was open" {
@@ -229,8 +234,8 @@ test "a row that another tab takes out of the filter is spared, though the dialo
   census.set_form(0, Form { ..census.forms[0], district: :westing })
   tab.store(:local, "census", json.encode(census))
   tab.press("enter")
-  shown = plain_rows(census).filter(row => filter.keeps(row))
-  expect_one_step(tab, census, shown, form => Form { ..form, note: "?" })
+  matching_rows = plain_rows(census).filter(row => filter.keeps(row))
+  expect_one_step(tab, census, matching_rows, form => Form { ..form, note: "?" })
 }
 
 test "settling the clear pairs under a filter moves no hidden row, and nobody to one" {

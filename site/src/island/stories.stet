@@ -98,7 +98,7 @@ fn add_deckhand(edit draft: Draft) {
 fn add_patient(edit draft: Draft) {
   home = draft.home_with_head_aged(50, 64)
   who = draft.islander(home.surname, 82, 96)
-  kept = Form {
+  at_home = Form {
     ..who.form(home.door, :relative),
     nights: 0,
     was_here: false,
@@ -106,7 +106,7 @@ fn add_patient(edit draft: Draft) {
   }
 
   doorstep = "{who.given} went into the home last winter. We've kept the room as it was."
-  draft.list(who, kept, lives_here: false, doorstep: doorstep)
+  draft.list(who, at_home, lives_here: false, doorstep: doorstep)
 
   care_home = draft.pick(gazetteer.care_homes)
   in_care = with_slip(edit draft.rng, who, who.form(care_home, :patient))

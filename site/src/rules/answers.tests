@@ -7,13 +7,13 @@ import ./samples { form }
 // A plain model of `settle`, which it mustn't call. The earliest undecided pair that has both rows
 // in the filter, and a row sent back, gets its advised verdict. Then all the pairs are looked at
 // again.
-fn settle_plainly(edit census: Census, suggested: [Pair], shown: [Size]) -> Int {
+fn settle_plainly(edit census: Census, suggested: [Pair], matching_rows: [Size]) -> Int {
   var count = 0
   loop {
     waiting = (suggested + census.people.kept)
       .map(pair => census.people.restate(pair))
       .filter(pair => census.people.verdict(pair) == :undecided)
-      .filter(pair => shown.has(pair.a) and shown.has(pair.b))
+      .filter(pair => matching_rows.has(pair.a) and matching_rows.has(pair.b))
       .filter(pair => not residence.revisited_doors(census, pair).is_empty())
     (a, b) = waiting.map(pair => (pair.a, pair.b)).min() else return count
     census.decide(Pair { a, b }, residence.advise(census, Pair { a, b }).verdict)
@@ -37,9 +37,9 @@ test "answered pairs are settled as a plain model does it, and no earlier verdic
         ),
       )
     )
-    var suggested = List<Pair>(), shown = List<Size>()
+    var suggested = List<Pair>(), matching_rows = List<Size>()
     for a in 0..9 {
-      if rng.chance(0.9) { shown.push(a) }
+      if rng.chance(0.9) { matching_rows.push(a) }
       for b in a + 1..9 {
         pair = Pair { a, b }
         match rng.below(24) {
@@ -53,8 +53,8 @@ test "answered pairs are settled as a plain model does it, and no earlier verdic
     }
 
     var after = copy before, expected = copy before
-    expect settle(edit after, suggested, Set.of(shown))
-      == settle_plainly(edit expected, suggested, shown)
+    expect settle(edit after, suggested, Set.of(matching_rows))
+      == settle_plainly(edit expected, suggested, matching_rows)
     expect after == expected
     for a in 0..9 {
       for b in a + 1..9 {

@@ -18,14 +18,14 @@ pub fn Desk.new(take census: Census) -> Desk {
 }
 
 // Gives some rows the forms that were typed or pasted into their cells, and returns how many others
-// came along. A change to several rows is a bulk edit, so it may bring only rows that are `shown`.
-pub fn Desk.correct(edit self, corrections: [(Size, Form)], shown: Set<Size>) -> Int {
+// came along. A change to several rows is a bulk edit, so it may bring only `matching_rows`.
+pub fn Desk.correct(edit self, corrections: [(Size, Form)], matching_rows: Set<Size>) -> Int {
   spec before = old @census.forms
   spec edited = as_typed(old @census, corrections).forms
   claim @census.people == old @census.people and @census.truths == old @census.truths
   claim fails
     == (households.is_torn(before, edited)
-      or (corrections.size > 1 and households.needs_hidden_row(before, edited, shown)))
+      or (corrections.size > 1 and households.needs_hidden_row(before, edited, matching_rows)))
   claim if fails {
     identical(self, old self)
   } else {
@@ -34,14 +34,14 @@ pub fn Desk.correct(edit self, corrections: [(Size, Form)], shown: Set<Size>) ->
   }
 
   claim households.leaves_nobody_behind(before, @census.forms)
-  claim if corrections.size > 1 and corrections.all(each => shown.has(each.0)) {
-    every row, form in before { shown.has(row) or @census.forms[row] == form }
+  claim if corrections.size > 1 and corrections.all(each => matching_rows.has(each.0)) {
+    every row, form in before { matching_rows.has(row) or @census.forms[row] == form }
   }
 
   claim @census == old @census or after_undo(self) == old @census
 
   var next = as_typed(@census, corrections)
-  reach: read Set<Size>? = if corrections.size > 1 { shown } else { none }
+  reach: read Set<Size>? = if corrections.size > 1 { matching_rows } else { none }
   count = households.bring_along(edit next, @census.forms, reach)
   @move_to(next)
   count
@@ -184,18 +184,18 @@ spec fn after_verdicts(people: People, verdicts: [(Pair, Verdict)]) -> People {
   if pair.b < before.size() { before.after_verdict(pair, verdict) } else { before }
 }
 
-// Returns how many verdicts it gave. `shown` has the rows that matched the filter beforehand.
-pub fn Desk.settle_answered(edit self, suggested: [Pair], shown: Set<Size>) -> Int {
+// Returns how many verdicts it gave. `matching_rows` are those that matched the filter beforehand.
+pub fn Desk.settle_answered(edit self, suggested: [Pair], matching_rows: Set<Size>) -> Int {
   require suggested.all(pair => pair.b < @census.forms.size)
   claim @census.forms == old @census.forms and @census.truths == old @census.truths
   claim @census.people.kept == old @census.people.kept
   claim answers.overrules_nothing(old @census.people, @census.people)
-  claim answers.leaves_hidden_rows(old @census.people, @census.people, shown)
-  claim answers.none_is_answered(@census, suggested, shown)
+  claim answers.leaves_hidden_rows(old @census.people, @census.people, matching_rows)
+  claim answers.none_is_answered(@census, suggested, matching_rows)
   claim @census == old @census or after_undo(self) == old @census
 
   var next = @census
-  count = answers.settle(edit next, suggested, shown)
+  count = answers.settle(edit next, suggested, matching_rows)
   @move_to(next)
   count
 }

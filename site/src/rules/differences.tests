@@ -1,14 +1,14 @@
-fn shown(text: Str, other: Str) -> Text {
+fn marked(text: Str, other: Str) -> Text {
   against(text, other)
     .map(piece => if piece.differs { "[{piece.text}]" } else { piece.text })
     .join("")
 }
 
-expect shown("Peggy Flett", "Margaret Flett") == "[Peggy] Flett"
-expect shown("2006-03-11", "2006-11-03") == "2006-[03]-[11]"
-expect shown("Åse Ann Flett", "Åse Flett") == "Åse [Ann] Flett"
+expect marked("Peggy Flett", "Margaret Flett") == "[Peggy] Flett"
+expect marked("2006-03-11", "2006-11-03") == "2006-[03]-[11]"
+expect marked("Åse Ann Flett", "Åse Flett") == "Åse [Ann] Flett"
 
 test "marking loses no text, and finds nothing between equals" (text: Text, other: Text) {
   expect against(text, other).map(piece => piece.text).join("") == text
-  expect shown(text, text) == text
+  expect marked(text, text) == text
 }

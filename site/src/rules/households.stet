@@ -117,9 +117,9 @@ pub spec fn is_torn(before: [Form], edited: [Form]) -> Bool {
   }
 }
 
-pub spec fn needs_hidden_row(before: [Form], edited: [Form], shown: Set<Size>) -> Bool {
+pub spec fn needs_hidden_row(before: [Form], edited: [Form], matching_rows: Set<Size>) -> Bool {
   any row, form in edited {
-    not shown.has(row) and any leader in 0..edited.size {
+    not matching_rows.has(row) and any leader in 0..edited.size {
       leads(before, edited, leader, row) and edited[leader].district != form.district
     }
   }

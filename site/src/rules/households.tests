@@ -54,14 +54,14 @@ test "a paste moves households as a plain model does, or is refused" {
     var rng = random.new(seed)
     var desk = desk_for(edit rng)
     before = copy desk.census
-    shown = rng.sample(every_row, rng.between(3, 6))
+    matching_rows = rng.sample(every_row, rng.between(3, 6))
     pasted: List<(Size, Form)> =
-      rng.sample(shown, rng.between(0, 3)).map(row => (row, scattered(edit rng)))
+      rng.sample(matching_rows, rng.between(0, 3)).map(row => (row, scattered(edit rng)))
     var edited = copy before.forms
     for (row, typed) in pasted { edited[row] = typed }
 
-    expected = plainly(before.forms, edited, row => pasted.size == 1 or shown.has(row))
-    count = some(desk.correct(pasted, Set.of(shown))) catch _ { none }
+    expected = plainly(before.forms, edited, row => pasted.size == 1 or matching_rows.has(row))
+    count = some(desk.correct(pasted, Set.of(matching_rows))) catch _ { none }
     expect count == expected.map(after => every_row.count(row => after[row] != edited[row]))
     expect_outcome(desk, before, expected)
     if count is some(rows) { came += rows } else { refused += 1 }
@@ -75,14 +75,14 @@ test "a bulk edit of District is refused just when a hidden row would have to co
     var rng = random.new(seed)
     var desk = desk_for(edit rng)
     before = copy desk.census
-    shown = rng.sample(every_row, rng.between(0, 6))
+    matching_rows = rng.sample(every_row, rng.between(0, 6))
     district = District.all[rng.below(3)]
     var edited = copy before.forms
-    for row in shown { edited[row].district = district }
+    for row in matching_rows { edited[row].district = district }
 
-    expected = plainly(before.forms, edited, row => shown.has(row))
+    expected = plainly(before.forms, edited, row => matching_rows.has(row))
     var is_refused = false
-    desk.edit_all(shown, :district(district)) catch _ { is_refused = true }
+    desk.edit_all(matching_rows, :district(district)) catch _ { is_refused = true }
     expect is_refused == (expected is none)
     expect_outcome(desk, before, expected)
   }

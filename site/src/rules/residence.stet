@@ -54,11 +54,16 @@ fn a_if(is_a: Bool, reason: Reason) -> Advice {
   Advice { verdict: :counts_at(if is_a { :a } else { :b }), reason }
 }
 
-// The undecided pairs that the forms alone settle, with both rows among `shown`. Someone who is on
-// three forms is left for the supervisor, and so are forms that a second visit has contradicted.
-pub fn clear_cases(census: Census, undecided: [Pair], shown: Set<Size>) -> List<(Pair, Verdict)> {
+// The undecided pairs that the forms alone settle, with both rows among `matching_rows`. Someone
+// who is on three forms is left for the supervisor, and so are forms that a second visit has
+// contradicted.
+pub fn clear_cases(
+  census: Census,
+  undecided: [Pair],
+  matching_rows: Set<Size>,
+) -> List<(Pair, Verdict)> {
   claim every each in result {
-    undecided.has(each.0) and shown.has(each.0.a) and shown.has(each.0.b)
+    undecided.has(each.0) and matching_rows.has(each.0.a) and matching_rows.has(each.0.b)
   }
 
   // Each gets the verdict that its forms point to, and none can overrule another.
@@ -89,7 +94,7 @@ pub fn clear_cases(census: Census, undecided: [Pair], shown: Set<Size>) -> List<
     invariant every each in clear { undecided[..at].has(each.0) }
     invariant share_no_row(clear)
 
-    if not shown.has(pair.a) or not shown.has(pair.b) { continue }
+    if not matching_rows.has(pair.a) or not matching_rows.has(pair.b) { continue }
     if pair_counts[pair.a] > 1 or pair_counts[pair.b] > 1 { continue }
     verdict = from_forms(forms[pair.a], forms[pair.b]).verdict
     if verdict == :undecided or verdict != advise(census, pair).verdict { continue }

@@ -65,9 +65,9 @@ test "could fall agrees with trying every way to settle" (
   }
 
   rows = group.keys().map(row => Size(row))
-  shown = figures(people, suggested, rows)
-  furthest = shown.counted - lowest_count(people, suggested, rows)
-  expect furthest <= shown.could_fall
+  heading = figures(people, suggested, rows)
+  furthest = heading.counted - lowest_count(people, suggested, rows)
+  expect furthest <= heading.could_fall
 
   // It can only overstate if a knot of four rows or more has two that are different people.
   knots = Review(people, suggested).knots.leaders
@@ -76,7 +76,7 @@ test "could fall agrees with trying every way to settle" (
     knot == knots[people.home(pair.b)] and knots.count(leader => leader == knot) > 3
   })
 
-  if not is_tangled { expect furthest == shown.could_fall }
+  if not is_tangled { expect furthest == heading.could_fall }
 }
 
 test "could fall is exact for three forms, whatever has been decided and however they're grouped" {
@@ -91,8 +91,8 @@ test "could fall is exact for three forms, whatever has been decided and however
     if each(true, false) { rows.push(row) }
   }
 
-  shown = figures(people, suggested, rows)
-  expect shown.counted - shown.could_fall == lowest_count(people, suggested, rows)
+  heading = figures(people, suggested, rows)
+  expect heading.counted - heading.could_fall == lowest_count(people, suggested, rows)
 }
 
 test "a kept pair is just like a suggested one, whatever verdicts come before and after" (

@@ -16,11 +16,10 @@ pub data Call { door: Door, rows: List<Size>, pairs: List<Pair> }
 // `calls` go by enumerator, and then in walking order.
 pub data Plan { needed: List<Pair>, calls: List<Call>, left_over: List<Pair> }
 
-// `shown` has the rows that match the filter.
-pub fn Plan.new(census: Census, undecided: [Pair], shown: Set<Size>, limit: Limit) -> Plan {
+pub fn Plan.new(census: Census, undecided: [Pair], matching_rows: Set<Size>, limit: Limit) -> Plan {
   require undecided.all(pair => pair.b < census.forms.size)
   claim result.needed == undecided.filter(pair => {
-    (shown.has(pair.a) or shown.has(pair.b))
+    (matching_rows.has(pair.a) or matching_rows.has(pair.b))
       and residence.advise(census, pair).verdict == :undecided
   })
 
@@ -32,7 +31,7 @@ pub fn Plan.new(census: Census, undecided: [Pair], shown: Set<Size>, limit: Limi
 
   claim every pair in result.left_over {
     every door: Door {
-      if can_answer(door, pair, census.forms, shown) {
+      if can_answer(door, pair, census.forms, matching_rows) {
         doors_given(result.calls, door.enumerator) == limit
       }
     }
@@ -41,7 +40,7 @@ pub fn Plan.new(census: Census, undecided: [Pair], shown: Set<Size>, limit: Limi
   // Nobody has too many doors, and no door is listed twice or knocked on for nothing.
   claim every enumerator: Text { doors_given(result.calls, enumerator) <= limit }
   claim result.calls.all_distinct(call => call.door)
-  claim every call in result.calls { is_sound(call, census.forms, result.needed, shown) }
+  claim every call in result.calls { is_sound(call, census.forms, result.needed, matching_rows) }
   claim every one in result.calls {
     every other in result.calls {
       one == other or one.pairs.all(pair => not other.pairs.has(pair))
@@ -49,8 +48,8 @@ pub fn Plan.new(census: Census, undecided: [Pair], shown: Set<Size>, limit: Limi
   }
 
   forms = census.forms
-  needed = undecided.filter(pair => needs_visit(census, shown, pair))
-  options = possible_calls(forms, needed, shown)
+  needed = undecided.filter(pair => needs_visit(census, matching_rows, pair))
+  options = possible_calls(forms, needed, matching_rows)
   var calls = List<Call>(), loads = Map<Text, Size>(), is_asked = List.filled(forms.size, false)
   while best_option(options, is_asked, loads, limit) is some(at) {
     invariant every row in 0..forms.size { is_asked[row] == asks_about(calls, row) }
@@ -58,10 +57,10 @@ pub fn Plan.new(census: Census, undecided: [Pair], shown: Set<Size>, limit: Limi
       (loads.get(enumerator) else 0) == doors_given(calls, enumerator) <= limit
     }
 
-    invariant every call in calls { is_sound(call, forms, needed, shown) }
+    invariant every call in calls { is_sound(call, forms, needed, matching_rows) }
     invariant every call in calls {
       every pair in needed {
-        if can_answer(call.door, pair, forms, shown) { not is_open(pair, is_asked) }
+        if can_answer(call.door, pair, forms, matching_rows) { not is_open(pair, is_asked) }
       }
     }
 
@@ -73,7 +72,8 @@ pub fn Plan.new(census: Census, undecided: [Pair], shown: Set<Size>, limit: Limi
     }
 
     door = options[at].door
-    call = call_at(forms, door, options[at].pairs.filter(pair => is_open(pair, is_asked)), shown)
+    call =
+      call_at(forms, door, options[at].pairs.filter(pair => is_open(pair, is_asked)), matching_rows)
     mark(edit is_asked, call.rows)
     loads.get_or_insert(door.enumerator, 0) += 1
     calls.push(call)
@@ -81,7 +81,7 @@ pub fn Plan.new(census: Census, undecided: [Pair], shown: Set<Size>, limit: Limi
 
   prove every door: Door {
     every pair in needed {
-      if can_answer(door, pair, forms, shown) and is_open(pair, is_asked) {
+      if can_answer(door, pair, forms, matching_rows) and is_open(pair, is_asked) {
         doors_given(calls, door.enumerator) == limit
       }
     }
@@ -101,26 +101,26 @@ spec fn doors_given(calls: [Call], enumerator: Text) -> Int {
 }
 
 // Whether a row matches the filter, and is behind this door.
-spec fn is_at(door: Door, row: Size, forms: [Form], shown: Set<Size>) -> Bool {
+spec fn is_at(door: Door, row: Size, forms: [Form], matching_rows: Set<Size>) -> Bool {
   row < forms.size
-    and shown.has(row)
+    and matching_rows.has(row)
     and forms[row].enumerator == door.enumerator
     and forms[row].household == door.household
 }
 
-spec fn can_answer(door: Door, pair: Pair, forms: [Form], shown: Set<Size>) -> Bool {
-  is_at(door, pair.a, forms, shown) or is_at(door, pair.b, forms, shown)
+spec fn can_answer(door: Door, pair: Pair, forms: [Form], matching_rows: Set<Size>) -> Bool {
+  is_at(door, pair.a, forms, matching_rows) or is_at(door, pair.b, forms, matching_rows)
 }
 
 // The call has pairs to answer, and asks about just their matching rows at its own door.
-spec fn is_sound(call: Call, forms: [Form], needed: [Pair], shown: Set<Size>) -> Bool {
+spec fn is_sound(call: Call, forms: [Form], needed: [Pair], matching_rows: Set<Size>) -> Bool {
   not call.pairs.is_empty()
     and (every pair in call.pairs {
-      needed.has(pair) and can_answer(call.door, pair, forms, shown)
+      needed.has(pair) and can_answer(call.door, pair, forms, matching_rows)
     })
     and every row: Size {
       call.rows.has(row)
-        == (is_at(call.door, row, forms, shown) and call.pairs.any(pair => pair.has(row)))
+        == (is_at(call.door, row, forms, matching_rows) and call.pairs.any(pair => pair.has(row)))
     }
 }
 
@@ -131,8 +131,9 @@ pub fn Plan.rows(self) -> List<Size> {
   @calls.flat_map(call => call.rows)
 }
 
-fn needs_visit(census: Census, shown: Set<Size>, pair: Pair) -> Bool {
-  (shown.has(pair.a) or shown.has(pair.b)) and residence.advise(census, pair).verdict == :undecided
+fn needs_visit(census: Census, matching_rows: Set<Size>, pair: Pair) -> Bool {
+  (matching_rows.has(pair.a) or matching_rows.has(pair.b))
+    and residence.advise(census, pair).verdict == :undecided
 }
 
 fn is_open(pair: Pair, is_asked: [Bool]) -> Bool { not is_asked[pair.a] and not is_asked[pair.b] }
@@ -148,16 +149,17 @@ fn mark(edit is_asked: List<Bool>, rows: [Size]) {
 data Option { door: Door, pairs: List<Pair> }
 
 // They're in the order that settles the last of the ties.
-fn possible_calls(forms: [Form], needed: [Pair], shown: Set<Size>) -> List<Option> {
+fn possible_calls(forms: [Form], needed: [Pair], matching_rows: Set<Size>) -> List<Option> {
   require needed.all(pair => pair.b < forms.size)
   claim every option in result {
     every pair: Pair {
-      option.pairs.has(pair) == (needed.has(pair) and can_answer(option.door, pair, forms, shown))
+      option.pairs.has(pair)
+        == (needed.has(pair) and can_answer(option.door, pair, forms, matching_rows))
     }
   }
 
   claim every door: Door {
-    if needed.any(pair => can_answer(door, pair, forms, shown)) {
+    if needed.any(pair => can_answer(door, pair, forms, matching_rows)) {
       result.any(option => option.door == door)
     }
   }
@@ -167,13 +169,13 @@ fn possible_calls(forms: [Form], needed: [Pair], shown: Set<Size>) -> List<Optio
     invariant every door: Door {
       every each: Pair {
         (by_door.get(door)?.has(each) else false)
-          == (needed[..at].has(each) and can_answer(door, each, forms, shown))
+          == (needed[..at].has(each) and can_answer(door, each, forms, matching_rows))
       }
     }
 
     (at_a, at_b) = (Door.of(forms[pair.a]), Door.of(forms[pair.b]))
-    if shown.has(pair.a) { by_door.get_or_insert(at_a, []).push(pair) }
-    if shown.has(pair.b) and not (shown.has(pair.a) and at_a == at_b) {
+    if matching_rows.has(pair.a) { by_door.get_or_insert(at_a, []).push(pair) }
+    if matching_rows.has(pair.b) and not (matching_rows.has(pair.a) and at_a == at_b) {
       by_door.get_or_insert(at_b, []).push(pair)
     }
   }
@@ -224,20 +226,22 @@ spec fn is_possible(
     and option.pairs.any(pair => is_open(pair, is_asked))
 }
 
-fn call_at(forms: [Form], door: Door, take pairs: List<Pair>, shown: Set<Size>) -> Call {
+fn call_at(forms: [Form], door: Door, take pairs: List<Pair>, matching_rows: Set<Size>) -> Call {
   claim result.door == door and result.pairs == pairs
   claim every row: Size {
-    result.rows.has(row) == (is_at(door, row, forms, shown) and pairs.any(pair => pair.has(row)))
+    result.rows.has(row)
+      == (is_at(door, row, forms, matching_rows) and pairs.any(pair => pair.has(row)))
   }
 
   var rows = Set<Size>()
   for at, pair in pairs {
     invariant every row: Size {
-      rows.has(row) == (is_at(door, row, forms, shown) and pairs[..at].any(each => each.has(row)))
+      rows.has(row)
+        == (is_at(door, row, forms, matching_rows) and pairs[..at].any(each => each.has(row)))
     }
 
-    if shown.has(pair.a) and Door.of(forms[pair.a]) == door { rows.add(pair.a) }
-    if shown.has(pair.b) and Door.of(forms[pair.b]) == door { rows.add(pair.b) }
+    if matching_rows.has(pair.a) and Door.of(forms[pair.a]) == door { rows.add(pair.a) }
+    if matching_rows.has(pair.b) and Door.of(forms[pair.b]) == door { rows.add(pair.b) }
   }
 
   Call { door, rows: rows.keys().sorted(), pairs }

@@ -23,7 +23,7 @@ const households = ["9 Mill Burn", "10 mill burn", "Skua Hall", "2 Ward Hill"]
 fn plain_plan(
   forms: [Form],
   needed: [Pair],
-  shown: [Size],
+  matching_rows: [Size],
   limit: Int,
 ) -> (List<(Door, List<Size>)>, List<Pair>) {
   var all_doors = List<Door>()
@@ -35,7 +35,7 @@ fn plain_plan(
   loop {
     var choices = List<(Int, Int, Int, List<Size>)>()
     for place, door in all_doors {
-      rows = shown.filter(row => {
+      rows = matching_rows.filter(row => {
         (forms[row].enumerator, forms[row].household) == (door.enumerator, door.household)
           and open.any(pair => pair.has(row))
       })
@@ -64,9 +64,9 @@ test "the plan is the one that a plain model gives" {
       visit: if rng.chance(0.1) { :sent_back } else { :once },
     })
 
-    var undecided = List<Pair>(), shown = List<Size>()
+    var undecided = List<Pair>(), matching_rows = List<Size>()
     for a in 0..forms.size {
-      if rng.chance(0.8) { shown.push(a) }
+      if rng.chance(0.8) { matching_rows.push(a) }
       for b in a + 1..forms.size {
         if rng.chance(0.2) { undecided.push(Pair { a, b }) }
       }
@@ -75,14 +75,17 @@ test "the plan is the one that a plain model gives" {
     // They all claim seven nights, so only a student or a second visit settles a pair.
     needed = undecided.filter(pair => {
       (a, b) = (forms[pair.a], forms[pair.b])
-      a.role == b.role and a.visit == :once and b.visit == :once and shown.any(row => pair.has(row))
+      a.role == b.role
+        and a.visit == :once
+        and b.visit == :once
+        and matching_rows.any(row => pair.has(row))
     })
 
     for limit in [1, 2, 99] {
-      plan = Plan(census_of(forms), undecided, Set.of(shown), limit)
+      plan = Plan(census_of(forms), undecided, Set.of(matching_rows), limit)
       expect plan.needed == needed
       expect (plan.calls.map(call => (call.door, call.rows)), plan.left_over)
-        == plain_plan(forms, needed, shown, limit)
+        == plain_plan(forms, needed, matching_rows, limit)
       expect (plan.calls.flat_map(call => call.pairs) + plan.left_over).sorted_by(
         pair => (pair.a, pair.b)
       ) == needed

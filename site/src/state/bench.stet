@@ -23,7 +23,7 @@ var followed: Pair? = none
 
 pub live pair: Pair? = match @held {
   _ if @pinned is not none => @pointed_at.map(each => work.people.restate(each))
-  some(kept) if kept.b < work.forms.size => work.people.restate(kept)
+  some(current) if current.b < work.forms.size => work.people.restate(current)
   else => @waiting.stops.first()?.pair
 }
 
@@ -46,7 +46,9 @@ task follow_cursor {
 task follow_filter {
   restart on sheet.table.shown_query
 
-  if @held is some(kept) and not sheet.matching.any(row => kept.has(row)) { @held = none }
+  if @held is some(current) and not sheet.matching_rows.any(row => current.has(row)) {
+    @held = none
+  }
 }
 
 task follow_returns {
@@ -62,17 +64,17 @@ pub fn take_from_cursor() {
 
 // A change can filter the pair's rows out, which puts the cursor on a third. The bench stays where
 // it is, so that a second click can't settle a pair that hasn't been looked at.
-fn stay_on(kept: Pair) {
+fn stay_on(current: Pair) {
   @pin = none
-  @held = kept
+  @held = current
   @followed = @pointed_at
 }
 
 // Pressing one of the card's buttons ends an edit, which could bring up another pair before the
 // button is let go.
 pub fn end_edit_and_stay() {
-  shown = @pair else return
-  if sheet.cursor.editing is not none and landing.keep_edit() { stay_on(shown) }
+  current = @pair else return
+  if sheet.cursor.editing is not none and landing.keep_edit() { stay_on(current) }
 }
 
 fn clear() {
@@ -86,12 +88,17 @@ pub fn toggle_pin() {
 }
 
 pub fn decide(verdict: Verdict) {
-  shown = @pair else return
-  split = Split.made_by(work.people, shown, verdict)
-  is_made = if verdict == :undecided { work.reopen(shown) } else { work.decide([(shown, verdict)]) }
+  current = @pair else return
+  split = Split.made_by(work.people, current, verdict)
+  is_made = if verdict == :undecided {
+    work.reopen(current)
+  } else {
+    work.decide([(current, verdict)])
+  }
+
   if not is_made { return }
   if split is not none { @unread_split = split }
-  stay_on(shown)
+  stay_on(current)
 }
 
 var unread_split: Split? = none
@@ -114,13 +121,13 @@ task tell_of_split {
 }
 
 // There has to be a door left to visit, or else a pair to put on the list.
-pub live can_send_back = @pair is some(shown)
-  and (residence.revisited_doors(work.census, shown) != Side.all
-    or not work.review.pairs.has(shown))
+pub live can_send_back = @pair is some(current)
+  and (residence.revisited_doors(work.census, current) != Side.all
+    or not work.review.pairs.has(current))
 
 pub fn send_back() {
-  shown = @pair else return
-  if not @can_send_back or work.send_back(shown) { stay_on(shown) }
+  current = @pair else return
+  if not @can_send_back or work.send_back(current) { stay_on(current) }
 }
 
 pub fn step(direction: Direction) {
@@ -130,7 +137,7 @@ pub fn step(direction: Direction) {
 }
 
 pub live clear_cases =
-  residence.clear_cases(work.census, work.review.undecided, Set.of(sheet.matching))
+  residence.clear_cases(work.census, work.review.undecided, Set.of(sheet.matching_rows))
 
 pub fn settle_clear_cases() {
   count = @clear_cases.size
@@ -139,11 +146,12 @@ pub fn settle_clear_cases() {
   toasts.show("Settled {count.with_noun("pair", "pairs")} by the residence rules.")
 }
 
-pub live answered = answers.answered(work.census, work.review.undecided, Set.of(sheet.matching))
+pub live answered =
+  answers.answered(work.census, work.review.undecided, Set.of(sheet.matching_rows))
 
 pub fn settle_answered() {
   if @answered.is_empty() { return }
-  count = work.settle_answered(Set.of(sheet.matching))
+  count = work.settle_answered(Set.of(sheet.matching_rows))
   if count == 0 { return }
   clear()
   toasts.show("Gave {count.with_noun("verdict", "verdicts")} from the second visits.")

@@ -56,7 +56,7 @@ pub fn run(command: Command) {
     :sort => sheet.sort_by_cursor_column()
     :next_grouping => sheet.next_grouping()
     :fold => sheet.toggle_folds()
-    :bulk_edit => if not sheet.matching.is_empty() { dialogs.open(:bulk_edit) }
+    :bulk_edit => if not sheet.matching_rows.is_empty() { dialogs.open(:bulk_edit) }
     :plan_visits => dialogs.open(:visit_plan)
     :settle_clear => bench.settle_clear_cases()
     :settle_answered => bench.settle_answered()

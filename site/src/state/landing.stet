@@ -7,11 +7,11 @@ import ./work
 
 // The row that's being corrected, as a gap that it may be about to leave.
 fn open_row() -> Gap? {
-  sheet.cursor.editing.map(editing => Gap { row: editing.record.id, order: sheet.shown_rows })
+  sheet.cursor.editing.map(editing => Gap { row: editing.record.id, order: sheet.unfolded_rows })
 }
 
 fn let_go_if_gone(gap: Gap) {
-  if not sheet.shown_rows.has(gap.row) { sheet.let_go(gap) }
+  if not sheet.unfolded_rows.has(gap.row) { sheet.let_go(gap) }
 }
 
 // Returns false if the cell refuses what was typed.
@@ -40,8 +40,8 @@ pub fn press_in_editor(key: KeyEvent) -> Bool {
   sheet.cursor.press_in_editor(key)
 
   if key.key == "Tab" {
-    if not sheet.shown_rows.has(gap.row) { land_on(gap) }
-  } else if next is some(row) and not sheet.shown_rows.has(row) {
+    if not sheet.unfolded_rows.has(gap.row) { land_on(gap) }
+  } else if next is some(row) and not sheet.unfolded_rows.has(row) {
     if neighbor(gap, key.shift) is some(nearest) { sheet.go_to_row(nearest) }
   }
 
@@ -50,7 +50,11 @@ pub fn press_in_editor(key: KeyEvent) -> Bool {
 
 // A row that still matches may have gone into a folded group, which this opens.
 fn land_on(gap: Gap, column: Size? = none) {
-  if sheet.matching.has(gap.row) { sheet.go_to_row(gap.row, column) } else { sheet.let_go(gap) }
+  if sheet.matching_rows.has(gap.row) {
+    sheet.go_to_row(gap.row, column)
+  } else {
+    sheet.let_go(gap)
+  }
 }
 
 // While no row is picked, this returns whether the key should be kept from the grid.
@@ -74,11 +78,11 @@ pub fn press_in_gap(key: KeyEvent) -> Bool {
 // The nearest row that was above or below the gap, and that the table still shows.
 fn neighbor(gap: Gap, is_above: Bool) -> Size? {
   at = try gap.order.find(gap.row)
-  shown = Set.of(sheet.shown_rows)
+  unfolded = Set.of(sheet.unfolded_rows)
   if is_above {
-    gap.order[..at].last_where(row => shown.has(row))
+    gap.order[..at].last_where(row => unfolded.has(row))
   } else {
-    gap.order[at + 1..].first_where(row => shown.has(row))
+    gap.order[at + 1..].first_where(row => unfolded.has(row))
   }
 }
 
@@ -106,7 +110,7 @@ pub fn click_on(cell: Cell) -> Bool {
 // The row can come to match again, as it does after an Undo.
 live message: Text? = sheet.gap.map(gap => {
   advice = "Click a row, or press Up or Down, to go on."
-  if work.forms.get(gap.row) is some(form) and not sheet.matching.has(gap.row) {
+  if work.forms.get(gap.row) is some(form) and not sheet.matching_rows.has(gap.row) {
     "{form.name} no longer matches the search or filter. {advice}"
   } else {
     "No row is picked. {advice}"

@@ -28,7 +28,8 @@ pub live cursor = grid.cursor(
 )
 
 fn correct(edits: [grid.Edit<Row>]) {
-  is_made = work.correct(edits.map(each => correction(each.before, each.after)), Set.of(@matching))
+  is_made =
+    work.correct(edits.map(each => correction(each.before, each.after)), Set.of(@matching_rows))
   if not is_made { take_back_news() }
 }
 
@@ -55,7 +56,7 @@ task follow_returns {
 pub fn let_go(left: Gap) { @gap = left }
 
 // The rows that match the search and the filters, in the table's order. Folding hides none.
-pub live matching = @table.positions
+pub live matching_rows = @table.positions
 pub live is_filtered = @table.shown_query.is_filtered()
 
 pub fn clear_filters() { @table.show(@table.shown_query.unfiltered()) }
@@ -97,13 +98,14 @@ pub fn cell_text(row: Size, field: Str) -> Text { @table.cell_text(@all_rows[row
 
 // The matching rows from top to bottom, as they'd be with every group unfolded.
 pub live row_order = if @grouping == :nothing {
-  @matching
+  @matching_rows
 } else {
   @cursor.groups.flat_map(group => group.positions)
 }
 
-// The same, without those that are folded away.
-pub live shown_rows = @cursor.lines.filter_map(line => line.position())
+// The same, without those that are folded away. It's for the cursor, and never for a bulk edit,
+// which reaches folded rows too.
+pub live unfolded_rows = @cursor.lines.filter_map(line => line.position())
 
 pub live cursor_row = if @gap is none { row_at_cursor() } else { none }
 

@@ -70,9 +70,9 @@ fn try_change(make_change: fn(edit Desk) fails Refusal) -> ignorable Bool {
 
 pub fn tally_of(rows: [Size]) -> Tally { tally.tally(@people, @review.knots, rows) }
 
-pub fn correct(corrections: [(Size, Form)], shown: Set<Size>) -> Bool {
+pub fn correct(corrections: [(Size, Form)], matching_rows: Set<Size>) -> Bool {
   var count = 0
-  if not try_change(it => { count = it.correct(corrections, shown) }) { return false }
+  if not try_change(it => { count = it.correct(corrections, matching_rows) }) { return false }
   if count > 0 {
     rows = count.with_noun("row", "rows")
     toasts.show("{rows} came along, to keep each household in one district.")
@@ -98,10 +98,10 @@ pub fn send_back(pair: Pair) -> Bool {
 }
 
 // Returns how many verdicts it gave.
-pub fn settle_answered(shown: Set<Size>) -> Int {
+pub fn settle_answered(matching_rows: Set<Size>) -> Int {
   suggestions = copy @suggested
   var count = 0
-  try_change(it => { count = it.settle_answered(suggestions, shown) })
+  try_change(it => { count = it.settle_answered(suggestions, matching_rows) })
   count
 }
 

@@ -21,14 +21,14 @@ pub view BulkEdit(on.close) {
   fn apply() {
     count = @differing
     if count == 0 { return }
-    if not work.edit_all(sheet.matching, @change else return) { return }
+    if not work.edit_all(sheet.matching_rows, @change else return) { return }
     toasts.show("Changed {rows(count)}.")
     on.close()
   }
 
   <Dialog aria-label="Edit the matching rows" on.close={on.close()}>
     <form on.submit={apply()}>
-      <h2>"Edit {rows(sheet.matching.size)} at once"</h2>
+      <h2>"Edit {rows(sheet.matching_rows.size)} at once"</h2>
       <Reach/>
       <label>
         "Column"
@@ -57,7 +57,7 @@ pub view BulkEdit(on.close) {
 
 view Reach() {
   if sheet.is_filtered {
-    hidden = work.forms.size - sheet.matching.size
+    hidden = work.forms.size - sheet.matching_rows.size
     <p>"These are the rows that match the filter. It hides {rows(hidden)}, which won't change."</p>
   } else {
     <p class="alert warning">"There's no filter, so this reaches every row on the island."</p>
@@ -90,7 +90,7 @@ fn options(field: Field) -> List<FilterOption> {
 }
 
 fn count_differing(change: Change) -> Int {
-  sheet.matching.count(row => change.applied_to(work.forms[row]) != work.forms[row])
+  sheet.matching_rows.count(row => change.applied_to(work.forms[row]) != work.forms[row])
 }
 
 fn rows(count: Int) -> Text { count.with_noun("row", "rows") }

@@ -83,16 +83,16 @@ view Figures(figures: Tally) {
 }
 
 view Totals() {
-  live shown = work.tally_of(sheet.matching)
+  live figures = work.tally_of(sheet.matching_rows)
   live population = work.whole_island.counted
 
   <footer class="totals">
     <strong>
       if sheet.is_filtered { "Matching rows " } else { "Whole island " }
     </strong>
-    <Figures figures={@shown}/>
+    <Figures figures={@figures}/>
     if sheet.is_filtered {
-      elsewhere = @population - @shown.counted
+      elsewhere = @population - @figures.counted
       <span class="end muted">
         " {elsewhere.with_commas()} counted in other rows, making {@population.with_commas()}"
       </span>

@@ -58,8 +58,8 @@ view GroupBy() {
 }
 
 view BulkButtons() {
-  <button class="end" disabled={sheet.matching.is_empty()} on.click={dialogs.open(:bulk_edit)}>
-    <Icon name={icons.pencil}/>"Edit {sheet.matching.size.with_noun("row", "rows")}"
+  <button class="end" disabled={sheet.matching_rows.is_empty()} on.click={dialogs.open(:bulk_edit)}>
+    <Icon name={icons.pencil}/>"Edit {sheet.matching_rows.size.with_noun("row", "rows")}"
   </button>
   <div class="settle"><SettleButtons/></div>
 }

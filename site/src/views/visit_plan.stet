@@ -13,8 +13,9 @@ var typed_limit = "5"
 
 pub view VisitPlan(on.close) {
   live limit = visits.read_limit(@typed_limit)
-  live plan =
-    @limit.map(limit => Plan(work.census, work.review.undecided, Set.of(sheet.matching), limit))
+  live plan = @limit.map(
+    limit => Plan(work.census, work.review.undecided, Set.of(sheet.matching_rows), limit)
+  )
   live sheets = @plan.map(plan => call_sheets.all(work.census, plan.calls)) else []
 
   // The dialog closes, or a second click would send out a round that hasn't been looked at.
