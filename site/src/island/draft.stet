@@ -3,12 +3,12 @@ import random { Rng }
 import time { Date }
 import ../rules/census { Truth }
 import ../rules/forms { Form, Role, Sex, census_night }
-import ./gazetteer { Door }
+import ./gazetteer { Address }
 
 pub data Islander { id: Int, given: Text, surname: Text, sex: Sex, born: Date }
 
 // A private house. `age` is that of its head.
-pub data Home { door: Door, surname: Text, age: Int }
+pub data Home { address: Address, surname: Text, age: Int }
 
 pub data Draft {
   rng: Rng,
@@ -43,14 +43,14 @@ pub fn Draft.home_with_head_aged(edit self, youngest: Int, oldest: Int) -> Home 
 
 pub fn Islander.name(self) -> Text { "{@given} {@surname}" }
 
-pub fn Islander.form(self, door: Door, role: Role) -> Form {
+pub fn Islander.form(self, address: Address, role: Role) -> Form {
   Form {
     name: @name(),
     born: @born,
     sex: @sex,
-    household: door.household,
-    district: door.district,
-    enumerator: door.enumerator,
+    household: address.household,
+    district: address.district,
+    enumerator: address.enumerator,
     role,
   }
 }

@@ -49,16 +49,19 @@ pub const rounds: List<Round> = [
 ]
 
 // One household's address, and who collects its form.
-pub data Door { household: Text, district: District, enumerator: Text }
+pub data Address { household: Text, district: District, enumerator: Text }
 
-fn doors(households: [Str], district: District, enumerator: Str) -> List<Door> {
-  households.map(household => Door { household, district, enumerator })
+fn addresses(households: [Str], district: District, enumerator: Str) -> List<Address> {
+  households.map(household => Address { household, district, enumerator })
 }
 
-pub const halls = doors(["Fulmar Hall", "Petrel Hall", "Skua Hall"], :lanthorn, "Dina Rosie")
+pub const halls = addresses(["Fulmar Hall", "Petrel Hall", "Skua Hall"], :lanthorn, "Dina Rosie")
 
-pub const boats =
-  doors(["MV Good Intent", "MV Silver Darling", "MV Aurora", "MV Provider"], :quayside, "Hal Bews")
+pub const boats = addresses(
+  ["MV Good Intent", "MV Silver Darling", "MV Aurora", "MV Provider"],
+  :quayside,
+  "Hal Bews",
+)
 
-pub const care_homes = doors(["Eventide Home"], :sandgarth, "Isa Kelday")
-pub const bunkhouses = doors(["Quarry Bunkhouse", "Wind Farm Camp"], :fellside, "Col Scarth")
+pub const care_homes = addresses(["Eventide Home"], :sandgarth, "Isa Kelday")
+pub const bunkhouses = addresses(["Quarry Bunkhouse", "Wind Farm Camp"], :fellside, "Col Scarth")

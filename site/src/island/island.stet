@@ -3,7 +3,7 @@ import random
 import ../rules/census { Census }
 import ../rules/forms { Role }
 import ./draft { Draft, Home }
-import ./gazetteer { Door }
+import ./gazetteer { Address }
 import ./slips
 import ./stories
 
@@ -11,11 +11,11 @@ pub const first_seed = 2026
 
 pub fn returns(seed: Int) -> Census {
   var draft = Draft { rng: random.new(seed) }
-  for door in house_doors() { add_family(edit draft, door) }
-  for door in gazetteer.halls { add_residents(edit draft, door, :student, 45, (18, 24)) }
-  for door in gazetteer.boats { add_residents(edit draft, door, :crew, 3, (20, 58)) }
-  for door in gazetteer.care_homes { add_residents(edit draft, door, :patient, 24, (78, 98)) }
-  for door in gazetteer.bunkhouses { add_residents(edit draft, door, :lodger, 9, (22, 55)) }
+  for address in house_addresses() { add_family(edit draft, address) }
+  for address in gazetteer.halls { add_residents(edit draft, address, :student, 45, (18, 24)) }
+  for address in gazetteer.boats { add_residents(edit draft, address, :crew, 3, (20, 58)) }
+  for address in gazetteer.care_homes { add_residents(edit draft, address, :patient, 24, (78, 98)) }
+  for address in gazetteer.bunkhouses { add_residents(edit draft, address, :lodger, 9, (22, 55)) }
 
   // Not every date in a margin hides a double.
   for _ in 0..3 {
@@ -32,44 +32,48 @@ pub fn returns(seed: Int) -> Census {
   Census(draft.rows.sorted_by(row => (Int(row.0.district), order[row.0.household])))
 }
 
-fn house_doors() -> List<Door> {
-  var doors = List<Door>()
+fn house_addresses() -> List<Address> {
+  var addresses = List<Address>()
   for round in gazetteer.rounds {
     for street in round.streets {
       for number in 1..=round.houses {
         household = "{number} {street}"
-        doors.push(Door { household, district: round.district, enumerator: round.enumerator })
+        addresses.push(Address {
+          household,
+          district: round.district,
+          enumerator: round.enumerator,
+        })
       }
     }
   }
 
-  doors
+  addresses
 }
 
-fn add_family(edit draft: Draft, door: Door) {
+fn add_family(edit draft: Draft, address: Address) {
   surname = draft.pick(gazetteer.surnames)
   age = draft.rng.between(24, 80)
-  draft.homes.push(Home { door, surname, age })
+  draft.homes.push(Home { address, surname, age })
 
   head = draft.islander(surname, age, age)
-  draft.list(head, head.form(door, :head))
+  draft.list(head, head.form(address, :head))
   if draft.rng.chance(0.75) {
     partner = draft.islander(surname, age - 4, age + 4)
-    draft.list(partner, partner.form(door, :partner))
+    draft.list(partner, partner.form(address, :partner))
   }
 
   if age > 58 { return }
   for _ in 0..draft.rng.between(0, 4) {
     child = draft.islander(surname, max(age - 42, 0), min(age - 22, 18))
-    draft.list(child, child.form(door, :child))
+    draft.list(child, child.form(address, :child))
   }
 }
 
 // These have no other bed on the island.
-fn add_residents(edit draft: Draft, door: Door, role: Role, count: Int, ages: (Int, Int)) {
+fn add_residents(edit draft: Draft, address: Address, role: Role, count: Int, ages: (Int, Int)) {
   for _ in 0..count {
     surname = draft.pick(gazetteer.surnames)
     resident = draft.islander(surname, ages.0, ages.1)
-    draft.list(resident, resident.form(door, role))
+    draft.list(resident, resident.form(address, role))
   }
 }

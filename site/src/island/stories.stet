@@ -38,7 +38,7 @@ fn add_student_of_two_homes(edit draft: Draft) {
 
 fn list_with_parent(edit draft: Draft, who: Islander, home: Home) {
   note = draft.pick(["", "Away at the college", "Home most weekends"])
-  form = Form { ..who.form(home.door, :child), nights: 2, was_here: draft.rng.chance(0.4), note }
+  form = Form { ..who.form(home.address, :child), nights: 2, was_here: draft.rng.chance(0.4), note }
   doorstep = "{who.given} is at the college, and only comes home with the washing."
   draft.list(who, form, lives_here: false, doorstep: doorstep)
 }
@@ -52,7 +52,7 @@ fn add_shared_child(edit draft: Draft) {
   (main, other) = (draft.home_with_head_aged(34, 42), draft.home_with_head_aged(43, 50))
   who = draft.islander(main.surname, 3, 14)
   (most, rest) = draft.pick(shared_weeks)
-  at_main = Form { ..who.form(main.door, :child), nights: most }
+  at_main = Form { ..who.form(main.address, :child), nights: most }
   draft.list(
     who,
     at_main,
@@ -60,7 +60,7 @@ fn add_shared_child(edit draft: Draft) {
   )
 
   at_other = Form {
-    ..who.form(other.door, :child),
+    ..who.form(other.address, :child),
     nights: rest,
     was_here: false,
     note: "Parents live apart",
@@ -80,7 +80,7 @@ fn add_deckhand(edit draft: Draft) {
   home = draft.home_with_head_aged(45, 75)
   who = draft.islander(home.surname, 19, 40)
   ashore = Form {
-    ..who.form(home.door, :relative),
+    ..who.form(home.address, :relative),
     nights: 2,
     was_here: false,
     note: "At the fishing",
@@ -91,7 +91,7 @@ fn add_deckhand(edit draft: Draft) {
   boat = draft.pick(gazetteer.boats)
   aboard =
     with_slip(edit draft.rng, who, Form { ..who.form(boat, :crew), nights: 5, note: "Deckhand" })
-  doorstep = "{who.given} has a bunk with us, and a proper bed in {home.door.district.label}."
+  doorstep = "{who.given} has a bunk with us, and a proper bed in {home.address.district.label}."
   draft.list(who, aboard, lives_here: false, doorstep: doorstep)
 }
 
@@ -99,7 +99,7 @@ fn add_patient(edit draft: Draft) {
   home = draft.home_with_head_aged(50, 64)
   who = draft.islander(home.surname, 82, 96)
   at_home = Form {
-    ..who.form(home.door, :relative),
+    ..who.form(home.address, :relative),
     nights: 0,
     was_here: false,
     note: "In care for now",
@@ -117,7 +117,7 @@ fn add_weekly_lodger(edit draft: Draft) {
   home = draft.home_with_head_aged(30, 70)
   who = draft.islander(home.surname, 24, 55)
   nights: Nights? = if draft.rng.chance(0.3) { none } else { 3 }
-  weekends = Form { ..who.form(home.door, :relative), nights, note: "Works away" }
+  weekends = Form { ..who.form(home.address, :relative), nights, note: "Works away" }
   draft.list(who, weekends, lives_here: false, doorstep: "{who.given} is only back at weekends.")
 
   bunkhouse = draft.pick(gazetteer.bunkhouses)
@@ -132,10 +132,10 @@ fn add_namesakes(edit draft: Draft) {
   born = elder.born.plus_months(12) else panic("a year on is still a date")
   younger = Islander { ..elder, id: draft.next_id(), born }
   doorstep = "That'll be the cousin. They were named for the same grandparent."
-  draft.list(elder, elder.form(one.door, :relative), doorstep: doorstep)
+  draft.list(elder, elder.form(one.address, :relative), doorstep: doorstep)
   draft.list(
     younger,
-    younger.form(other.door, :lodger),
+    younger.form(other.address, :lodger),
     doorstep: "I'm forever getting the other one's post.",
   )
 }
@@ -145,7 +145,7 @@ fn add_twins(edit draft: Draft) {
   home = draft.home_with_head_aged(42, 62)
   stayed = draft.islander(home.surname, 18, 22)
   doorstep = "{stayed.given} lives here. It's the other twin who went to the college."
-  draft.list(stayed, stayed.form(home.door, :child), doorstep: doorstep)
+  draft.list(stayed, stayed.form(home.address, :child), doorstep: doorstep)
 
   left = Islander { ..stayed, id: draft.next_id(), given: "{stayed.given.first_bytes(1)}." }
   hall = draft.pick(gazetteer.halls)

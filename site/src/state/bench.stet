@@ -13,8 +13,13 @@ var held: Pair? = none
 
 // The row that's being paired by hand, with whichever other row the cursor is on. Until
 // `follow_returns` has run, this and `held` may name rows that have gone.
-var pin: Size? = none
-pub live pinned = if @pin is some(row) and row < work.forms.size { @pin } else { none }
+var chosen_for_pairing: Size? = none
+
+pub live pairing_row = if @chosen_for_pairing is some(row) and row < work.forms.size {
+  @chosen_for_pairing
+} else {
+  none
+}
 
 // The pair under the cursor, which a correction can change as well as a move, and what that was
 // when the bench last took notice.
@@ -22,9 +27,9 @@ live pointed_at = pair_at_cursor()
 var followed: Pair? = none
 
 pub live pair: Pair? = match @held {
-  _ if @pinned is not none => @pointed_at.map(each => work.people.restate(each))
+  _ if @pairing_row is not none => @pointed_at.map(each => work.people.restate(each))
   some(current) if current.b < work.forms.size => work.people.restate(current)
-  else => @waiting.stops.first()?.pair
+  else => @waiting.pairs.first()?.pair
 }
 
 // The undecided pairs that have a row in the table, in the order that they come there.
@@ -32,7 +37,7 @@ pub live waiting = queue.Queue(work.review.undecided, sheet.row_order)
 
 fn pair_at_cursor() -> Pair? {
   row = try sheet.cursor_row
-  other = @pinned else return work.review.pair_of(row)
+  other = @pairing_row else return work.review.pair_of(row)
   if other == row { none } else { Pair.between(other, row) }
 }
 
@@ -58,14 +63,14 @@ task follow_returns {
 }
 
 pub fn take_from_cursor() {
-  if @pointed_at is not none and @pinned is none { @held = @pointed_at }
+  if @pointed_at is not none and @pairing_row is none { @held = @pointed_at }
   @followed = @pointed_at
 }
 
 // A change can filter the pair's rows out, which puts the cursor on a third. The bench stays where
 // it is, so that a second click can't settle a pair that hasn't been looked at.
 fn stay_on(current: Pair) {
-  @pin = none
+  @chosen_for_pairing = none
   @held = current
   @followed = @pointed_at
 }
@@ -78,12 +83,12 @@ pub fn end_edit_and_stay() {
 }
 
 fn clear() {
-  @pin = none
+  @chosen_for_pairing = none
   @held = none
 }
 
-pub fn toggle_pin() {
-  @pin = if @pinned is none { sheet.cursor_row } else { none }
+pub fn toggle_pairing() {
+  @chosen_for_pairing = if @pairing_row is none { sheet.cursor_row } else { none }
   sheet.focus()
 }
 
@@ -131,9 +136,9 @@ pub fn send_back() {
 }
 
 pub fn step(direction: Direction) {
-  stop = @waiting.step(direction, @pair, sheet.cursor_row) else return
-  sheet.go_to_row(stop.row)
-  stay_on(stop.pair)
+  queued = @waiting.step(direction, @pair, sheet.cursor_row) else return
+  sheet.go_to_row(queued.row)
+  stay_on(queued.pair)
 }
 
 pub live clear_cases =

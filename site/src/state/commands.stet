@@ -49,7 +49,7 @@ pub fn run(command: Command) {
     :two_people => bench.decide(:two_people)
     :send_back => bench.send_back()
     :reopen => bench.decide(:undecided)
-    :pair_by_hand => bench.toggle_pin()
+    :pair_by_hand => bench.toggle_pairing()
     :search => Window.focus_match(search_box, 0)
     :go_to_table => sheet.focus()
     :show_all => sheet.clear_filters()

@@ -16,7 +16,7 @@ const compared_fields = [
 ]
 
 pub view PairCard() {
-  live waiting = bench.waiting.stops.size
+  live waiting = bench.waiting.pairs.size
   live is_settled = bench.pair is some(pair) and work.people.verdict(pair) != :undecided
 
   <section class="pair-card" aria-label="Pair">
@@ -68,10 +68,10 @@ view CrowdWarning() {
 }
 
 view Notice() {
-  if bench.pinned is some(row) {
+  if bench.pairing_row is some(row) {
     <div class="notice">
       <span>"Move to the row that may also be {work.forms[row].name}."</span>
-      <button on.click={bench.toggle_pin()}>"Stop pairing"</button>
+      <button on.click={bench.toggle_pairing()}>"Stop pairing"</button>
     </div>
   } else if work.review.undecided.is_empty() {
     <div class="notice">

@@ -31,9 +31,9 @@ view PairByHand() {
     class="icon"
     aria-label="Pair by hand"
     data-tip="Pair the cursor's row with another, for a double that the clues missed"
-    aria-pressed={bench.pinned is not none}
-    disabled={bench.pinned is none and sheet.cursor_row is none}
-    on.click={bench.toggle_pin()}
+    aria-pressed={bench.pairing_row is not none}
+    disabled={bench.pairing_row is none and sheet.cursor_row is none}
+    on.click={bench.toggle_pairing()}
   >
     <Icon name={icons.link}/>
   </button>

@@ -92,11 +92,11 @@ fn whereabouts(row: Size) -> Text { "{work.forms[row].name} of {work.forms[row].
 view Paper(of: CallSheet) {
   <section class="call-sheet">
     <h3>{of.enumerator}<small>" {of.stops.size.with_noun("door", "doors")}"</small></h3>
-    for stop in of.stops key stop.household { <Door stop={stop}/> }
+    for stop in of.stops key stop.household { <StopOnSheet stop={stop}/> }
   </section>
 }
 
-view Door(stop: Stop) {
+view StopOnSheet(stop: Stop) {
   <div class="door">
     <h4>{stop.household}</h4>
     <ul>
