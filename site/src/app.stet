@@ -4,10 +4,10 @@ import widgets/shortcuts
 import widgets/toasts
 import widgets/tooltips
 import ./state/commands
+import ./state/cursor
 import ./state/dialogs
 import ./state/keyboard
 import ./state/mouse
-import ./state/sheet
 import ./views/bulk_edit { BulkEdit }
 import ./views/chart { Chart }
 import ./views/final_check { FinalCheck }
@@ -28,7 +28,7 @@ view Page() {
   task hear_keys_and_clicks {
     keyboard.listen()
     mouse.listen()
-    sheet.focus()
+    cursor.focus()
   }
 
   <div class="app">

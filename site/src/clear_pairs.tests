@@ -1,9 +1,9 @@
 // Settling the pairs that the forms alone decide.
 import test_tabs { css }
-import ./test_helpers/cells { cell, grid }
 import ./test_helpers/islands { open_small_island }
 import ./test_helpers/reading { masthead, names }
 import ./test_helpers/steps { filter_by }
+import ./test_helpers/targets { cell, grid }
 
 with test_tabs
 

@@ -1,9 +1,9 @@
 // What a cell accepts, and what a correction changes.
 import test_tabs { open_blank_tab, open_tab }
-import ./test_helpers/cells { cell, editor, grid }
 import ./test_helpers/islands { open_small_island }
 import ./test_helpers/reading { changes, headings, masthead, messages, names, news, standing }
 import ./test_helpers/steps { correct, fill_in, type_keys }
+import ./test_helpers/targets { cell, editor, grid }
 
 with test_tabs
 

@@ -4,10 +4,10 @@ import test_tabs { BrowserTab, css, open_tab, wait }
 import ./rules/census { Census, Truth }
 import ./rules/forms { Form }
 import ./rules/samples { census_of, form }
-import ./test_helpers/cells { cell, grid }
 import ./test_helpers/islands { open_with }
 import ./test_helpers/reading { card_households, standing, survey }
 import ./test_helpers/steps { check_my_count }
+import ./test_helpers/targets { cell, grid }
 
 with test_tabs
 

@@ -6,9 +6,9 @@ import test_tabs { BrowserTab, css }
 import ./rules/census { Census }
 import ./rules/forms { Form }
 import ./rules/matching
-import ./test_helpers/cells { grid }
 import ./test_helpers/islands { first_island, half_settled, open_with }
 import ./test_helpers/reading { messages, saved }
+import ./test_helpers/targets { grid }
 
 with test_tabs
 

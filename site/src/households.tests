@@ -3,10 +3,10 @@
 import test_tabs { BrowserTab, css, open_tab }
 import ./rules/census { Census }
 import ./rules/forms { District, Form }
-import ./test_helpers/cells { cell, editor, grid }
 import ./test_helpers/islands { first_island, open_small_island }
 import ./test_helpers/reading { headings, masthead, messages, saved }
 import ./test_helpers/steps { fill_in }
+import ./test_helpers/targets { cell, editor, grid }
 
 with test_tabs
 

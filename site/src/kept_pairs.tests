@@ -1,11 +1,11 @@
 // A pair that the matcher doesn't suggest, from the time that it's sent back or reopened.
 import test_tabs { BrowserTab, css, open_tab }
-import ./test_helpers/cells { cell }
 import ./test_helpers/islands { open_small_island }
 import ./test_helpers/reading {
   card_households, headings, masthead, names, rows_with, saved, standing,
 }
 import ./test_helpers/steps { fill_in, filter_by, pair_by_hand, search_and_pick }
+import ./test_helpers/targets { cell }
 
 with test_tabs
 

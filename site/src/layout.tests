@@ -1,8 +1,8 @@
 // How the page fits a desk and a phone.
 import test_tabs { css, open_tab }
-import ./test_helpers/cells { cell }
 import ./test_helpers/islands { open_small_island }
 import ./test_helpers/steps { filter_by }
+import ./test_helpers/targets { cell }
 
 with test_tabs
 

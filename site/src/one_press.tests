@@ -1,10 +1,10 @@
 // One press of a shortcut acts once, and a key that's neither text nor a command changes nothing.
 import test_tabs { BrowserTab, css, open_tab }
 import ./state/commands { Command }
-import ./test_helpers/cells { cell, editor }
 import ./test_helpers/islands { open_small_island }
 import ./test_helpers/reading { changes, headings, masthead, names }
 import ./test_helpers/steps { correct, type_keys }
+import ./test_helpers/targets { cell, editor }
 
 with test_tabs
 

@@ -1,8 +1,8 @@
 // Pasting over several cells. filters.tests and households.tests have the pastes for their rules.
 import test_tabs { css }
-import ./test_helpers/cells { cell, grid }
 import ./test_helpers/islands { open_small_island }
 import ./test_helpers/reading { column, rows_with }
+import ./test_helpers/targets { cell, grid }
 
 with test_tabs
 

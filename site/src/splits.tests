@@ -3,10 +3,10 @@ import test_tabs { open_tab, wait }
 import ./rules/census { Census }
 import ./rules/people { Pair, Side }
 import ./rules/samples
-import ./test_helpers/cells { cell }
 import ./test_helpers/islands { open_with }
 import ./test_helpers/reading { messages, saved, standing }
 import ./test_helpers/steps { search_and_pick }
+import ./test_helpers/targets { cell }
 
 with test_tabs
 

@@ -1,10 +1,10 @@
 // Typing in a column that has choices.
 import test_tabs { css, open_tab, wait }
 import ./state/columns
-import ./test_helpers/cells { cell, editor }
 import ./test_helpers/islands { open_small_island }
 import ./test_helpers/reading { changes, headings, news, saved }
 import ./test_helpers/steps { correct, type_keys }
+import ./test_helpers/targets { cell, editor }
 
 with test_tabs
 

@@ -1,4 +1,7 @@
-// Which presses are typing.
+// Which presses are typing, and what becomes of a press.
+
+// Once the page has taken a key, neither the grid nor the browser acts on it.
+pub type KeyUse = taken | passed_on
 
 // Windows may report AltGr as Ctrl and Alt. That counts unless the key is a plain letter, digit or
 // space, which is what the two give when AltGr has nothing to type there.

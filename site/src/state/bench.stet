@@ -5,7 +5,7 @@ import ../rules/people { Pair, Side, Verdict }
 import ../rules/queue { Direction }
 import ../rules/residence
 import ../rules/split { Split }
-import ./landing
+import ./cursor
 import ./sheet
 import ./work
 
@@ -36,7 +36,7 @@ pub live pair: Pair? = match @held {
 pub live waiting = queue.Queue(work.review.undecided, sheet.row_order)
 
 fn pair_at_cursor() -> Pair? {
-  row = try sheet.cursor_row
+  row = try cursor.picked_row
   other = @pairing_row else return work.review.pair_of(row)
   if other == row { none } else { Pair.between(other, row) }
 }
@@ -79,7 +79,7 @@ fn stay_on(current: Pair) {
 // button is let go.
 pub fn end_edit_and_stay() {
   current = @pair else return
-  if sheet.cursor.editing is not none and landing.keep_edit() { stay_on(current) }
+  if cursor.end_edit() == :accepted { stay_on(current) }
 }
 
 fn clear() {
@@ -88,8 +88,8 @@ fn clear() {
 }
 
 pub fn toggle_pairing() {
-  @chosen_for_pairing = if @pairing_row is none { sheet.cursor_row } else { none }
-  sheet.focus()
+  @chosen_for_pairing = if @pairing_row is none { cursor.picked_row } else { none }
+  cursor.focus()
 }
 
 pub fn decide(verdict: Verdict) {
@@ -136,8 +136,8 @@ pub fn send_back() {
 }
 
 pub fn step(direction: Direction) {
-  queued = @waiting.step(direction, @pair, sheet.cursor_row) else return
-  sheet.go_to_row(queued.row)
+  queued = @waiting.step(direction, @pair, cursor.picked_row) else return
+  cursor.go_to_row(queued.row)
   stay_on(queued.pair)
 }
 

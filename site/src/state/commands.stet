@@ -2,6 +2,7 @@
 import widgets/dialog
 import widgets/shortcuts
 import ./bench
+import ./cursor
 import ./dialogs
 import ./download
 import ./sheet
@@ -51,7 +52,7 @@ pub fn run(command: Command) {
     :reopen => bench.decide(:undecided)
     :pair_by_hand => bench.toggle_pairing()
     :search => Window.focus_match(search_box, 0)
-    :go_to_table => sheet.focus()
+    :go_to_table => cursor.focus()
     :show_all => sheet.clear_filters()
     :sort => sheet.sort_by_cursor_column()
     :next_grouping => sheet.next_grouping()

@@ -1,7 +1,7 @@
 import test_tabs { css, role }
-import ../test_helpers/cells { cell, grid }
 import ../test_helpers/islands { open_small_island }
 import ../test_helpers/reading { headings, masthead, names }
+import ../test_helpers/targets { cell, grid }
 
 with test_tabs
 

@@ -1,10 +1,10 @@
 // Turns key presses into commands.
 import browser
 import widgets/shortcuts
-import ../rules/keys { is_text }
+import ../rules/keys { KeyUse, is_text }
 import ./choosing
 import ./commands { Command }
-import ./landing
+import ./cursor
 import ./sheet
 
 var listener = shortcuts.Listener(alt_in_fields: true)
@@ -35,7 +35,7 @@ fn press(event: KeyboardEvent) {
 
   if is_typing_in_cell() or is_dialog_open() {
     if is_undo_or_redo(key) { forget_typing_in_search() }
-    if has_focus(sheet.cursor.editor_id) and press_in_editor(key) { take_over(event) }
+    if has_focus(sheet.grid.editor_id) and press_in_editor(key) == :taken { take_over(event) }
     return
   }
 
@@ -48,19 +48,20 @@ fn press(event: KeyboardEvent) {
   } else if is_in_grid() and key.alt and not is_text(key) {
     // The browser may still have a use for it, as it does for Alt+D.
     event.stop_propagation()
-  } else if has_focus(sheet.cursor.id) and press_in_grid(key) {
+  } else if has_focus(sheet.grid.id) and press_in_grid(key) == :taken {
     take_over(event)
   }
 }
 
-// These two return false for a key that's left to the grid.
-fn press_in_editor(key: KeyEvent) -> Bool { choosing.press(key) or landing.press_in_editor(key) }
+fn press_in_editor(key: KeyEvent) -> KeyUse {
+  if choosing.press(key) == :taken { :taken } else { cursor.press_in_editor(key) }
+}
 
-fn press_in_grid(key: KeyEvent) -> Bool {
-  if sheet.gap is not none { return landing.press_in_gap(key) }
-  if not is_text(key) or not sheet.cursor.begin(key.key) { return false }
+fn press_in_grid(key: KeyEvent) -> KeyUse {
+  if cursor.is_in_gap { return cursor.press_in_gap(key) }
+  if not is_text(key) or not sheet.grid.begin(key.key) { return :passed_on }
   _ = choosing.press(key)
-  true
+  :taken
 }
 
 // Neither the grid nor the browser then acts on it.
@@ -75,7 +76,7 @@ fn is_undo_or_redo(key: KeyEvent) -> Bool {
 }
 
 // A cell that refuses its text stays open after the focus has left it.
-fn is_typing_in_cell() -> Bool { sheet.cursor.editing is not none and is_in_grid() }
+fn is_typing_in_cell() -> Bool { sheet.grid.editing is not none and is_in_grid() }
 
 fn is_in_grid() -> Bool {
   document.query_selector(".data-grid:focus-within") is not none

@@ -1,8 +1,8 @@
 import test_tabs { BrowserTab, css, open_tab }
-import ../test_helpers/cells { cell, editor }
 import ../test_helpers/islands { open_small_island }
 import ../test_helpers/reading { masthead, names, rows_with }
 import ../test_helpers/steps { filter_by, search }
+import ../test_helpers/targets { cell, editor }
 
 with test_tabs
 

@@ -1,8 +1,8 @@
 // Hears clicks and taps before the grid does, since they can end an edit.
 import browser
 import extra/data_table/cells { Cell }
+import ./cursor
 import ./keyboard { take_over }
-import ./landing
 import ./sheet
 
 pub fn listen() {
@@ -10,7 +10,7 @@ pub fn listen() {
   document.on_click(event => if is_stray_click(event) { take_over(event) }, capture: true)
 
   // A click outside the table ends an edit by taking the focus from it.
-  document.on_blur(event => if is_in_editor(event) { landing.leave_cell() }, capture: true)
+  document.on_blur(event => if is_in_editor(event) { cursor.lose_focus() }, capture: true)
 }
 
 // Whether the latest click moved rows from under the pointer.
@@ -22,12 +22,12 @@ fn is_stray_click(event: MouseEvent) -> Bool { @has_moved_rows and event.detail 
 // If the rows move, the grid doesn't hear of the press, or it would begin a drag over them.
 fn press(event: MouseEvent) {
   if not is_stray_click(event) {
-    @has_moved_rows = cell_under(event) is some(cell) and landing.click_on(cell)
+    @has_moved_rows = cell_under(event) is some(cell) and cursor.click_on(cell) == :rows_moved
   }
 
   if @has_moved_rows {
     take_over(event)
-    sheet.focus()
+    cursor.focus()
   }
 }
 
@@ -40,4 +40,4 @@ fn cell_under(event: MouseEvent) -> Cell? {
   Cell { line: row_number - 2, column: cell.cell_index }
 }
 
-fn is_in_editor(event: Event) -> Bool { event.target?.as<Element>()?.id == sheet.cursor.editor_id }
+fn is_in_editor(event: Event) -> Bool { event.target?.as<Element>()?.id == sheet.grid.editor_id }

@@ -1,28 +1,22 @@
-// How the table is sorted, filtered and grouped, and where its cursor is. It's given every row in
-// order, so a row's position in the table's records is also its id.
+// How the table is sorted, filtered and grouped, and how its corrections reach the census. It's
+// given every row in order, so a row's position in the table's records is also its id.
 import extra/data_table
-import extra/data_table/cells { Cell }
 import extra/data_table/grid
 import ../rules/forms { District, Form }
 import ../rules/rows { Row }
 import ./columns { Grouping }
+import ./cursor
 import ./work
 
 pub var grouping = Grouping.district
 
-// Where a row was before an edit took it away. `order` has the rows that the table showed then.
-pub data Gap { row: Size, order: List<Size> }
-
-// While the cursor is in a gap, no row is picked. The grid always has its cursor on some row, so
-// that's hidden, and no cell can be edited.
-pub var gap: Gap? = none
-
 pub live all_rows = rows.all(work.census, work.review)
 pub live table = data_table.table(@all_rows, row => "{row.id}", columns.all, is_paged: false)
 
-pub live cursor = grid.cursor(
+// The grid has the groups, the cell that it takes to be current, and the edit that's under way.
+pub live grid = grid.cursor(
   @table,
-  can_edit: (_, field) => field.starts_with("form.") and @gap is none,
+  can_edit: (_, field) => field.starts_with("form.") and not cursor.is_in_gap,
   group_by: @grouping.field,
   on.edit: correct(value),
 )
@@ -39,21 +33,12 @@ action take_back_news() {
   restart if running
 
   await sleep(0s)
-  if @cursor.editing is none and not @cursor.news.is_empty() { @cursor.cancel() }
+  if @grid.editing is none and not @grid.news.is_empty() { @grid.cancel() }
 }
 
 fn correction(before: Row, after: Row) -> (Size, Form) {
   (after.id, work.forms[after.id].with_edit(before.form, after.form))
 }
-
-task follow_returns {
-  restart on work.truths
-
-  if @cursor.editing is not none { @cursor.cancel() }
-  @gap = none
-}
-
-pub fn let_go(left: Gap) { @gap = left }
 
 // The rows that match the search and the filters, in the table's order. Folding hides none.
 pub live matching_rows = @table.positions
@@ -77,21 +62,16 @@ pub fn next_grouping() {
 }
 
 pub fn sort_by_cursor_column() {
-  cell = @cursor.cell else return
+  cell = @grid.cell else return
   @table.click_header(@table.visible_columns[cell.column].field)
 }
 
-pub fn focus() {
-  Window.focus(if @cursor.editing is none { @cursor.id } else { @cursor.editor_id })
-}
-
-pub live is_all_folded =
-  not @cursor.groups.is_empty() and @cursor.groups.all(group => group.is_folded)
+pub live is_all_folded = not @grid.groups.is_empty() and @grid.groups.all(group => group.is_folded)
 
 // With every group folded, the headings read as a summary of the island.
 pub fn toggle_folds() {
   should_fold = not @is_all_folded
-  for group in copy @cursor.groups { @cursor.set_folded(group, should_fold) }
+  for group in copy @grid.groups { @grid.set_folded(group, should_fold) }
 }
 
 pub fn cell_text(row: Size, field: Str) -> Text { @table.cell_text(@all_rows[row], field) }
@@ -100,39 +80,9 @@ pub fn cell_text(row: Size, field: Str) -> Text { @table.cell_text(@all_rows[row
 pub live row_order = if @grouping == :nothing {
   @matching_rows
 } else {
-  @cursor.groups.flat_map(group => group.positions)
+  @grid.groups.flat_map(group => group.positions)
 }
 
 // The same, without those that are folded away. It's for the cursor, and never for a bulk edit,
 // which reaches folded rows too.
-pub live unfolded_rows = @cursor.lines.filter_map(line => line.position())
-
-pub live cursor_row = if @gap is none { row_at_cursor() } else { none }
-
-fn row_at_cursor() -> Size? {
-  cell = try @cursor.cell
-  match try @cursor.lines.get(cell.line) {
-    :row(row) => row
-    :heading(group) if @grouping == :doubles => @cursor.groups[group].positions.first()
-    :heading(_) => none
-  }
-}
-
-pub fn go_to(cell: Cell) {
-  @gap = none
-  @cursor.go_to(cell)
-}
-
-// The cursor stays in its column, unless it's given another.
-pub fn go_to_row(row: Size, new_column: Size? = none) {
-  if @cursor.groups.first_where(group => group.positions.has(row)) is some(group) {
-    @cursor.set_folded(group, false)
-  }
-
-  line = @cursor.lines.find(:row(row)) else return
-  column = new_column else @cursor.cell?.column else 0
-
-  // Going a little past the row first brings those below it into view, where its double may be.
-  @cursor.go_to(Cell { line: min(line + 4, @cursor.lines.size - 1), column })
-  go_to(Cell { line, column })
-}
+pub live unfolded_rows = @grid.lines.filter_map(line => line.position())

@@ -1,8 +1,8 @@
 // Saving the work, and sharing it with another tab.
 import test_tabs { BrowserTab, css, open_tab, wait }
-import ../test_helpers/cells { cell, grid }
 import ../test_helpers/islands { open_small_island }
 import ../test_helpers/reading { column, masthead, names }
+import ../test_helpers/targets { cell, grid }
 import ./commands { Command }
 
 with test_tabs

@@ -3,8 +3,8 @@ import json
 import test_tabs { BrowserTab, css }
 import ../rules/census { Census }
 import ../rules/forms { Form }
-import ./cells { column_cells }
 import ./islands { first_island }
+import ./targets { column_cells }
 
 // Listed, visitors, population, and how far that could fall.
 pub fn masthead(tab: BrowserTab) -> List<Text> { tab.texts(css(".masthead dd")) }

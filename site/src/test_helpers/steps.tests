@@ -1,6 +1,6 @@
 // Things that a supervisor does, which take several clicks or keys.
 import test_tabs { BrowserTab, css }
-import ./cells { cell, editor }
+import ./targets { cell, editor }
 
 // Types wherever the focus is, and then presses the keys in `then`.
 pub fn type_keys(tab: BrowserTab, text: Str, then: [Str] = []) {

@@ -1,9 +1,9 @@
 import test_tabs { BoundingBox, BrowserTab, css, open_tab }
 import ../island/geography { Point }
 import ../rules/forms { District }
-import ../test_helpers/cells { cell }
 import ../test_helpers/islands { open_small_island }
 import ../test_helpers/reading { card_households, names }
+import ../test_helpers/targets { cell }
 
 with test_tabs
 

@@ -1,8 +1,8 @@
 import test_tabs { open_tab }
-import ../test_helpers/cells { cell, grid }
 import ../test_helpers/islands { open_small_island }
 import ../test_helpers/reading { masthead, messages, survey }
 import ../test_helpers/steps { check_my_count, type_in_the_margins }
+import ../test_helpers/targets { cell, grid }
 
 with test_tabs
 

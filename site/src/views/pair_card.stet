@@ -5,6 +5,7 @@ import ../rules/people { Pair, Side, Verdict }
 import ../rules/residence
 import ../state/bench
 import ../state/commands { Command }
+import ../state/cursor
 import ../state/sheet
 import ../state/work
 import ./command_button { CommandButton }
@@ -91,7 +92,7 @@ view Notice() {
 
 // The Note column is often scrolled out of sight while the cell that it's about is being corrected.
 view CursorNote() {
-  row = sheet.cursor_row else return
+  row = cursor.picked_row else return
   form = work.forms[row]
 
   if form.note.is_empty() or (bench.pair?.has(row) else false) { return }

@@ -1,8 +1,8 @@
 import test_tabs { BrowserTab, css, open_tab }
 import ../rules/people { People }
-import ../test_helpers/cells { cell, cursor_cell, editor, grid }
 import ../test_helpers/islands { open_small_island }
 import ../test_helpers/reading { card_households, headings, masthead, names, rows_with, saved }
+import ../test_helpers/targets { cell, cursor_cell, editor, grid }
 
 with test_tabs
 

@@ -5,17 +5,18 @@ import ../rules/rows { Row }
 import ../rules/tally { Tally }
 import ../state/bench
 import ../state/choosing
+import ../state/cursor
 import ../state/sheet
 import ../state/work
 import ./marked { Marked }
 import ./toolbar { Toolbar }
 
 pub view Returns() {
-  <section class="returns" class.no-row={sheet.gap is not none} aria-label="Returns">
+  <section class="returns" class.no-row={cursor.is_in_gap} aria-label="Returns">
     <Toolbar/>
     <grid.Grid
       table={sheet.table}
-      cursor={sheet.cursor}
+      cursor={sheet.grid}
       label="Census returns"
       cell={Cell}
       class="pin-first"
@@ -24,7 +25,7 @@ pub view Returns() {
     >
       view editor(editing) {
         <grid.Editor
-          cursor={sheet.cursor}
+          cursor={sheet.grid}
           editing={grid.Editing { ..editing, options: choosing.listed }}
         />
       }
@@ -39,7 +40,7 @@ pub view Returns() {
 
 // The grid only says that a refused text isn't one of the choices, so this goes on from its line.
 view ChoicesHint() {
-  editing = sheet.cursor.editing else return
+  editing = sheet.grid.editing else return
   labels = editing.options.map(each => each.label)
   last = labels.last() else return
 

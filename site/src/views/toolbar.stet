@@ -3,6 +3,7 @@ import icons { Icon }
 import extra/data_table
 import ../state/bench
 import ../state/columns { Grouping }
+import ../state/cursor
 import ../state/dialogs
 import ../state/sheet
 import ./command_button { CommandButton }
@@ -32,7 +33,7 @@ view PairByHand() {
     aria-label="Pair by hand"
     data-tip="Pair the cursor's row with another, for a double that the clues missed"
     aria-pressed={bench.pairing_row is not none}
-    disabled={bench.pairing_row is none and sheet.cursor_row is none}
+    disabled={bench.pairing_row is none and cursor.picked_row is none}
     on.click={bench.toggle_pairing()}
   >
     <Icon name={icons.link}/>
@@ -52,7 +53,7 @@ view GroupBy() {
       </button>
     }
   </div>
-  <button class="ghost" disabled={sheet.cursor.groups.is_empty()} on.click={sheet.toggle_folds()}>
+  <button class="ghost" disabled={sheet.grid.groups.is_empty()} on.click={sheet.toggle_folds()}>
     if sheet.is_all_folded { "Unfold" } else { "Fold all" }
   </button>
 }

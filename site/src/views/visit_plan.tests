@@ -2,10 +2,10 @@ import csv
 import json
 import test_tabs { BrowserTab, css, open_tab }
 import ../rules/forms { Form }
-import ../test_helpers/cells { cell, grid }
 import ../test_helpers/islands { open_small_island }
 import ../test_helpers/reading { rows_with, saved, standing }
 import ../test_helpers/steps { filter_by }
+import ../test_helpers/targets { cell, grid }
 
 with test_tabs
 

@@ -1,9 +1,9 @@
 // Where the cursor lands after an edit moves rows, and whom the next keys reach.
 import test_tabs { BrowserTab, css, in_row, open_tab }
-import ./test_helpers/cells { cell, cursor_cell, editor, grid, heading_cell }
-import ./test_helpers/islands { open_small_island }
-import ./test_helpers/reading { changes, messages, names, saved, totals }
-import ./test_helpers/steps { correct, filter_by, search, type_keys }
+import ../test_helpers/islands { open_small_island }
+import ../test_helpers/reading { changes, messages, names, saved, totals }
+import ../test_helpers/steps { correct, filter_by, search, type_keys }
+import ../test_helpers/targets { cell, cursor_cell, editor, grid, heading_cell }
 
 with test_tabs
 
