@@ -1,73 +1,45 @@
-// Turns key presses into commands.
+// Decides who gets each key press. `press` has the three ways that one can go, and a key that the
+// page doesn't take goes on to the grid or the field that has the focus.
 import browser
 import widgets/shortcuts
 import ../rules/keys { KeyUse, is_text }
 import ./choosing
 import ./commands { Command }
 import ./cursor
+import ./dom
 import ./sheet
-
-var listener = shortcuts.Listener(alt_in_fields: true)
 
 // The grid takes Alt and a letter as typing, so keys have to be caught on their way down to it.
 pub fn listen() { document.on_keydown(event => press(event), capture: true) }
 
 fn press(event: KeyboardEvent) {
-  // While nothing has the focus, a press comes twice, because Stet sends a copy to where it last
-  // was. The second is marked if the first was acted on.
-  if event.default_prevented { return }
-
-  // An input method has its own use for Enter and Tab.
-  if event.is_composing { return }
-
-  // A browser that names AltGr may report it as Ctrl and Alt as well.
-  is_alt_gr = event.ctrl_key and event.alt_key and event.get_modifier_state("AltGraph")
-  var key = KeyEvent {
-    key: event.key,
-    code: event.code,
-    shift: event.shift_key,
-    ctrl: event.ctrl_key and not is_alt_gr,
-    alt: event.alt_key and not is_alt_gr,
-    meta: event.meta_key,
-    repeat: event.repeat,
-    in_text_field: event.in_text_field,
-  }
-
-  if is_typing_in_cell() or is_dialog_open() {
-    if is_undo_or_redo(key) { forget_typing_in_search() }
-    if has_focus(sheet.grid.editor_id) and press_in_editor(key) == :taken { take_over(event) }
-    return
-  }
-
-  // The listener would leave these keys to a text field, and here that's the search box.
-  if is_undo_or_redo(key) { key.in_text_field = false }
-
-  if @listener.press(key, commands.listed) is some(command) {
-    take_over(event)
+  key = dom.key_of(event) else return
+  if is_typing_in_cell() or dom.is_dialog_open() {
+    press_in_cell_or_dialog(event, key)
+  } else if shortcut_for(key) is some(command) {
+    dom.take_over(event)
     commands.run(command)
-  } else if is_in_grid() and key.alt and not is_text(key) {
-    // The browser may still have a use for it, as it does for Alt+D.
-    event.stop_propagation()
-  } else if has_focus(sheet.grid.id) and press_in_grid(key) == :taken {
-    take_over(event)
+  } else {
+    press_in_grid(event, key)
   }
 }
 
-fn press_in_editor(key: KeyEvent) -> KeyUse {
-  if choosing.press(key) == :taken { :taken } else { cursor.press_in_editor(key) }
+// A cell that refuses its text stays open after the focus has left it.
+fn is_typing_in_cell() -> Bool { sheet.grid.editing is not none and dom.is_focus_in_grid() }
+
+// No shortcut works here. Undo and Redo are for what's been typed, and mustn't reach the search.
+fn press_in_cell_or_dialog(event: KeyboardEvent, key: KeyEvent) {
+  if is_undo_or_redo(key) { dom.forget_typing_in(commands.search_box) }
+  if not dom.has_focus(sheet.grid.editor_id) { return }
+  if choosing.press(key) == :taken or cursor.press_in_editor(key) == :taken { dom.take_over(event) }
 }
 
-fn press_in_grid(key: KeyEvent) -> KeyUse {
-  if cursor.is_in_gap { return cursor.press_in_gap(key) }
-  if not is_text(key) or not sheet.grid.begin(key.key) { return :passed_on }
-  _ = choosing.press(key)
-  :taken
-}
+var listener = shortcuts.Listener(alt_in_fields: true)
 
-// Neither the grid nor the browser then acts on it.
-pub fn take_over(event: Event) {
-  event.prevent_default()
-  event.stop_propagation()
+fn shortcut_for(key: KeyEvent) -> Command? {
+  // The listener would leave these keys to a text field, and here that's the search box.
+  in_text_field = key.in_text_field and not is_undo_or_redo(key)
+  @listener.press(KeyEvent { ..key, in_text_field }, commands.listed)
 }
 
 fn is_undo_or_redo(key: KeyEvent) -> Bool {
@@ -75,21 +47,22 @@ fn is_undo_or_redo(key: KeyEvent) -> Bool {
   keys == Command.undo.keys or keys == Command.redo.keys
 }
 
-// A cell that refuses its text stays open after the focus has left it.
-fn is_typing_in_cell() -> Bool { sheet.grid.editing is not none and is_in_grid() }
-
-fn is_in_grid() -> Bool {
-  document.query_selector(".data-grid:focus-within") is not none
+// This does nothing if the focus is outside the grid.
+fn press_in_grid(event: KeyboardEvent, key: KeyEvent) {
+  if dom.is_focus_in_grid() and key.alt and not is_text(key) {
+    // The browser may still have a use for it, as it does for Alt+D.
+    dom.leave_to_browser(event)
+  } else if dom.has_focus(sheet.grid.id) {
+    use = if cursor.is_in_gap { cursor.press_in_gap(key) } else { begin_edit(key) }
+    if use == :taken { dom.take_over(event) }
+  }
 }
 
-fn has_focus(id: Str) -> Bool { document.active_element?.id == id }
-
-fn is_dialog_open() -> Bool { document.query_selector("dialog[open]") is not none }
-
-// Chromium keeps one history of typing for the whole page, so an undo that finds nothing in its own
-// field goes on to the search box. Putting the box back in its place drops it from that history.
-fn forget_typing_in_search() {
-  box = document.query_selector(commands.search_box) else return
-  parent = box.parent_node else return
-  _ = parent.insert_before(box, box.next_sibling)
+// A character opens the cursor's cell, and is the first that's typed in it.
+fn begin_edit(key: KeyEvent) -> KeyUse {
+  if not is_text(key) { return :passed_on }
+  is_open = sheet.grid.begin(key.key)
+  if not is_open { return :passed_on }
+  _ = choosing.press(key)
+  :taken
 }

@@ -1,13 +1,14 @@
-// Hears clicks and taps before the grid does, since they can end an edit.
+// Hears clicks and taps before the grid does, since they can end an edit. A press on a cell goes to
+// `cursor.click_on`, and then to the grid, unless it has moved rows.
 import browser
 import extra/data_table/cells { Cell }
 import ./cursor
-import ./keyboard { take_over }
+import ./dom
 import ./sheet
 
 pub fn listen() {
   document.on_mousedown(event => press(event), capture: true)
-  document.on_click(event => if is_stray_click(event) { take_over(event) }, capture: true)
+  document.on_click(event => if is_stray_click(event) { dom.take_over(event) }, capture: true)
 
   // A click outside the table ends an edit by taking the focus from it.
   document.on_blur(event => if is_in_editor(event) { cursor.lose_focus() }, capture: true)
@@ -26,7 +27,7 @@ fn press(event: MouseEvent) {
   }
 
   if @has_moved_rows {
-    take_over(event)
+    dom.take_over(event)
     cursor.focus()
   }
 }
