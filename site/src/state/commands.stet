@@ -1,10 +1,11 @@
 // Everything that has a key. One table feeds the keys, the palette and the help sheet.
 import widgets/dialog
 import widgets/shortcuts
-import ./bench
+import ./card
 import ./cursor
 import ./dialogs
 import ./download
+import ./settling
 import ./sheet
 import ./work
 
@@ -43,14 +44,14 @@ pub const search_box = ".returns input[type=search]"
 
 pub fn run(command: Command) {
   match command {
-    :next_pair => bench.step(:next)
-    :previous_pair => bench.step(:previous)
-    :counts_at_a => bench.decide(:counts_at(:a))
-    :counts_at_b => bench.decide(:counts_at(:b))
-    :two_people => bench.decide(:two_people)
-    :send_back => bench.send_back()
-    :reopen => bench.decide(:undecided)
-    :pair_by_hand => bench.toggle_pairing()
+    :next_pair => card.step(:next)
+    :previous_pair => card.step(:previous)
+    :counts_at_a => card.decide(:counts_at(:a))
+    :counts_at_b => card.decide(:counts_at(:b))
+    :two_people => card.decide(:two_people)
+    :send_back => card.send_back()
+    :reopen => card.decide(:undecided)
+    :pair_by_hand => card.toggle_pairing()
     :search => Window.focus_match(search_box, 0)
     :go_to_table => cursor.focus()
     :show_all => sheet.clear_filters()
@@ -59,8 +60,8 @@ pub fn run(command: Command) {
     :fold => sheet.toggle_folds()
     :bulk_edit => if not sheet.matching_rows.is_empty() { dialogs.open(:bulk_edit) }
     :plan_visits => dialogs.open(:visit_plan)
-    :settle_clear => bench.settle_clear_cases()
-    :settle_answered => bench.settle_answered()
+    :settle_clear => settling.settle_clear_cases()
+    :settle_answered => settling.settle_answered()
     :check => dialogs.open(:final_check)
     :download => download.matching_rows()
     :new_returns => ask_to_start_afresh()

@@ -2,9 +2,9 @@
 // itself, the grid goes by the line that a row was on, and once the edit has moved rows, someone
 // else is there.
 import extra/data_table/cells { Cell }
-import widgets/toasts
 import ../rules/keys { KeyUse }
 import ./sheet
+import ./warnings
 import ./work
 
 // A row, with the unfolded rows as they were before an edit. So its neighbors can still be found if
@@ -187,11 +187,8 @@ live message: Text? = @gap.map(bookmark => {
   }
 })
 
-// Only a toast with a button can be taken away once a row is picked.
 task tell_of_gap {
   restart on @message
 
-  if @message is some(text) {
-    _ = await toasts.show_with_button(text, "OK", kind: :warning, duration: 0s)
-  }
+  await warnings.show_until_stopped(@message)
 }

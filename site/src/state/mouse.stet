@@ -1,5 +1,6 @@
 // Hears clicks and taps before the grid does, since they can end an edit. A press on a cell goes to
-// `cursor.click_on`, and then to the grid, unless it has moved rows.
+// `cursor.click_on`, and then to the grid, unless it has moved rows. The click that follows goes to
+// `card.hold_pair_at_cursor`, from views/returns.stet.
 import browser
 import extra/data_table/cells { Cell }
 import ./cursor

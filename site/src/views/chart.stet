@@ -3,7 +3,7 @@ import ../island/geography { Point }
 import ../rules/forms { District }
 import ../rules/people { Side }
 import ../rules/tally { Tally }
-import ../state/bench
+import ../state/card
 import ../state/sheet
 import ../state/work
 
@@ -13,7 +13,7 @@ const outlines = District.all.map(
 
 pub view Chart() {
   live figures = District.all.map(district => tally_in(district))
-  live pins = bench.pair.map(pair => geography.pins(work.forms[pair.a], work.forms[pair.b]))
+  live pins = card.pair.map(pair => geography.pins(work.forms[pair.a], work.forms[pair.b]))
 
   <figure class="chart">
     <svg viewBox="0 0 420 260" role="group" aria-label="Map of Orrasay">

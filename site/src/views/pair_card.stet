@@ -3,7 +3,7 @@ import icons { Icon }
 import ../rules/matching
 import ../rules/people { Pair, Side, Verdict }
 import ../rules/residence
-import ../state/bench
+import ../state/card
 import ../state/commands { Command }
 import ../state/cursor
 import ../state/sheet
@@ -17,8 +17,8 @@ const compared_fields = [
 ]
 
 pub view PairCard() {
-  live waiting = bench.waiting.pairs.size
-  live is_settled = bench.pair is some(pair) and work.people.verdict(pair) != :undecided
+  live waiting = card.waiting.pairs.size
+  live is_settled = card.pair is some(pair) and work.people.verdict(pair) != :undecided
 
   <section class="pair-card" aria-label="Pair">
     <header>
@@ -30,7 +30,7 @@ pub view PairCard() {
         class="icon small"
         aria-label="Previous pair"
         disabled={@waiting == 0}
-        on.click={bench.step(:previous)}
+        on.click={card.step(:previous)}
       >
         <Icon name={icons.chevron_left}/>
       </button>
@@ -41,7 +41,7 @@ pub view PairCard() {
         disabled={@waiting == 0}
       />
     </header>
-    if bench.pair is some(pair) {
+    if card.pair is some(pair) {
       <Comparison pair={pair}/>
       <Clues pair={pair}/>
       <Ruling pair={pair}/>
@@ -69,10 +69,10 @@ view CrowdWarning() {
 }
 
 view Notice() {
-  if bench.pairing_row is some(row) {
+  if card.pairing_row is some(row) {
     <div class="notice">
       <span>"Move to the row that may also be {work.forms[row].name}."</span>
-      <button on.click={bench.toggle_pairing()}>"Stop pairing"</button>
+      <button on.click={card.toggle_pairing()}>"Stop pairing"</button>
     </div>
   } else if work.review.undecided.is_empty() {
     <div class="notice">
@@ -85,7 +85,7 @@ view Notice() {
       </span>
       <button class="primary" on.click={commands.run(:check)}>"Check my count"</button>
     </div>
-  } else if bench.pair is none {
+  } else if card.pair is none {
     <p class="muted">"None of these rows has a likely double that's still to be settled."</p>
   }
 }
@@ -95,7 +95,7 @@ view CursorNote() {
   row = cursor.picked_row else return
   form = work.forms[row]
 
-  if form.note.is_empty() or (bench.pair?.has(row) else false) { return }
+  if form.note.is_empty() or (card.pair?.has(row) else false) { return }
 
   <p class="cursor-note"><strong>"Note on {form.name}. "</strong>{form.note}</p>
 }
@@ -155,8 +155,8 @@ view Ruling(pair: Pair) {
     if @verdict != :undecided {
       <button
         class="link"
-        on.pointerdown={bench.end_edit_and_stay()}
-        on.click={bench.decide(:undecided)}
+        on.pointerdown={card.end_edit_and_stay()}
+        on.click={card.decide(:undecided)}
       >
         "Reopen"
       </button>
@@ -178,11 +178,11 @@ view Advice(pair: Pair) {
 }
 
 view Choices(pair: Pair) {
-  <div class="choices" on.pointerdown={bench.end_edit_and_stay()}>
+  <div class="choices" on.pointerdown={card.end_edit_and_stay()}>
     <Choice pair={pair} verdict={:counts_at(:a)} does={:counts_at_a}/>
     <Choice pair={pair} verdict={:counts_at(:b)} does={:counts_at_b}/>
     <Choice pair={pair} verdict={:two_people} does={:two_people}/>
-    <CommandButton does={:send_back} disabled={not bench.can_send_back}/>
+    <CommandButton does={:send_back} disabled={not card.can_send_back}/>
   </div>
 }
 

@@ -3,7 +3,7 @@ import extra/data_table/grid
 import ../rules/people { Side }
 import ../rules/rows { Row }
 import ../rules/tally { Tally }
-import ../state/bench
+import ../state/card
 import ../state/choosing
 import ../state/cursor
 import ../state/sheet
@@ -21,7 +21,7 @@ pub view Returns() {
       cell={Cell}
       class="pin-first"
       role="presentation"
-      on.click={bench.take_from_cursor()}
+      on.click={card.hold_pair_at_cursor()}
     >
       view editor(editing) {
         <grid.Editor
@@ -65,7 +65,7 @@ view Cell(row: Row, field: Text) {
 view Standing(row: Row) {
   <span class="standing is-{row.status.name}">{row.status.label}</span>
   for side in Side.all {
-    if bench.pair?.row(side) == row.id { <span class="letter">{side.letter}</span> }
+    if card.pair?.row(side) == row.id { <span class="letter">{side.letter}</span> }
   }
 }
 

@@ -1,10 +1,11 @@
 // What's above the table: its filters, its grouping, and the buttons that act on many rows.
 import icons { Icon }
 import extra/data_table
-import ../state/bench
+import ../state/card
 import ../state/columns { Grouping }
 import ../state/cursor
 import ../state/dialogs
+import ../state/settling
 import ../state/sheet
 import ./command_button { CommandButton }
 
@@ -32,9 +33,9 @@ view PairByHand() {
     class="icon"
     aria-label="Pair by hand"
     data-tip="Pair the cursor's row with another, for a double that the clues missed"
-    aria-pressed={bench.pairing_row is not none}
-    disabled={bench.pairing_row is none and cursor.picked_row is none}
-    on.click={bench.toggle_pairing()}
+    aria-pressed={card.pairing_row is not none}
+    disabled={card.pairing_row is none and cursor.picked_row is none}
+    on.click={card.toggle_pairing()}
   >
     <Icon name={icons.link}/>
   </button>
@@ -67,19 +68,19 @@ view BulkButtons() {
 
 view SettleButtons() {
   <button
-    disabled={bench.clear_cases.is_empty()}
+    disabled={settling.clear_cases.is_empty()}
     data-tip="Strong matches that the residence rules decide, with both rows in the filter"
-    on.click={bench.settle_clear_cases()}
+    on.click={settling.settle_clear_cases()}
   >
     <Icon name={icons.check_check}/>
-    "Settle {bench.clear_cases.size.with_noun("clear pair", "clear pairs")}"
+    "Settle {settling.clear_cases.size.with_noun("clear pair", "clear pairs")}"
   </button>
   <button
-    disabled={bench.answered.is_empty()}
+    disabled={settling.answered.is_empty()}
     data-tip="Undecided pairs that have a row sent back, with both rows in the filter"
-    on.click={bench.settle_answered()}
+    on.click={settling.settle_answered()}
   >
     <Icon name={icons.door_open}/>
-    "Settle {bench.answered.size.with_noun("answered pair", "answered pairs")}"
+    "Settle {settling.answered.size.with_noun("answered pair", "answered pairs")}"
   </button>
 }

@@ -1,12 +1,12 @@
 // What she's told when a verdict splits someone who was confirmed on several forms.
 import test_tabs { open_tab, wait }
-import ./rules/census { Census }
-import ./rules/people { Pair, Side }
-import ./rules/samples
-import ./test_helpers/islands { open_with }
-import ./test_helpers/reading { messages, saved, standing }
-import ./test_helpers/steps { search_and_pick }
-import ./test_helpers/targets { cell }
+import ../rules/census { Census }
+import ../rules/people { Pair, Side }
+import ../rules/samples
+import ../test_helpers/islands { open_with }
+import ../test_helpers/reading { messages, saved, standing }
+import ../test_helpers/steps { search_and_pick }
+import ../test_helpers/targets { cell }
 
 with test_tabs
 
