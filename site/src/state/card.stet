@@ -102,13 +102,13 @@ pub fn end_edit_and_stay() {
 pub fn decide(verdict: Verdict) {
   current = @pair else return
   split = Split.made_by(work.people, current, verdict)
-  is_made = if verdict == :undecided {
+  outcome = if verdict == :undecided {
     work.reopen(current)
   } else {
     work.decide([(current, verdict)])
   }
 
-  if not is_made { return }
+  if outcome is :not_made { return }
   if split is some(made) { splits.announce(made) }
   stay_on(current)
 }
@@ -120,5 +120,5 @@ pub live can_send_back = @pair is some(current)
 
 pub fn send_back() {
   current = @pair else return
-  if not @can_send_back or work.send_back(current) { stay_on(current) }
+  if not @can_send_back or work.send_back(current) is :made(_) { stay_on(current) }
 }

@@ -11,7 +11,7 @@ pub live clear_cases =
 
 pub fn settle_clear_cases() {
   count = @clear_cases.size
-  if count == 0 or not work.decide(@clear_cases) { return }
+  if count == 0 or work.decide(@clear_cases) is :not_made { return }
   card.reset()
   toasts.show("Settled {count.with_noun("pair", "pairs")} by the residence rules.")
 }
@@ -21,8 +21,7 @@ pub live answered =
 
 pub fn settle_answered() {
   if @answered.is_empty() { return }
-  count = work.settle_answered(Set.of(sheet.matching_rows))
-  if count == 0 { return }
+  :made(count) = work.settle_answered(Set.of(sheet.matching_rows)) else return
   card.reset()
   toasts.show("Gave {count.with_noun("verdict", "verdicts")} from the second visits.")
 }

@@ -2,6 +2,7 @@
 // given every row in order, so a row's position in the table's records is also its id.
 import extra/data_table
 import extra/data_table/grid
+import widgets/toasts
 import ../rules/forms { District, Form }
 import ../rules/rows { Row }
 import ./columns { Grouping }
@@ -22,9 +23,14 @@ pub live grid = grid.cursor(
 )
 
 fn correct(edits: [grid.Edit<Row>]) {
-  is_made =
-    work.correct(edits.map(each => correction(each.before, each.after)), Set.of(@matching_rows))
-  if not is_made { take_back_news() }
+  corrections = edits.map(each => correction(each.before, each.after))
+  match work.correct(corrections, Set.of(@matching_rows)) {
+    :not_made => take_back_news()
+    :made(0) => {}
+    :made(count) => toasts.show(
+      "{count.with_noun("row", "rows")} came along, to keep each household in one district."
+    )
+  }
 }
 
 // Once `correct` returns, the grid says "Changed 2 cells", even if they were refused. Canceling

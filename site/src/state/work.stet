@@ -26,6 +26,8 @@ pub live review = Review(@people, @suggested)
 pub live every_row: List<Size> = List.filled_by(@forms.size, row => row)
 pub live whole_island = tally_of(@every_row)
 
+pub fn tally_of(rows: [Size]) -> Tally { tally.tally(@people, @review.knots, rows) }
+
 // These change only when other returns take the place of these, as Undo or another tab can make
 // them do. A row's number then means someone else.
 pub live truths = @census.truths
@@ -46,9 +48,13 @@ task warn_of_unreadable_save {
 // Another tab's change clears the history, or Undo here would erase that tab's work.
 fn catch_up() { @desk = Desk(@saved.found else return) }
 
-// Makes a change and saves it. A tab that was frozen, or kept for the Back button, may have missed
-// another's work. Then it only catches up, and returns false, as it does if the change is refused.
-fn try_change(make_change: fn(edit Desk) fails Refusal) -> ignorable Bool {
+// How every change is reported. If one isn't made, she has been told why. If it is, any message is
+// left to the caller.
+pub type Outcome<T> = made(T) | not_made
+
+// Makes a change and saves it, unless it's refused. A tab that was frozen, or kept for the Back
+// button, may have missed another's work, and then it only catches up.
+fn try_change<T>(make_change: fn(edit Desk) -> T fails Refusal) -> Outcome<T> {
   known = copy @saved.found
   @saved.read_again()
   if @saved.found is not none and @saved.found != known {
@@ -56,57 +62,53 @@ fn try_change(make_change: fn(edit Desk) fails Refusal) -> ignorable Bool {
       "Another tab has changed the census. Look again, and repeat that change.",
       kind: :warning,
     )
-    return false
+    return :not_made
   }
 
-  make_change(edit @desk) catch refusal {
+  answer = make_change(edit @desk) catch refusal {
     toasts.show(refusal.describe(), kind: :warning, duration: 15s)
-    return false
+    return :not_made
   }
 
   @saved.set(@desk.census)
-  true
+  :made(answer)
 }
 
-pub fn tally_of(rows: [Size]) -> Tally { tally.tally(@people, @review.knots, rows) }
-
-pub fn correct(corrections: [(Size, Form)], matching_rows: Set<Size>) -> Bool {
-  var count = 0
-  if not try_change(it => { count = it.correct(corrections, matching_rows) }) { return false }
-  if count > 0 {
-    rows = count.with_noun("row", "rows")
-    toasts.show("{rows} came along, to keep each household in one district.")
-  }
-
-  true
-}
-
-pub fn undo() { try_change(it => it.undo()) }
-
-pub fn redo() { try_change(it => it.redo()) }
-
-pub fn decide(verdicts: [(Pair, Verdict)]) -> Bool { try_change(it => it.decide(verdicts)) }
-
-pub fn reopen(pair: Pair) -> Bool {
+// The suggested pairs are worked out from the desk, so they can't be read while it's being changed.
+// A change that needs them is given a copy from beforehand.
+fn try_with_suggested<T: Owned>(make_change: fn(edit Desk, [Pair]) -> T) -> Outcome<T> {
   suggestions = copy @suggested
-  try_change(it => it.reopen(pair, suggestions))
+  try_change(it => make_change(edit it, suggestions))
 }
 
-pub fn send_back(pair: Pair) -> Bool {
-  suggestions = copy @suggested
-  try_change(it => it.send_back(pair, suggestions))
+// Has how many rows came along.
+pub fn correct(corrections: [(Size, Form)], matching_rows: Set<Size>) -> Outcome<Int> {
+  try_change(it => it.correct(corrections, matching_rows))
 }
 
-// Returns how many verdicts it gave.
-pub fn settle_answered(matching_rows: Set<Size>) -> Int {
-  suggestions = copy @suggested
-  var count = 0
-  try_change(it => { count = it.settle_answered(suggestions, matching_rows) })
-  count
-}
-
-pub fn edit_all(rows: [Size], change: Change) -> Bool {
+pub fn edit_all(rows: [Size], change: Change) -> Outcome<()> {
   try_change(it => it.edit_all(rows, change))
 }
 
-pub fn replace_returns(seed: Int) { try_change(it => it.move_to(island.returns(seed))) }
+pub fn decide(verdicts: [(Pair, Verdict)]) -> Outcome<()> { try_change(it => it.decide(verdicts)) }
+
+pub fn reopen(pair: Pair) -> Outcome<()> {
+  try_with_suggested((it, suggested) => it.reopen(pair, suggested))
+}
+
+pub fn send_back(pair: Pair) -> Outcome<()> {
+  try_with_suggested((it, suggested) => it.send_back(pair, suggested))
+}
+
+// Has how many verdicts it gave.
+pub fn settle_answered(matching_rows: Set<Size>) -> Outcome<Int> {
+  try_with_suggested((it, suggested) => it.settle_answered(suggested, matching_rows))
+}
+
+pub fn undo() -> ignorable Outcome<()> { try_change(it => it.undo()) }
+
+pub fn redo() -> ignorable Outcome<()> { try_change(it => it.redo()) }
+
+pub fn replace_returns(seed: Int) -> ignorable Outcome<()> {
+  try_change(it => it.move_to(island.returns(seed)))
+}

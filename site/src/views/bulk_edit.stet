@@ -21,7 +21,7 @@ pub view BulkEdit(on.close) {
   fn apply() {
     count = @differing
     if count == 0 { return }
-    if not work.edit_all(sheet.matching_rows, @change else return) { return }
+    if work.edit_all(sheet.matching_rows, @change else return) is :not_made { return }
     toasts.show("Changed {rows(count)}.")
     on.close()
   }

@@ -21,7 +21,7 @@ pub view VisitPlan(on.close) {
   // The dialog closes, or a second click would send out a round that hasn't been looked at.
   fn send_out() {
     rows = @plan?.rows() else return
-    if not work.edit_all(rows, :visit(:sent_back)) { return }
+    if work.edit_all(rows, :visit(:sent_back)) is :not_made { return }
     toasts.show("Marked {rows.size.with_noun("row", "rows")} as Sent back.")
     on.close()
   }
