@@ -44,7 +44,7 @@ Here, "the filter" includes the search.
 
 - The verdicts and *Send back* act on both of the card's rows, whatever the filter.
 - Someone on three or more forms is settled a pair at a time. A row that becomes a visitor takes its own visitors along, and gets them back if you reopen that pair or call it two people. An older save doesn't say which rows went along, so there only the card's row is freed.
-- When *Reopen* or *Two people* splits such a person, the page doesn't ask first. A message always says where each of the two now counts, and where they're a visitor. It stays until it's dismissed, stops being true, or is replaced by the next one.
+- When *Reopen* or *Two people* splits someone who was confirmed on that many, the page doesn't ask first. A message always says where each of the two now counts, and where they're a visitor. It stays until it's dismissed, stops being true, or is replaced by the next one.
 - A pair that the matcher doesn't suggest is *kept* once you send it back or reopen it, in the same step to undo. Just looking at two rows keeps nothing. A kept pair is saved, no correction removes it, and it follows a person whose row becomes a visitor. New returns have none.
 - A suggested pair isn't kept, so it goes if you correct its clues away. Giving a row its double's household removes it too, with no message.
 - *Settle clear pairs* takes the undecided pairs that the forms alone decide, if both rows match the filter. It leaves a pair that shares a row with another undecided one, or whose forms a second visit has contradicted.
@@ -90,11 +90,11 @@ Here, "the filter" includes the search.
 - If the correction takes that row out of the filter, no row is picked, and a message names the person. No row is picked either if you end a correction by leaving the table, and its row is then filtered out or folded away.
 - While no row is picked, typing, Enter, Delete and a paste change nothing, and Tab stays in the table. A click, Up, Down, Page Up, Page Down, Ctrl+Home, Ctrl+End, or the next or previous pair picks a row. Left, Right, Undo and a change of filter don't.
 - When a paste, Delete, a verdict or Undo takes the cursor's row away, the cursor goes to the row in its place.
-- One press of a shortcut acts once, whatever was clicked last. Alt with any other key changes nothing. A character that's typed with AltGr starts an edit. Windows treats Ctrl+Alt alike, so that does too, except with a plain letter, digit or space.
+- One press of a shortcut acts once, whatever was clicked last. Alt with a key that isn't a shortcut changes nothing. A character that's typed with AltGr starts an edit. Windows treats Ctrl+Alt alike, so that does too, except with a plain letter, digit or space.
 
 ### Undo and saving
 
-- Each click or correction is one step to undo, however many rows it changes. Undo goes back 100 steps, and is cleared by a reload or by a change in another tab.
+- Each change is one step to undo, however many rows it reaches. Undo goes back 100 steps, and is cleared by a reload or by a change in another tab.
 - Ctrl+Z and Ctrl+Shift+Z do what the Undo and Redo buttons do, even in the search box, and never change the filter. In an open cell or a dialog, they reach only the text that you've typed there.
 - *Count new returns* replaces your work without asking first.
 - Work is saved only in the browser's ordinary storage. A killed browser can lose the last minute's work, and the download can't be read back in.
@@ -111,12 +111,12 @@ The brief's three rules come first.
 |-|-|
 | However rows are grouped, the groups' counts add up to the count of them all (tally.stet). | Tests add up the drawn headings of every grouping, on the whole island. |
 | Rows that are confirmed as one person count exactly once between them (people.stet). | Tests check that the page passes on the card's pair. |
-| A bulk edit changes no verdict, and no row outside those that it's told match the filter. Unless it's refused, *Edit rows* sets just its column in each of them. One undo restores the whole census (desk.stet, changes.stet). | filters.tests compares the rows that the page passes on with a plain filter's, for every value of every filter and 36 mixes. |
+| Given the rows that match the filter, *Edit rows* or a paste over several of them changes no other row, and no verdict. Unless it's refused, *Edit rows* sets just its column in each of them. One undo restores the whole census (desk.stet, changes.stet). | filters.tests compares the rows that the page passes on with a plain filter's, for every value of every filter and 36 mixes. Pastes are tried under a few filters. |
 | Picking a row makes all the rows of both people count there. Any other verdict moves only the pair's visitor, and the rows that came with it. Verdicts about other people stand, and repeating one changes nothing. Changing or reopening a verdict that you've just given to an undecided pair leaves no trace in who is who (people.stet). | With other verdicts in between, which rows go back is compared with a plain model on five rows. |
 | A split is reported just when a verdict parts someone on three or more forms, with where each of their rows now counts (split.stet). | Its wording and its display are tested. |
 | Verdicts take effect in order, and change no form. *Send back* changes only its two rows' Visit, and no verdict. Each can be undone, as can a correction, and Redo reverses an undo (desk.stet). | Going back 100 steps is tested. |
 | An undecided pair that's sent back, or a pair that's reopened, is then listed as undecided. It's kept if it wasn't suggested. No correction removes a kept pair, and it's listed once whenever it has no verdict (desk.stet, review.stet). | Saving it, and which pairs the page passes on as suggested, are tested. |
-| A correction that isn't refused saves its values, and changes nothing else but the District of those who come along (desk.stet, forms.stet). | Tidying the spaces in a name or household, and merging with another tab's change, are tested. |
+| A correction or a paste that isn't refused puts its values in its cells, and changes nothing else but the District of those who come along (desk.stet, forms.stet). | Tidying the spaces in a name or household, and merging with another tab's change, are tested. |
 | A change of district leaves the whole household in that district, moves nobody else, and counts those who came. Households cause only the two refusals above, and those leave the census, Undo and Redo as they were (households.stet, desk.stet). | The messages, other refusals, and that a refusal saves nothing, are tested. |
 | The matcher suggests only likely pairs. It misses one only if both birthdays are crowded, and then it reports a crowded date (matching.stet). | The clues, which dates are alike, and showing the warning, are tested. |
 | *Settle clear pairs* picks only undecided pairs with both rows in the filter. Each gets the verdict that its forms and its card point to, and none overrules another (residence.stet, desk.stet). | That it picks any, and the residence rules themselves, are tested. |
